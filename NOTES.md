@@ -1,0 +1,44 @@
+# Notes
+
+## Open questions
+The brief is silent on these. Each says what the app does today.
+
+- **Have you "heard back" if the answer comes after you've gone home?** Yes. An exchange counts when its answer is sent by the deadline. The plan warns you if you won't be at work again in time to read it.
+- **Does a follow-up question take time?** Yes. It's a reply too, so it takes the usual reply time, within the asker's hours. Only the first question takes none.
+- **Is the reply time the team's or each person's?** The team's. It's one hour until a lead sets it.
+- **Does a day off cancel the end of the night shift before it?** Yes. An exception replaces a whole calendar date, from midnight to midnight on its owner's clock.
+- **May members see who hasn't confirmed their hours?** No, only their own standing. Leads see everyone's.
+
+## Rules that always hold
+| Who | May see | May do |
+|-|-|-|
+| A visitor | The sign-in form | Accept an invitation, or reset their password |
+| A member | Everyone's name, time zone, hours and exceptions. Their own reasons and watched deadlines | Post and confirm their own hours, check in their own exceptions, plan with any colleague, and watch deadlines |
+| A lead | Also whose hours aren't confirmed this week, and email addresses | Also set the reply time, and invite or disable members |
+| An admin | What a lead sees | Also give roles, and disable leads and other admins |
+
+1. Time spent replying counts only within that person's working hours.
+2. A dated exception always beats the weekly pattern.
+3. Nobody changes or confirms anyone else's hours or exceptions, not even a lead or an admin.
+4. Nobody else sees the reason for an exception, or can tell whether there is one.
+5. Only a lead or an admin sets the reply time.
+6. No chain fits more exchanges before the deadline than the one that's shown, and none of its answers is late.
+7. If you ask at the latest moment that's shown, you hear back in time. At any later moment of your working hours, you don't.
+8. A confirmation carries the time at which it was made, so nobody confirms a week ahead.
+9. Nobody else sees or changes the deadlines that you watch.
+
+## Other rules that you'd notice
+- A server has one team, and people join it only by invitation. Someone who is disabled leaves the board.
+- You post your own hours before you see the board, since every time is shown on your clock.
+- Time is counted in whole minutes. An answer that's sent in the deadline's own minute is in time.
+- The first question goes out while the asker is at work, which includes the minute at which they stop.
+- A day has up to six stretches of work, which can't overlap or cross midnight. An end of 00:00 is midnight, so a night shift is one stretch on each of two days.
+- When the clocks change, a time that's skipped means the moment of the change, and one that's repeated means its first coming.
+- An exception is for today or a date within a year, on its owner's clock. Time off can cover a range of dates, and different hours cover one.
+- A date has one exception. Adding a second is refused, except that leaving early shortens whatever today has.
+- Exceptions keep their dates and clock times if their owner changes time zone.
+- A week starts on Monday, on each person's own clock. Saving your weekly hours confirms them too.
+- Confirming deletes your exceptions that are over a week old, with their reasons.
+- The reply time is from 5 minutes to 24 working hours.
+- A deadline is at most 30 days ahead. Until you choose one, it's the coming Friday at 17:00 on your clock.
+- You can watch up to 20 deadlines. One that has passed stays until you remove it.
