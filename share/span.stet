@@ -1,0 +1,6 @@
+// Time as the plans count it, which is the same in every time zone.
+
+// Whole minutes since 1970 began in UTC. The range is just within a Moment's.
+pub type Minute = Int where -9_000_000_000 <= it <= 9_000_000_000
+
+pub data Span { start: Minute, end: Minute } where start < end
