@@ -121,6 +121,19 @@ pub fn WorkingTime.finish(self, received: Minute, minutes: Size) -> Minute? {
     @can_reply(received, moment, minutes) == (result is some(sent) and sent <= moment)
   }
 
+  // A message that comes later is never answered sooner.
+  claim every later: Minute {
+    every moment: Minute {
+      if later >= received and @can_reply(later, moment, minutes) {
+        result is some(sent) and sent <= moment
+      }
+    }
+  }
+
+  prove every later: Minute {
+    if later >= received { @worked_by(later) >= @worked_by(received) }
+  }
+
   @reaching(@count_worked(received) + minutes)
 }
 
