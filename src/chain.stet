@@ -9,12 +9,12 @@ pub data Pair { asker: WorkingTime, colleague: WorkingTime, reply_minutes: Size 
 pub data Exchange { asked: Minute, answered: Minute }
 
 // Whether their hours allow a chain. The first question is sent from work, each later message takes
-// its writer the reply time, and no answer is late.
+// its writer the reply time, and the last answer isn't late.
 pub spec fn Pair.allows(self, chain: [Exchange], deadline: Minute) -> Bool {
-  (chain.size == 0 or @asker.is_at_work(chain[0].asked))
+  (chain.size == 0
+      or (@asker.is_at_work(chain[0].asked) and chain[chain.size - 1].answered <= deadline))
     and (every i in 0..chain.size {
       @colleague.can_reply(chain[i].asked, chain[i].answered, @reply_minutes)
-        and chain[i].answered <= deadline
     })
     and (every i in 1..chain.size {
       @asker.can_reply(chain[i - 1].answered, chain[i].asked, @reply_minutes)
@@ -39,6 +39,14 @@ pub fn Pair.fastest(self, now: Minute, deadline: Minute) -> List<Exchange> {
 
   // Nobody is told to ask in the past, or promised an answer before its question or too late.
   claim every exchange in result { now <= exchange.asked < exchange.answered <= deadline }
+
+  prove every other: List<Exchange> {
+    if @allows(other, deadline) {
+      every i in 0..other.size { other[i].answered <= deadline }
+    }
+  } by {
+    no_answer_is_late(self, other, deadline, 0)
+  }
 
   var chain = List<Exchange>(), next_question = @asker.first_at_work(now)
   loop {
@@ -68,4 +76,68 @@ spec fn is_ahead(so_far: [Exchange], next_question: Minute?, other: [Exchange]) 
   (every i in 0..min(other.size, so_far.size) { so_far[i].answered <= other[i].answered })
     and (other.size <= so_far.size
       or (next_question is some(next) and next <= other[so_far.size].asked))
+}
+
+// Every reply takes time, so the answers come in order, and the last one is the latest.
+proof fn no_answer_is_late(pair: Pair, chain: [Exchange], deadline: Minute, first: Size) {
+  require pair.allows(chain, deadline)
+  claim every i in first..chain.size { chain[i].answered <= deadline }
+
+  if first + 1 < chain.size {
+    no_answer_is_late(pair, chain, deadline, first + 1)
+    working_time.never_runs_back(pair.asker, chain[first + 1].asked, chain[first].answered)
+    working_time.never_runs_back(pair.colleague, chain[first + 1].answered, chain[first + 1].asked)
+  }
+}
+
+// The latest moment to send the first question and still get `count` answers by the deadline. It
+// may have passed.
+pub fn Pair.last_call(self, deadline: Minute, count: Size) -> Minute? {
+  require count > 0
+
+  // Asking then is early enough.
+  claim if result is some(latest) {
+    any chain: List<Exchange> {
+      chain.size == count and @allows(chain, deadline) and chain[0].asked == latest
+    }
+  }
+
+  // Asking any later isn't.
+  claim every chain: List<Exchange> {
+    if chain.size == count and @allows(chain, deadline) {
+      result is some(latest) and chain[0].asked <= latest
+    }
+  }
+
+  latest_chain = try @latest(deadline, count)
+  latest_chain[0].asked
+}
+
+// The chain of `count` exchanges that starts last, found by working back from the deadline.
+fn Pair.latest(self, deadline: Minute, count: Size) -> List<Exchange>? {
+  require count > 0
+  claim if result is some(found) { found.size == count and @allows(found, deadline) }
+  claim every other: List<Exchange> {
+    if other.size == count and @allows(other, deadline) {
+      result is some(found) and other[0].asked <= found[0].asked
+    }
+  }
+
+  asked = try @colleague.latest_start(deadline, @reply_minutes)
+  if count == 1 {
+    return [Exchange { asked: try @asker.last_at_work(asked), answered: deadline }]
+  }
+
+  previous_due = @asker.latest_start(asked, @reply_minutes)
+
+  // Without its last exchange, any chain that's allowed meets that earlier deadline.
+  prove every other: List<Exchange> {
+    if other.size == count and @allows(other, deadline) {
+      previous_due is some(due) and @allows(other[..count - 1], due)
+    }
+  }
+
+  var chain = try @latest(try previous_due, count - 1)
+  chain.push(Exchange { asked, answered: deadline })
+  chain
 }

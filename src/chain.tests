@@ -50,3 +50,20 @@ test "the chain matches one that's lived minute by minute" (
 
   expect pair.fastest(0, minutes.size) == expected
 }
+
+test "the last call is the end of the asker's day, if the colleague could start later" {
+  expect overlapping_pair().last_call(300, 1) == 240
+  expect overlapping_pair().last_call(240, 1) == 232
+  expect overlapping_pair().last_call(300, 2) == 140
+  expect overlapping_pair().last_call(300, 4) is none
+}
+
+test "the last call matches a try of every minute" (minutes: List<(Bool, Bool)>, extra: u8) {
+  (pair, deadline) = (pair_of(minutes, extra), minutes.size)
+  for count in 1..=3 {
+    expected = List
+      .filled_by(deadline + 1, i => i)
+      .last_where(now => pair.asker.is_at_work(now) and pair.fastest(now, deadline).size >= count)
+    expect pair.last_call(deadline, count) == expected
+  }
+}

@@ -35,6 +35,10 @@ spec fn worked_in(spans: [Span], moment: Minute) -> Int {
 // How many minutes they've worked when `moment` comes.
 pub spec fn WorkingTime.worked_by(self, moment: Minute) -> Int { worked_in(@spans, moment) }
 
+pub proof fn never_runs_back(hours: WorkingTime, earlier: Minute, later: Minute) {
+  claim if earlier <= later { hours.worked_by(earlier) <= hours.worked_by(later) }
+}
+
 fn WorkingTime.count_worked(self, moment: Minute) -> Int {
   claim result == @worked_by(moment)
 
@@ -142,6 +146,19 @@ pub fn WorkingTime.latest_start(self, due: Minute, minutes: Size) -> Minute? {
   require minutes > 0
   claim every moment: Minute {
     @can_reply(moment, due, minutes) == (result is some(latest) and moment <= latest)
+  }
+
+  // A reply that's due sooner never lets the message come later.
+  claim every sooner: Minute {
+    every moment: Minute {
+      if sooner <= due and @can_reply(moment, sooner, minutes) {
+        result is some(latest) and moment <= latest
+      }
+    }
+  }
+
+  prove every sooner: Minute {
+    if sooner <= due { @worked_by(sooner) <= @worked_by(due) }
   }
 
   to_spare = @count_worked(due) - minutes
