@@ -1,0 +1,57 @@
+// Turns what a person has posted, which is on their own clock, into the minutes that they work.
+import time { Date, TimeOfDay }
+import zone { LocalTime, Zone }
+import ../share/day_hours { DayHours, Stretch, Week }
+import ../share/span { Minute, Span }
+import ./working_time { WorkingTime }
+
+pub data Calendar { time_zone: Zone, week: Week, exceptions: Map<Date, DayHours> }
+
+pub fn minute_of(moment: Moment) -> Minute { moment.seconds().floor_div(60) }
+pub fn moment_of(minute: Minute) -> Moment { Moment.from_seconds(minute * 60) }
+
+// This is for dates that are known to be near today.
+pub fn shift(date: Date, days: Int) -> Date {
+  date.plus_days(days) else panic("the date is at the end of the calendar")
+}
+
+pub fn Calendar.hours_on(self, date: Date) -> DayHours {
+  // A dated exception always beats the weekly pattern, even if it has no hours at all.
+  claim if @exceptions.get(date) is some(hours) { result == hours }
+  claim if not @exceptions.has(date) { result == @week[date.weekday() - 1] }
+
+  @exceptions.get(date) else @week[date.weekday() - 1]
+}
+
+pub fn Calendar.local(self, minute: Minute) -> LocalTime { @time_zone.to_local(moment_of(minute)) }
+pub fn Calendar.today(self, now: Moment) -> Date { @time_zone.to_local(now).date }
+
+// When their clock first shows this time, or jumps past it. So a later time never gives an earlier
+// minute, and stretches stay in order when the clocks change.
+pub fn Calendar.minute_at(self, date: Date, clock: TimeOfDay) -> Minute {
+  minute_of(match @time_zone.to_moment(LocalTime { date, time: clock }) {
+    :unique(moment) | :ambiguous(moment, _) => moment
+    :skipped(earlier, later) => @time_zone.next_change(earlier) else later
+  })
+}
+
+pub fn Calendar.start_of(self, date: Date) -> Minute { @minute_at(date, day_hours.on_the_hour(0)) }
+
+// Returns none if the clocks skip the whole stretch.
+fn Calendar.span_of(self, date: Date, stretch: Stretch) -> Span? {
+  end_date = if stretch.end_minute() == day_hours.minutes_per_day { shift(date, 1) } else { date }
+  (start, end) = (@minute_at(date, stretch.start), @minute_at(end_date, stretch.end))
+  if start < end { Span { start, end } } else { none }
+}
+
+// Has all of their work between two moments, and some on either side.
+pub fn Calendar.working_time(self, first: Minute, last: Minute) -> WorkingTime {
+  var hours = WorkingTime()
+  for date in shift(@local(first).date, -1).through(@local(last).date) {
+    for stretch in day_hours.in_order(@hours_on(date)) {
+      if @span_of(date, stretch) is some(worked) { hours.add(worked) }
+    }
+  }
+
+  hours
+}
