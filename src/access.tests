@@ -1,7 +1,8 @@
 import server/access_test { Customer }
-import server/scenarios { anonymous }
+import server/scenarios { TestClient, anonymous }
 import server/two_worlds
 import ./account { joined, signed_in }
+import ./hours { post_hours, saved_pattern }
 import ./main { play }
 import ./people { invited }
 
@@ -45,6 +46,7 @@ fn set_up_users(name: Str) -> Customer {
   expect signed_out.post("/_calls/sign_out", "").status() == 204
   ((clerk, _), (leaver, leaver_id)) =
     (invited("clerk-{name}", :lead), invited("left-{name}", :lead))
+  fill_in(user, name)
   Customer {
     people: [user],
     staff: [copy admin, copy clerk],  // They may see every user's data.
@@ -52,4 +54,10 @@ fn set_up_users(name: Str) -> Customer {
     refused: [(signed_out, "/_calls/account/my_name"), (clerk, only_for_admins)],
     leavers: [(leaver, admin.new_call(Server.people.set_disabled(leaver_id, true)))],
   }
+}
+
+// Sends a request that works to each export that the test can't make one up for.
+fn fill_in(user: TestClient, name: Str) {
+  post_hours(user, if name == access_test.names[0] { "Europe/Lisbon" } else { "Africa/Accra" })
+  user.send(Server.hours.confirm(calls.Seen.of(saved_pattern(user) else never)))
 }

@@ -1,14 +1,46 @@
-// A person's own weekly hours.
-import server/backend { User }
+// A person's own weekly hours. No export here takes a person's id, so none can reach anyone else's.
+import calls { Edit, Seen }
+import text_search
+import tzdata
+import server/backend { Now, Tx, User }
 import ../share/day_hours { Week }
 import ./access
 import ./state { Schedule, State }
 
 pub data Pattern { zone_name: Text, week: Week }
+pub data OwnHours { pattern: Pattern, is_confirmed: Bool }
 
 fn Pattern.new(schedule: Schedule) -> Pattern {
   Pattern { zone_name: schedule.zone_name, week: schedule.week }
 }
 
 // Returns none until they've posted their hours.
-export query mine(user: User, db: State) -> Pattern? { Pattern(try access.own_schedule(db, user)) }
+export query mine(user: User, db: State, now: Now) -> OwnHours? {
+  schedule = try access.own_schedule(db, user)
+  OwnHours { pattern: Pattern(schedule), is_confirmed: schedule.is_confirmed(now) }
+}
+
+export mutation save(user: User, edit db: State, edit tx: Tx, change: Edit<Pattern?>) -> Pattern? {
+  saved = access.own_schedule(db, user).map(schedule => Pattern(schedule))
+  pattern = change.over(saved) else fail calls.invalid("Enter your hours.")
+  Pattern { zone_name, week } = pattern
+  if tzdata.load(zone_name) is none { fail calls.invalid("Choose a time zone from the list.") }
+  db.schedules.put(tx.user_id, Schedule { zone_name, week, confirmed_at: tx.now })
+  pattern
+}
+
+// Says that the hours which they were shown are right for this week.
+export mutation confirm(user: User, edit db: State, edit tx: Tx, seen: Seen<Pattern>) {
+  schedule = access.posted_schedule(db, user)
+  seen.check_unchanged(Pattern(schedule))
+  db.schedules.put(tx.user_id, Schedule { ..schedule, confirmed_at: tx.now })
+}
+
+// Names such as EST and Etc/GMT+5 are left out, since they seldom mean what people expect.
+export query find_zones(_: User, search: Text) -> List<Text> {
+  var found = tzdata.names()
+  found.retain(name => name == "UTC" or (name.contains("/") and not name.starts_with("Etc/")))
+  found.retain(name => text_search.contains(name.replace("_", " "), search))
+  found.truncate(30)
+  found
+}

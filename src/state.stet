@@ -1,6 +1,7 @@
 // What the server saves, and the rules that it follows. Rows are held in memory, and each change is
 // synced to a log on disk before the reply is sent.
 import tzdata
+import zone { Zone }
 import server/members
 import server/saved_state
 import server/store
@@ -73,4 +74,14 @@ pub State is saved_state.Stored {
     )
     checks.guard_rule("everyone's time zone exists", are_zones_known)
   }
+}
+
+pub fn Schedule.time_zone(self) -> Zone {
+  tzdata.load(@zone_name) else panic("State.invariants says that the zone exists")
+}
+
+// Whether it has been confirmed since Monday began, on its owner's clock.
+pub fn Schedule.is_confirmed(self, now: Moment) -> Bool {
+  own_zone = @time_zone()
+  own_zone.to_local(@confirmed_at).date.monday() == own_zone.to_local(now).date.monday()
 }

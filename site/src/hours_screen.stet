@@ -1,10 +1,25 @@
 // A person's own hours.
 import ../../src/hours
+import ./confirmation { ConfirmPrompt }
 import ./layout { Shell }
+import ./week_form { WeekForm }
 
 view HoursScreen() at "/" in Shell {
-  live pattern = await Server.hours.mine()
+  live own = await Server.hours.mine()
 
-  <h1>"My hours"</h1>
-  if @pattern is none { <p class="empty">"You haven't posted your hours yet."</p> }
+  <title>"My hours"</title>
+  <header>
+    <hgroup>
+      <h1>"My hours"</h1>
+      <p>"Your colleagues plan around these, and only you can change them."</p>
+    </hgroup>
+    if @own?.is_confirmed == true { <span class="badge success">"Confirmed this week"</span> }
+  </header>
+  if @own is some(own) and not own.is_confirmed { <ConfirmPrompt pattern={own.pattern}/> }
+  <div class="columns">
+    <section class="stack">
+      <h2>"My usual week"</h2>
+      <WeekForm saved={@own?.pattern}/>
+    </section>
+  </div>
 }

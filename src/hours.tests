@@ -1,0 +1,107 @@
+import test_tabs { css, open_blank_tab, role }
+import server/scenarios { TestClient, kill, start, wait }
+import ../share/day_hours { stretches, weekdays }
+import ./account { joined, sign_in_by_form }
+import ./main { play }
+import ./people { invited }
+
+with scenarios
+
+// Gives someone the same hours from Monday to Friday.
+pub fn post_hours(person: TestClient, zone_name: Str, hours: Str = "09:00-17:00") {
+  change = Edit.of(saved_pattern(person), some(Pattern { zone_name, week: weekdays(hours) }))
+  _ = person.send(Server.hours.save(change))
+}
+
+// Returns a new member who has posted their hours, and their id.
+pub fn teammate(name: Str, zone_name: Str, hours: Str = "09:00-17:00") -> (TestClient, Text) {
+  (person, id) = invited(name)
+  post_hours(person, zone_name, hours)
+  (person, id)
+}
+
+pub fn saved_pattern(person: TestClient) -> Pattern? { person.send(Server.hours.mine())?.pattern }
+
+test "a newcomer starts from office hours in their device's zone" with test_tabs {
+  play(() => {
+    ann = joined("ann")
+    tab = open_blank_tab()
+    tab.set_time_zone("America/New_York")
+    tab.visit("/")
+    sign_in_by_form(tab, "ann", "a-password")
+    tab.click("Save hours")
+    expect tab.is_visible("Confirmed this week")
+    expect saved_pattern(ann)
+      == Pattern { zone_name: "America/New_York", week: weekdays("09:00-17:00") }
+  })
+}
+
+test "someone picks a zone, adds a lunch break and copies it, which outlasts a restart"
+    with test_tabs {
+  play(() => {
+    (ann, _) = teammate("ann", "UTC")
+    tab = ann.open_tab("/")
+    tab.type("Time zone", "sao pau")
+    tab.click(role(:option, "America/Sao Paulo"))
+    tab.type("Monday end 1", "12:00")
+    tab.click("Add Monday hours")
+    tab.type("Monday end 2", "17:30")
+    tab.click("Copy Monday to weekdays")
+    tab.click("Remove Friday hours 2")
+    tab.click("Save hours")
+    kill()
+    start([])
+
+    var week = weekdays("09:00-12:00 13:00-17:30")
+    week[4] = stretches("09:00-12:00")
+    expect saved_pattern(ann) == Pattern { zone_name: "America/Sao_Paulo", week }
+  })
+}
+
+test "mistakes in a week are explained, and nothing is saved" with test_tabs {
+  play(() => {
+    ann = joined("ann")
+    tab = ann.open_tab("/")
+    tab.type("Monday end 1", "06:00")
+    tab.click("Save hours")
+    expect tab.has_text(css("form"), "Hours have to end after they start.")
+
+    tab.type("Monday end 1", "17:00")
+    tab.click("Add Monday hours")
+    tab.type("Monday start 2", "16:00")
+    tab.click("Save hours")
+    expect tab.is_visible("These hours overlap.")
+
+    tab.click("Remove Monday hours 2")
+    tab.type("Time zone", "Atlantis")
+    tab.click("Save hours")
+    expect tab.is_visible("Choose a time zone from the list.")
+    expect saved_pattern(ann) is none
+  })
+}
+
+test "a screen that's out of date can't overwrite or confirm newer hours" {
+  play(() => {
+    (ann, _) = teammate("ann", "UTC")
+    seen = saved_pattern(ann) else never
+    post_hours(ann, "Asia/Tokyo")
+    stale = Edit.of(some(seen), some(Pattern { ..seen, zone_name: "Europe/Rome" }))
+    expect ann.send(Server.hours.save(stale)) fails e and e.code == "changed_elsewhere"
+    expect ann.send(Server.hours.confirm(Seen.of(seen))) fails e and e.code == "changed_elsewhere"
+  })
+}
+
+test "a confirmation lapses when Monday begins on its owner's clock" with test_tabs {
+  play(() => {
+    ((ann, _), (bo, _)) = (teammate("ann", "Asia/Tokyo"), teammate("bo", "UTC"))
+    wait(6 * 24h + 5h + 50m)  // It's now Sunday at 23:50 in Tokyo.
+    expect ann.send(Server.hours.mine())?.is_confirmed == true
+    wait(10m)
+    expect bo.send(Server.hours.mine())?.is_confirmed == true
+
+    tab = ann.open_tab("/")
+    expect not tab.is_visible("Confirmed this week")
+    tab.click("Confirm my hours")
+    expect tab.is_visible("Confirmed this week")
+  })
+}
