@@ -42,3 +42,12 @@ pub type DayHours = List<Stretch>
 
 // Monday comes first.
 pub type Week = List<DayHours> where it.size == 7, "A week has seven days."
+
+// What's left of a day for someone who leaves at that time.
+pub fn cut_short(stretches: [Stretch], leaving: TimeOfDay) -> List<Stretch> {
+  begun = stretches.filter(it => it.start_minute() < minute_of_day(leaving))
+  begun.map(it => Stretch {
+    start: it.start,
+    end: if it.end_minute() > minute_of_day(leaving) { leaving } else { it.end },
+  })
+}

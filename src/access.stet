@@ -1,12 +1,33 @@
 // Who may see and do what. Queries and mutations get their rows from these functions, and don't
 // test the user themselves.
 import calls
+import time { Date }
 import server/backend { User }
-import ./state { Schedule, State }
+import server/private_rows
+import ./calendar { Calendar }
+import ./state { Reason, Schedule, State }
 
 pub fn own_schedule(db: State, user: User) -> Schedule? { db.schedules.get(user.id) }
 
 // The same, for a call that makes no sense until they've posted their hours.
 pub fn posted_schedule(db: State, user: User) -> Schedule {
   own_schedule(db, user) else fail calls.invalid("Post your weekly hours first.")
+}
+
+pub fn own_calendar(db: State, user: User) -> Calendar {
+  calendar_of(db, user.id, posted_schedule(db, user))
+}
+
+fn calendar_of(db: State, id: Str, schedule: Schedule) -> Calendar {
+  var found = Calendar { time_zone: schedule.time_zone(), week: schedule.week, exceptions: Map() }
+  for row in db.exceptions.all().under(id) { found.exceptions[row.key().1] = row.value().hours }
+  found
+}
+
+// This is the only way to read a reason, as main.stet claims.
+pub fn own_reason(db: State, user: User, date: Date) -> Reason? {
+  claim if result is not none { db.reasons.row((user.id, date))?.owner == user.id }
+
+  stored = try db.reasons.get((user.id, date))
+  copy (try stored.read(private_rows.read_as(user.id)))
 }

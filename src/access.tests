@@ -1,8 +1,11 @@
 import server/access_test { Customer }
 import server/scenarios { TestClient, anonymous }
 import server/two_worlds
+import ../share/day_hours { clock }
 import ./account { joined, signed_in }
-import ./hours { post_hours, saved_pattern }
+import ./calendar { day }
+import ./exceptions { Exception, time_off }
+import ./hours { post_hours, saved_pattern, teammate }
 import ./main { play }
 import ./people { invited }
 
@@ -33,6 +36,22 @@ test "only a lead can tell what a member's email address is" with scenarios {
   })
 }
 
+test "nobody else can tell an exception's reason, or whether it has one" with scenarios {
+  set_time_limit(5m)
+  two_worlds.run(play, worlds => {
+    ((ann, _), bo, admin) = (teammate("ann", "UTC"), joined("bo"), signed_in("admin"))
+    _ = worlds.secretly_either(
+      owner: ann,
+      outsiders: [copy bo, copy admin, anonymous()],
+      () => ann.post_call(Server.exceptions.add(time_off("2027-03-01", reason: "Interview"))),
+      () => ann.post_call(Server.exceptions.add(time_off("2027-03-01"))),
+    )
+
+    fill_in(bo, "bo")
+    fill_in(admin, "admin")
+  })
+}
+
 // List what a lower role may use after `except`, so that a route that's added later is refused too.
 const only_for_admins = """
   /_calls/people/* except /_calls/people/list /_calls/people/invite /_calls/people/withdraw
@@ -60,4 +79,12 @@ fn set_up_users(name: Str) -> Customer {
 fn fill_in(user: TestClient, name: Str) {
   post_hours(user, if name == access_test.names[0] { "Europe/Lisbon" } else { "Africa/Accra" })
   user.send(Server.hours.confirm(calls.Seen.of(saved_pattern(user) else never)))
+
+  user.send(Server.exceptions.leave_early(day("2027-03-01"), clock("15:00"), "{name}'s errand"))
+  trip = time_off("2027-03-09", reason: "{name}'s trip")
+  user.send(Server.exceptions.add(trip))
+  user.send(Server.exceptions.remove(calls.Seen.of(trip)))
+  user.send(Server.exceptions.add(trip))
+  longer = calls.Edit.of(trip, Exception { ..trip, until: day("2027-03-10") })
+  _ = user.send(Server.exceptions.change(trip.date, longer))
 }

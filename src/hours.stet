@@ -5,6 +5,7 @@ import tzdata
 import server/backend { Now, Tx, User }
 import ../share/day_hours { Week }
 import ./access
+import ./exceptions
 import ./state { Schedule, State }
 
 pub data Pattern { zone_name: Text, week: Week }
@@ -23,17 +24,25 @@ export query mine(user: User, db: State, now: Now) -> OwnHours? {
 export mutation save(user: User, edit db: State, edit tx: Tx, change: Edit<Pattern?>) -> Pattern? {
   saved = access.own_schedule(db, user).map(schedule => Pattern(schedule))
   pattern = change.over(saved) else fail calls.invalid("Enter your hours.")
-  Pattern { zone_name, week } = pattern
-  if tzdata.load(zone_name) is none { fail calls.invalid("Choose a time zone from the list.") }
-  db.schedules.put(tx.user_id, Schedule { zone_name, week, confirmed_at: tx.now })
+  if tzdata.load(pattern.zone_name) is none {
+    fail calls.invalid("Choose a time zone from the list.")
+  }
+
+  save_confirmed(edit db, tx, pattern)
   pattern
 }
 
 // Says that the hours which they were shown are right for this week.
 export mutation confirm(user: User, edit db: State, edit tx: Tx, seen: Seen<Pattern>) {
-  schedule = access.posted_schedule(db, user)
-  seen.check_unchanged(Pattern(schedule))
-  db.schedules.put(tx.user_id, Schedule { ..schedule, confirmed_at: tx.now })
+  pattern = Pattern(access.posted_schedule(db, user))
+  seen.check_unchanged(pattern)
+  save_confirmed(edit db, tx, pattern)
+}
+
+fn save_confirmed(edit db: State, tx: Tx, pattern: Pattern) {
+  schedule = Schedule { zone_name: pattern.zone_name, week: pattern.week, confirmed_at: tx.now }
+  db.schedules.put(tx.user_id, schedule)
+  exceptions.forget_old(edit db, tx)
 }
 
 // Names such as EST and Etc/GMT+5 are left out, since they seldom mean what people expect.

@@ -1,24 +1,36 @@
 // What the server saves, and the rules that it follows. Rows are held in memory, and each change is
 // synced to a log on disk before the reply is sent.
+import time { Date }
 import tzdata
 import zone { Zone }
 import server/members
+import server/private_rows { Private }
 import server/saved_state
 import server/store
-import ../share/day_hours { Week }
+import ../share/day_hours { DayHours, Week }
 import ./roles { Role }
 
 // A form shows the message that follows each `where`.
 pub type UserName = Text
   where not it.is_blank() and it.char_count() <= 100, "Enter a name of up to 100 characters."
 
+pub type Reason = Text where it.char_count() <= 200, "Keep the reason to 200 characters."
+
 // Someone's usual week, on the clock of the IANA time zone that's named.
 pub data Schedule { zone_name: Text, week: Week, confirmed_at: Moment }
+
+// What replaces the usual hours on one date.
+pub data DatedHours { hours: DayHours }
 
 pub type State {
   // By user id. Show these to others, and not email addresses.
   pub names: store.Table<Text, UserName> = store.Table(),
   pub schedules: store.Table<Text, Schedule> = store.Table(),  // by user id
+
+  // Both are by user id and date. The reasons are kept apart, so that nothing which reads a
+  // colleague's hours ever holds one.
+  pub exceptions: store.Table<(Text, Date), DatedHours> = store.Table(),
+  pub reasons: store.Table<(Text, Date), Private<Reason>> = store.Table(),
 }
 
 pub State is store.Tables
@@ -45,7 +57,7 @@ pub State is saved_state.Stored {
   // nothing is saved. To add a rule, copy one of these, and test it in state.tests.
   fn rules(before: State, after: State, edit tx: saved_state.Tx) {
     // A new table won't compile until it's listed here. Give it a rule, or write `name: _`.
-    State { names, schedules } = after
+    State { names, schedules, exceptions, reasons } = after
 
     only_own_name = names.all_changes(before.names, (member_id, _, _) => member_id == tx.user_id)
     tx.guard_rule(
@@ -64,6 +76,17 @@ pub State is saved_state.Stored {
     )
     kept_dated_now = tx.keeps_rule("a confirmation carries the time it was made", is_dated_now)
     proved require kept_dated_now
+
+    only_own_dates = exceptions.all_changes(before.exceptions, (key, _, _) => key.0 == tx.user_id)
+    kept_own_dates = tx.keeps_rule("people change only their own exceptions", only_own_dates)
+    proved require kept_own_dates
+
+    only_own_reasons = reasons.all_changes(before.reasons, (key, _, reason) => {
+      key.0 == tx.user_id and (reason is none or reason?.owner == tx.user_id)
+    })
+
+    kept_own_reasons = tx.keeps_rule("a reason stays its writer's own", only_own_reasons)
+    proved require kept_own_reasons
   }
 
   fn invariants(before: State, after: State, edit checks: saved_state.Checks) {

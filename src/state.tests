@@ -1,5 +1,8 @@
 // These tests break each rule in `State.rules` on purpose. The mutations never do, so nothing else
 // would notice if a rule were weakened or removed.
+import ./calendar { day }
+
+fn anns_monday() -> (Text, Date) { ("ann", day("2027-03-01")) }
 
 fn idle_schedule(zone_name: Str = "UTC", confirmed_at: Moment = Moment.epoch()) -> Schedule {
   Schedule { zone_name, week: [[], [], [], [], [], [], []], confirmed_at }
@@ -9,6 +12,8 @@ fn idle_schedule(zone_name: Str = "UTC", confirmed_at: Moment = Moment.epoch()) 
 fn is_allowed(user_id: Str, role: Role = :member, make_edit: fn(edit State)) -> Bool {
   var before = State {}
   before.schedules.insert("ann", idle_schedule())
+  before.exceptions.insert(anns_monday(), DatedHours { hours: [] })
+  before.reasons.insert(anns_monday(), Private("ann", Reason("Dentist")))
   var after = copy before, tx = saved_state.fake_tx(user_id, Moment.epoch(), role.rank())
   make_edit(edit after)
   saved_state.run_rules(before, after, edit tx)
@@ -36,4 +41,24 @@ test "nobody confirms a week ahead" {
 
 test "everyone's time zone exists" {
   expect not is_allowed("ann", db => db.schedules.put("ann", idle_schedule("Mars/Olympus")))
+}
+
+test "people change only their own exceptions, whatever their role" {
+  role = each(Role.member, Role.lead, Role.admin)
+  expect is_allowed("ann", role, db => db.exceptions.put(("ann", day("2027-03-02")), DatedHours {
+    hours: [],
+  }))
+
+  expect not is_allowed("bo", role, db => db.exceptions.put(("ann", day("2027-03-02")), DatedHours {
+    hours: [],
+  }))
+
+  expect not is_allowed("bo", role, db => db.exceptions.remove(anns_monday()))
+}
+
+test "nobody takes, removes or gives away a reason" {
+  for_bo = Private("bo", Reason("Dentist"))
+  expect is_allowed("ann", db => db.reasons.remove(anns_monday()))
+  expect not is_allowed("bo", :admin, db => db.reasons.remove(anns_monday()))
+  expect not is_allowed(each("ann", "bo"), db => db.reasons.put(anns_monday(), for_bo))
 }

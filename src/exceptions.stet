@@ -1,0 +1,158 @@
+// A person's own exceptions. Each date is saved by itself, and is on that person's clock.
+import calls { Edit, Seen }
+import time { Date, TimeOfDay }
+import zone
+import server/backend { Now, Tx, User }
+import server/private_rows { Private }
+import ../share/day_hours { DayHours }
+import ./access
+import ./calendar { shift }
+import ./state { DatedHours, State }
+
+pub type Reason = state.Reason
+
+// Different hours on one date, or time off, which may go on `until` a later date.
+pub data Exception { key date: Date, until: Date? = none, hours: DayHours, reason: Reason = "" }
+
+pub data Upcoming { today: Date, hours_today: DayHours, exceptions: List<Exception> }
+
+const max_days_ahead = 366
+const days_kept = 7
+
+fn Exception.last_date(self) -> Date { @until else @date }
+fn Exception.dates(self) -> List<Date> { @date.through(@last_date()) }
+
+fn Exception.runs_into(self, next: Exception) -> Bool {
+  @hours.is_empty()
+    and next.hours.is_empty()
+    and @reason == next.reason
+    and shift(@last_date(), 1) == next.date
+}
+
+// Lists those from today on. Days off in a row that have the same reason are one exception.
+fn own_exceptions(db: State, user: User, now: Moment) -> List<Exception> {
+  own = access.own_calendar(db, user)
+  var found = List<Exception>()
+  for date, hours in own.exceptions {
+    if date < own.today(now) { continue }
+    next = Exception { date, hours, reason: access.own_reason(db, user, date) else "" }
+    if found.last()?.runs_into(next) == true {
+      found[found.size - 1].until = date
+    } else {
+      found.push(next)
+    }
+  }
+
+  found
+}
+
+fn starting_on(db: State, user: User, now: Moment, date: Date) -> Exception {
+  own_exceptions(db, user, now).first_where(it => it.date == date)
+    else fail calls.not_found("That exception has passed, or was changed on another screen.")
+}
+
+// Returns none until they've posted their weekly hours.
+export query upcoming(user: User, db: State, now: Now) -> Upcoming? {
+  if access.own_schedule(db, user) is none { return none }
+  own = access.own_calendar(db, user)
+  today = own.today(now)
+  Upcoming { today, hours_today: own.hours_on(today), exceptions: own_exceptions(db, user, now) }
+}
+
+export mutation add(user: User, edit db: State, edit tx: Tx, exception: Exception) {
+  check_new(db, user, tx.now, exception)
+  put(edit db, tx, exception)
+}
+
+export mutation change(
+  user: User,
+  edit db: State,
+  edit tx: Tx,
+  date: Date,
+  edited: Edit<Exception>,
+) -> Exception {
+  saved = starting_on(db, user, tx.now, date)
+  exception = edited.over(saved)
+  clear(edit db, tx, saved.dates())
+  check_new(db, user, tx.now, exception)
+  put(edit db, tx, exception)
+  exception
+}
+
+export mutation remove(user: User, edit db: State, edit tx: Tx, seen: Seen<Exception>) {
+  saved = starting_on(db, user, tx.now, seen.value.date)
+  seen.check_unchanged(saved)
+  clear(edit db, tx, saved.dates())
+}
+
+// `today` is the date that the page showed, so a screen from last night can't shorten a new day.
+export mutation leave_early(
+  user: User,
+  edit db: State,
+  edit tx: Tx,
+  today: Date,
+  leaving: TimeOfDay,
+  reason: Reason,
+) {
+  own = access.own_calendar(db, user)
+  if today != own.today(tx.now) {
+    fail calls.invalid("A new day has begun. Check it, and try again.")
+  }
+
+  hours = DayHours(day_hours.cut_short(own.hours_on(today), leaving))
+  if hours == own.hours_on(today) {
+    fail calls.invalid("You've already finished by then.", field: "leaving")
+  }
+
+  if hours.is_empty() {
+    fail calls.invalid("You haven't started by then. Add time off instead.", field: "leaving")
+  }
+
+  kept = if reason.is_blank() { access.own_reason(db, user, today) else "" } else { reason }
+  put(edit db, tx, Exception { date: today, hours, reason: kept })
+}
+
+fn check_new(db: State, user: User, now: Moment, exception: Exception) {
+  own = access.own_calendar(db, user)
+  (first, last) = (exception.date, exception.last_date())
+  if first < own.today(now) { fail calls.invalid("That date has already passed.") }
+  if last < first {
+    fail calls.invalid("The last day can't come before the first.")
+  }
+
+  if last > shift(own.today(now), max_days_ahead) {
+    fail calls.invalid("Choose dates within the next year.")
+  }
+
+  if last > first and not exception.hours.is_empty() {
+    fail calls.invalid("Only time off can cover several days. Remove the hours or the last day.")
+  }
+
+  if exception.dates().first_where(date => own.exceptions.has(date)) is some(taken) {
+    shown = zone.format("%B %-d", taken.start_of_day())
+    fail calls.invalid("You already have an exception on {shown}. Change or remove that one.")
+  }
+}
+
+fn put(edit db: State, tx: Tx, exception: Exception) {
+  for date in exception.dates() {
+    db.exceptions.put((tx.user_id, date), DatedHours { hours: exception.hours })
+
+    // A blank reason is saved too, since a private row's key isn't hidden.
+    db.reasons.put((tx.user_id, date), Private(tx.user_id, exception.reason))
+  }
+}
+
+fn clear(edit db: State, tx: Tx, dates: [Date]) {
+  for date in dates {
+    db.exceptions.remove((tx.user_id, date))
+    db.reasons.remove((tx.user_id, date))
+  }
+}
+
+// No screen looks this far back, and a private reason shouldn't be kept for ever.
+pub fn forget_old(edit db: State, tx: Tx) {
+  oldest_kept = shift(time.date(tx.now), -days_kept)
+  dates = db.exceptions.all().under(tx.user_id).keys().map(key => key.1)
+  clear(edit db, tx, dates.filter(date => date < oldest_kept))
+}

@@ -1,0 +1,138 @@
+// A scene starts on Monday 2027-03-01, just after 09:00 UTC.
+import tasks
+import server/saved_state
+import server/scenarios { TestClient, kill, start, wait }
+import ../share/day_hours { clock, stretches }
+import ./account { joined }
+import ./calendar { day }
+import ./hours { teammate }
+import ./main { play }
+
+with scenarios
+
+pub fn time_off(date: Str, until: Str? = none, reason: Reason = "") -> Exception {
+  Exception { date: day(date), until: until.map(last => day(last)), hours: [], reason }
+}
+
+pub fn other_hours(date: Str, hours: Str, reason: Reason = "") -> Exception {
+  Exception { date: day(date), hours: stretches(hours), reason }
+}
+
+fn listed(person: TestClient) -> List<Exception> {
+  person.send(Server.exceptions.upcoming())?.exceptions else never
+}
+
+test "days off in a row are listed as one, unless their reasons differ" {
+  play(() => {
+    (ann, _) = teammate("ann", "UTC")
+    apart = [
+      time_off("2027-03-05", reason: "Moving"),
+      time_off("2027-03-07", reason: "Moving"),
+      other_hours("2027-03-08", "10:00-12:00", "Moving"),
+    ]
+    for exception in apart { ann.send(Server.exceptions.add(exception)) }
+    ann.send(Server.exceptions.add(time_off("2027-03-03", "2027-03-04")))
+    ann.send(Server.exceptions.add(time_off("2027-03-02")))
+    expect listed(ann)[0] == time_off("2027-03-02", "2027-03-04")
+
+    ann.send(Server.exceptions.remove(Seen.of(listed(ann)[0])))
+    expect listed(ann) == apart
+  })
+}
+
+test "an exception that makes no sense is refused, in plain words" {
+  play(() => {
+    (ann, _) = teammate("ann", "UTC")
+    ann.send(Server.exceptions.add(time_off("2027-03-10")))
+    week_of_mornings = Exception {
+      ..other_hours("2027-03-02", "09:00-12:00"),
+      until: day("2027-03-08"),
+    }
+
+    for (exception, why) in [
+      (time_off("2027-02-28"), "That date has already passed."),
+      (time_off("2027-03-04", "2027-03-03"), "The last day can't come before the first."),
+      (time_off("2027-04-01", "9999-12-31"), "Choose dates within the next year."),
+      (week_of_mornings, "Only time off can cover several days."),
+      (time_off("2027-03-08", "2027-03-12"), "You already have an exception on March 10."),
+    ] {
+      expect ann.send(Server.exceptions.add(exception)) fails e and e.message.starts_with(why)
+    }
+
+    expect listed(ann) == [time_off("2027-03-10")]
+    expect joined("bo").send(Server.exceptions.add(time_off("2027-03-10"))) fails e
+      and e.message == "Post your weekly hours first."
+  })
+}
+
+test "today is on the person's own clock, and last night's screen can't change it" {
+  play(() => {
+    (ann, _) = teammate("ann", "Pacific/Honolulu")  // It's still Sunday there, at 23:00.
+    sunday = other_hours("2027-02-28", "20:00-00:00")
+    ann.send(Server.exceptions.add(sunday))
+    wait(1h)
+    expect listed(ann).is_empty()
+    expect ann.send(Server.exceptions.remove(Seen.of(sunday))) fails e and e.kind is :not_found
+    expect ann.send(Server.exceptions.leave_early(sunday.date, clock("21:00"), "")) fails e
+      and e.message.starts_with("A new day has begun.")
+  })
+}
+
+test "leaving early shortens today's exception and keeps its reason, but never adds hours" {
+  play(() => {
+    ((ann, _), today) = (teammate("ann", "UTC"), day("2027-03-01"))
+    ann.send(Server.exceptions.add(other_hours("2027-03-01", "11:00-16:00", "Dentist")))
+    ann.send(Server.exceptions.leave_early(today, clock("14:00"), ""))
+    expect ann.send(Server.exceptions.leave_early(today, clock("15:00"), "")) fails e
+      and e.message == "You've already finished by then."
+    expect ann.send(Server.exceptions.leave_early(today, clock("03:00"), "")) fails e
+      and e.message.starts_with("You haven't started by then.")
+    expect listed(ann) == [other_hours("2027-03-01", "11:00-14:00", "Dentist")]
+  })
+}
+
+test "a change frees the old dates, and a screen from before it is refused" {
+  play(() => {
+    (ann, _) = teammate("ann", "UTC")
+    (long, short) = (time_off("2027-03-02", "2027-03-05"), time_off("2027-03-02"))
+    ann.send(Server.exceptions.add(long))
+    _ = ann.send(Server.exceptions.change(long.date, Edit.of(long, short)))
+
+    stale = Server.exceptions.change(long.date, Edit.of(long, time_off("2027-03-09")))
+    expect ann.send(stale) fails e and e.code == "changed_elsewhere"
+    expect ann.send(Server.exceptions.remove(Seen.of(long))) fails e
+      and e.code == "changed_elsewhere"
+    expect listed(ann) == [short]
+  })
+}
+
+test "of three devices that add to one date at once, only one succeeds" {
+  play(() => {
+    (ann, _) = teammate("ann", "UTC")
+    tries = ["09:00-10:00", "11:00-12:00", ""].map(hours => other_hours("2027-03-02", hours))
+    replies = tasks.map_index(3, i => ann.post_call(Server.exceptions.add(tries[i])))
+    expect replies.count(reply => reply.status() == 200) == 1
+    expect listed(ann) == [tries[replies.find_where(reply => reply.status() == 200) else never]]
+  })
+}
+
+test "an exception is saved whole and once, even if the server crashes or its disk fails" {
+  play(() => {
+    ((ann, _), trip) = (teammate("ann", "UTC"), time_off("2027-03-02", "2027-03-05", "Wedding"))
+    same_call = ann.with_header("idempotency-key", "trip")
+    _ = simulate(() => same_call.post_call(Server.exceptions.add(trip)))
+    same_call.send(Server.exceptions.add(trip))
+    kill()
+    start([])
+    expect listed(ann) == [trip]
+  })
+}
+
+test "exceptions that are over a week old are forgotten, with their reasons" {
+  var db = State {}
+  tx = saved_state.fake_tx("ann", day("2027-03-10").start_of_day())
+  put(edit db, tx, time_off("2027-03-01", "2027-03-04", "Flu"))
+  forget_old(edit db, tx)
+  expect db.exceptions.all().keys().map(key => key.1) == [day("2027-03-03"), day("2027-03-04")]
+  expect db.reasons.all().keys() == db.exceptions.all().keys()
+}
