@@ -1,5 +1,6 @@
 // A scene starts on Monday 2027-03-01, just after 09:00 UTC.
 import tasks
+import test_tabs { css }
 import server/saved_state
 import server/scenarios { TestClient, kill, start, wait }
 import ../share/day_hours { clock, stretches }
@@ -135,4 +136,48 @@ test "exceptions that are over a week old are forgotten, with their reasons" {
   forget_old(edit db, tx)
   expect db.exceptions.all().keys().map(key => key.1) == [day("2027-03-03"), day("2027-03-04")]
   expect db.reasons.all().keys() == db.exceptions.all().keys()
+}
+
+// ## Through the page
+
+test "someone leaves early, which is saved once whatever the network does" with test_tabs {
+  play(() => {
+    tab = teammate("ann", "UTC").0.open_tab("/")
+    tab.click("Leave early today")
+    tab.type("I'm leaving at", "15:30")
+    tab.type("Private reason", "School play")
+    tab.set_network(each(:ok, :lost_reply(1), :repeat(5s)))
+    tab.click("Save exception")
+    wait(45s)
+    expect tab.texts(css(".exceptions :is(strong, small)"))
+      == ["Mon, Mar 1", "9:00 AM – 3:30 PM", "School play"]
+    expect tab.count(css("dialog")) == 0
+  })
+}
+
+test "someone adds time off and a late start, changes one and removes the other" with test_tabs {
+  play(() => {
+    tab = teammate("ann", "UTC").0.open_tab("/")
+    expect tab.is_visible("Nothing is coming up, so your usual week applies.")
+    tab.click("Time off")
+    tab.type("Date", "2027-03-04")
+    tab.type("Last day off (optional)", "2027-03-08")
+    tab.click("Save exception")
+    tab.click("Different hours")
+    tab.type("Date", "2027-03-05")
+    tab.type("Exception start 1", "11:00")
+    tab.click("Save exception")
+    expect tab.is_visible("You already have an exception on March 5. Change or remove that one.")
+    tab.type("Date", "2027-03-02")
+    tab.click("Save exception")
+    expect tab.texts(css(".exceptions :is(strong, small)"))
+      == ["Tue, Mar 2", "11:00 AM – 5:00 PM", "Thu, Mar 4 to Mon, Mar 8", "Not working"]
+
+    tab.click("Change Tue, Mar 2")
+    tab.type("Date", "2027-03-03")
+    tab.click("Save exception")
+    tab.click("Remove Thu, Mar 4 to Mon, Mar 8")
+    tab.click("Remove")
+    expect tab.texts(css(".exceptions :is(strong, small)")) == ["Wed, Mar 3", "11:00 AM – 5:00 PM"]
+  })
 }

@@ -1,3 +1,16 @@
 // How times, hours and places are written on every screen.
+import locale
+import time { Date }
+import ../../share/day_hours { Stretch }
 
 pub fn zone_label(zone_name: Str) -> Text { zone_name.replace("_", " ") }
+
+pub fn day(date: Date) -> Text {
+  "{locale.date(date, :short_weekday)}, {locale.date(date, :month_and_day)}"
+}
+
+pub fn hours(stretches: [Stretch]) -> Text {
+  if stretches.is_empty() { return "Not working" }
+  ordered = day_hours.in_order(stretches)
+  ordered.map(it => "{locale.time(it.start)} – {locale.time(it.end)}").join(", ")
+}

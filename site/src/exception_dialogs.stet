@@ -1,0 +1,105 @@
+// The dialogs in which people check in their exceptions.
+import editing { Draft }
+import icons { Icon }
+import time { Date }
+import widgets/dialog
+import ../../src/exceptions { Exception, Upcoming }
+import ./layout { Field }
+import ./stretch_fields { StretchFields }
+import ./words
+
+pub view NewExceptionDialog(suggested: Exception, on.close) {
+  var draft = Draft<Exception>.blank().preset((edit new) => new.set(suggested))
+
+  <dialog.Dialog aria-label="Add an exception" on.close={on.close()}>
+    <form
+      edits={edit @draft}
+      key={suggested.hours.size}
+      on.submit={
+        await Server.exceptions.add(form)
+        await on.close()
+      }
+    >
+      <h2>"Add an exception"</h2>
+      <ExceptionFields exception={edit @draft}/>
+      <Buttons on.cancel={on.close()}/>
+    </form>
+  </dialog.Dialog>
+}
+
+pub view ChangeExceptionDialog(saved: Exception, on.close) {
+  var draft = Draft.of(saved)
+
+  <dialog.Dialog aria-label="Change this exception" on.close={on.close()}>
+    <form
+      edits={edit @draft}
+      key={saved.date}
+      on.submit={
+        await Server.exceptions.change(saved.date, form)
+        await on.close()
+      }
+    >
+      <h2>"Change this exception"</h2>
+      <ExceptionFields exception={edit @draft}/>
+      <Buttons on.cancel={on.close()}/>
+    </form>
+  </dialog.Dialog>
+}
+
+pub view LeaveEarlyButton(upcoming: Upcoming) {
+  // The server refuses this date if the dialog is left open overnight.
+  var opened_on: Date? = none
+
+  if not upcoming.hours_today.is_empty() {
+    <button on.click={@opened_on = upcoming.today}>
+      <Icon name={icons.door_open}/>"Leave early today"
+    </button>
+  }
+  if @opened_on is some(today) {
+    <dialog.Dialog aria-label="Leaving early" on.close={@opened_on = none}>
+      <form
+        on.submit={
+          await Server.exceptions.leave_early(today, form)
+          @opened_on = none
+        }
+      >
+        <hgroup>
+          <h2>"Leaving early"</h2>
+          <p>"Your hours today: {words.hours(upcoming.hours_today)}"</p>
+        </hgroup>
+        <Field label="I'm leaving at" name="leaving" type="time" required autofocus/>
+        <ReasonField name="reason"/>
+        <Buttons on.cancel={@opened_on = none}/>
+      </form>
+    </dialog.Dialog>
+  }
+}
+
+view ExceptionFields(edit exception: Draft<Exception>) {
+  <Field label="Date" type="date" value={edit @exception.date} required/>
+  if @exception.hours.is_empty() or @exception.until.is_on() {
+    <Field label="Last day off (optional)" type="date" value={edit @exception.until}/>
+  }
+  <fieldset>
+    <legend>"Hours that day"</legend>
+    <StretchFields hours={edit @exception.hours} day="Exception"/>
+  </fieldset>
+  <ReasonField value={edit @exception.reason}/>
+}
+
+view ReasonField(...input) {
+  <div>
+    <label>
+      "Private reason (optional)"
+      <input aria-label="Private reason" autocomplete="off" data-never-store="" .../>
+      <small>"Only you see this. Colleagues and leads see just the hours."</small>
+    </label>
+  </div>
+}
+
+view Buttons(on.cancel) {
+  <footer>
+    <button type="button" on.click={on.cancel()}>"Cancel"</button>
+    <button class="primary">"Save exception"</button>
+  </footer>
+}
