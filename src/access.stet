@@ -2,7 +2,7 @@
 // test the user themselves.
 import calls
 import time { Date }
-import server/backend { User }
+import server/backend { Staff, User }
 import server/private_rows
 import ./calendar { Calendar }
 import ./state { Reason, Schedule, State }
@@ -30,4 +30,12 @@ pub fn own_reason(db: State, user: User, date: Date) -> Reason? {
 
   stored = try db.reasons.get((user.id, date))
   copy (try stored.read(private_rows.read_as(user.id)))
+}
+
+// Someone who has been disabled has left the team, though their rows stay.
+fn is_on_team(db: State, id: Str) -> Bool { not db.departures.has(id) }
+
+// Everyone on the team, by id. A schedule says when it was confirmed, which is only for leads.
+pub fn team_schedules(db: State, _lead: Staff) -> Map<Text, Schedule?> {
+  Map.of(db.names.all().keys().filter(id => is_on_team(db, id)), id => (id, db.schedules.get(id)))
 }

@@ -16,6 +16,8 @@ pub type UserName = Text
 
 pub type Reason = Text where it.char_count() <= 200, "Keep the reason to 200 characters."
 
+pub type ReplyMinutes = Int where 5 <= it <= 1_440, "Choose from 5 to 1,440 minutes."
+
 // Someone's usual week, on the clock of the IANA time zone that's named.
 pub data Schedule { zone_name: Text, week: Week, confirmed_at: Moment }
 
@@ -23,9 +25,15 @@ pub data Schedule { zone_name: Text, week: Week, confirmed_at: Moment }
 pub data DatedHours { hours: DayHours }
 
 pub type State {
+  // How much of their working time anyone usually needs for a reply.
+  pub reply_minutes: ReplyMinutes = 60,
+
   // By user id. Show these to others, and not email addresses.
   pub names: store.Table<Text, UserName> = store.Table(),
   pub schedules: store.Table<Text, Schedule> = store.Table(),  // by user id
+
+  // When each disabled account was disabled. It's kept here since a plan can't read the accounts.
+  pub departures: store.Table<Text, Moment> = store.Table(),
 
   // Both are by user id and date. The reasons are kept apart, so that nothing which reads a
   // colleague's hours ever holds one.
@@ -57,13 +65,18 @@ pub State is saved_state.Stored {
   // nothing is saved. To add a rule, copy one of these, and test it in state.tests.
   fn rules(before: State, after: State, edit tx: saved_state.Tx) {
     // A new table won't compile until it's listed here. Give it a rule, or write `name: _`.
-    State { names, schedules, exceptions, reasons } = after
+    State { reply_minutes, names, schedules, departures, exceptions, reasons } = after
+
+    is_lead = tx.role >= Role.lead.rank()
+    is_same_time = reply_minutes == before.reply_minutes
+    kept_reply_time = tx.keeps_rule("only a lead sets the reply time", is_lead or is_same_time)
+    proved require kept_reply_time
 
     only_own_name = names.all_changes(before.names, (member_id, _, _) => member_id == tx.user_id)
-    tx.guard_rule(
-      "only a lead can set someone else's name",
-      only_own_name or tx.role >= Role.lead.rank(),
-    )
+    tx.guard_rule("only a lead can set someone else's name", only_own_name or is_lead)
+
+    is_same_team = departures.all_changes(before.departures, (_, _, _) => false)
+    tx.guard_rule("only a lead takes someone off the team", is_lead or is_same_team)
 
     only_own_week = schedules.all_changes(before.schedules, (id, _, _) => id == tx.user_id)
     kept_own_week = tx.keeps_rule("people change only their own weekly hours", only_own_week)

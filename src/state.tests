@@ -62,3 +62,13 @@ test "nobody takes, removes or gives away a reason" {
   expect not is_allowed("bo", :admin, db => db.reasons.remove(anns_monday()))
   expect not is_allowed(each("ann", "bo"), db => db.reasons.put(anns_monday(), for_bo))
 }
+
+test "only a lead sets the reply time" {
+  expect is_allowed("ann", each(Role.lead, Role.admin), db => db.reply_minutes = 30)
+  expect not is_allowed("ann", db => db.reply_minutes = 30)
+}
+
+test "only a lead takes someone off the team" {
+  expect is_allowed("bo", :lead, db => db.departures.put("ann", Moment.epoch()))
+  expect not is_allowed("bo", db => db.departures.put("ann", Moment.epoch()))
+}

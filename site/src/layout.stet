@@ -38,6 +38,9 @@ pub view Shell(children: view()) in Layout {
       <a class="brand" href="/"><Icon name={icons.messages_square}/>"Replies Before Friday"</a>
       <nav>
         if @is_lead {
+          <a href="/team" aria-current={if @section == "team" { "page" }}>
+            <Icon name={icons.clipboard_check}/>"Team"
+          </a>
           <a href="/people" aria-current={if @section == "people" { "page" }}>
             <Icon name={icons.users}/>"People"
           </a>

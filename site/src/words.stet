@@ -14,3 +14,15 @@ pub fn hours(stretches: [Stretch]) -> Text {
   ordered = day_hours.in_order(stretches)
   ordered.map(it => "{locale.time(it.start)} – {locale.time(it.end)}").join(", ")
 }
+
+// "America/New_York" gives "New York".
+pub fn city(zone_name: Str) -> Text { zone_label(zone_name.cut_last('/').1 else zone_name) }
+
+// A length of working time, which is never counted in days.
+pub fn work(minutes: Int) -> Text {
+  match (minutes / 60, minutes % 60) {
+    (0, rest) => "{rest} min"
+    (whole, 0) => "{whole} h"
+    (whole, rest) => "{whole} h {rest} min"
+  }
+}
