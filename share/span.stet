@@ -4,3 +4,6 @@
 pub type Minute = Int where -9_000_000_000 <= it <= 9_000_000_000
 
 pub data Span { start: Minute, end: Minute } where start < end
+
+// How far ahead the board and the plans look.
+pub const max_days_ahead = 30

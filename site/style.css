@@ -11,3 +11,6 @@
 .sign-in-again::backdrop { background: var(--background) }
 fieldset[name=code] { display: contents }
 .short-form { max-width: 30rem }
+
+.controls { display: flex; flex-wrap: wrap; gap: 0.75rem; align-items: end }
+.controls > label { flex: 1 1 9rem; max-width: 14rem }

@@ -1,9 +1,11 @@
 // Who may see and do what. Queries and mutations get their rows from these functions, and don't
 // test the user themselves.
 import calls
+import text_search
 import time { Date }
 import server/backend { Staff, User }
 import server/private_rows
+import ./account
 import ./calendar { Calendar }
 import ./state { Reason, Schedule, State }
 
@@ -38,4 +40,30 @@ fn is_on_team(db: State, id: Str) -> Bool { not db.departures.has(id) }
 // Everyone on the team, by id. A schedule says when it was confirmed, which is only for leads.
 pub fn team_schedules(db: State, _lead: Staff) -> Map<Text, Schedule?> {
   Map.of(db.names.all().keys().filter(id => is_on_team(db, id)), id => (id, db.schedules.get(id)))
+}
+
+// All that any member may know about another. It has no reasons, and no confirmation.
+pub data Teammate { id: Text, name: Text, zone_name: Text, calendar: Calendar }
+
+// Returns none for someone who has left, or hasn't posted their hours.
+pub fn find_teammate(db: State, id: Str) -> Teammate? {
+  if not is_on_team(db, id) { return none }
+  schedule = try db.schedules.get(id)
+  Teammate {
+    id,
+    name: account.name_of(db, id),
+    zone_name: schedule.zone_name,
+    calendar: calendar_of(db, id, schedule),
+  }
+}
+
+// Everyone else who is on the board, in order of their names.
+pub fn colleagues(db: State, user: User) -> List<Teammate> {
+  others = db.schedules.all().keys().filter(id => id != user.id)
+  others.filter_map(id => find_teammate(db, id)).sorted_by(it => text_search.fold(it.name))
+}
+
+pub fn colleague(db: State, user: User, id: Str) -> Teammate {
+  if id == user.id { fail calls.invalid("Choose someone other than yourself.") }
+  find_teammate(db, id) else fail calls.not_found("That person isn't on the board.")
 }

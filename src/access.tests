@@ -8,6 +8,7 @@ import ./exceptions { Exception, time_off }
 import ./hours { post_hours, saved_pattern, teammate }
 import ./main { play }
 import ./people { invited }
+import ./plans
 
 // This fails if a user can see or change what's another's, or use what's only for staff. It finds
 // each export by itself, so keep it when you replace the example. If the app is meant to share
@@ -17,6 +18,7 @@ test "each route keeps users apart" with scenarios {
   access_test.run(play, set_up_users, [
     :shared("/_calls/account/join"),
     :shared("/_calls/reset/*"),
+    :shared_reply("/_calls/plans/*"),
   ])
 }
 
@@ -39,7 +41,7 @@ test "only a lead can tell what a member's email address is" with scenarios {
 test "nobody else can tell an exception's reason, or whether it has one" with scenarios {
   set_time_limit(5m)
   two_worlds.run(play, worlds => {
-    ((ann, _), bo, admin) = (teammate("ann", "UTC"), joined("bo"), signed_in("admin"))
+    ((ann, ann_id), bo, admin) = (teammate("ann", "UTC"), joined("bo"), signed_in("admin"))
     _ = worlds.secretly_either(
       owner: ann,
       outsiders: [copy bo, copy admin, anonymous()],
@@ -47,8 +49,8 @@ test "nobody else can tell an exception's reason, or whether it has one" with sc
       () => ann.post_call(Server.exceptions.add(time_off("2027-03-01"))),
     )
 
-    fill_in(bo, "bo")
-    fill_in(admin, "admin")
+    fill_in(bo, "bo", ann_id)
+    fill_in(admin, "admin", ann_id)
   })
 }
 
@@ -63,9 +65,10 @@ const only_for_admins = """
 fn set_up_users(name: Str) -> Customer {
   (user, signed_out, admin) = (joined(name), joined("old-{name}"), signed_in("admin"))
   expect signed_out.post("/_calls/sign_out", "").status() == 204
-  ((clerk, _), (leaver, leaver_id)) =
+  ((clerk, clerk_id), (leaver, leaver_id)) =
     (invited("clerk-{name}", :lead), invited("left-{name}", :lead))
-  fill_in(user, name)
+  post_hours(clerk, "UTC")
+  fill_in(user, name, clerk_id)
   Customer {
     people: [user],
     staff: [copy admin, copy clerk],  // They may see every user's data.
@@ -76,7 +79,7 @@ fn set_up_users(name: Str) -> Customer {
 }
 
 // Sends a request that works to each export that the test can't make one up for.
-fn fill_in(user: TestClient, name: Str) {
+fn fill_in(user: TestClient, name: Str, colleague_id: Str) {
   post_hours(user, if name == access_test.names[0] { "Europe/Lisbon" } else { "Africa/Accra" })
   user.send(Server.hours.confirm(calls.Seen.of(saved_pattern(user) else never)))
 
@@ -87,4 +90,6 @@ fn fill_in(user: TestClient, name: Str) {
   user.send(Server.exceptions.add(trip))
   longer = calls.Edit.of(trip, Exception { ..trip, until: day("2027-03-10") })
   _ = user.send(Server.exceptions.change(trip.date, longer))
+
+  _ = user.send(Server.plans.with_colleague(colleague_id, day("2027-03-04"), clock("12:00")))
 }

@@ -16,7 +16,7 @@ pub data Exception { key date: Date, until: Date? = none, hours: DayHours, reaso
 
 pub data Upcoming { today: Date, hours_today: DayHours, exceptions: List<Exception> }
 
-const max_days_ahead = 366
+const max_days_of_notice = 366
 const days_kept = 7
 
 fn Exception.last_date(self) -> Date { @until else @date }
@@ -120,7 +120,7 @@ fn check_new(db: State, user: User, now: Moment, exception: Exception) {
     fail calls.invalid("The last day can't come before the first.")
   }
 
-  if last > shift(own.today(now), max_days_ahead) {
+  if last > shift(own.today(now), max_days_of_notice) {
     fail calls.invalid("Choose dates within the next year.")
   }
 

@@ -7,6 +7,7 @@ import ./exceptions
 import ./hours
 import ./lead
 import ./people
+import ./plans
 import ./reset
 import ./state { database }
 
@@ -24,6 +25,7 @@ pub fn add(edit router: backend.Router) {
   hours.add_routes(edit router)
   lead.add_routes(edit router)
   people.add_routes(edit router)
+  plans.add_routes(edit router)
   reset.add_routes(edit router)
   backend.add_sign_out(edit router, database)
   router.background(() => account_mail.send_codes(database))

@@ -7,6 +7,7 @@ import ./account_screen
 import ./hours_screen
 import ./lead_screen
 import ./people_screen
+import ./plan_screen
 import ./reset_screens
 import ./sign_in { SignInForm }
 

@@ -1,6 +1,7 @@
 // How times, hours and places are written on every screen.
 import locale
 import time { Date }
+import zone { LocalTime }
 import ../../share/day_hours { Stretch }
 
 pub fn zone_label(zone_name: Str) -> Text { zone_name.replace("_", " ") }
@@ -25,4 +26,18 @@ pub fn work(minutes: Int) -> Text {
     (whole, 0) => "{whole} h"
     (whole, rest) => "{whole} h {rest} min"
   }
+}
+
+// Names the weekday if that's clear, and otherwise the date as well.
+pub fn moment(local: LocalTime, today: Date) -> Text {
+  name = match time.days_between(today, local.date) {
+    0..=6 => locale.date(local.date, :short_weekday)
+    else => "{day(local.date)},"
+  }
+
+  "{name} {locale.time(local.time)}"
+}
+
+pub fn time_left(minutes: Int) -> Text {
+  if minutes <= 0 { "right now" } else { "in {locale.duration(1m * minutes)}" }
 }

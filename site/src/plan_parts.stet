@@ -1,0 +1,92 @@
+// A plan in figures and words.
+import extra/data_table
+import ../../src/plans { Plan, Stamp }
+import ./words
+
+pub view Summary(plan: Plan) {
+  live today = plan.now.mine.date
+
+  <dl class="stats">
+    <div>
+      <dt>"Exchanges that still fit"</dt>
+      <dd class.danger={plan.rounds.is_empty()}>"{plan.rounds.size}"</dd>
+      <dd>"at {words.work(plan.reply_minutes)} of work for each reply"</dd>
+    </div>
+    <MomentStat label="Latest moment to ask" stamp={plan.last_calls.first()} now={plan.now}/>
+    <MomentStat label="Earliest answer" stamp={plan.rounds.first()?.answered} now={plan.now}/>
+  </dl>
+  if plan.rounds.is_empty() {
+    <p class="alert danger">
+      if plan.after_hours_call is some(latest) {
+        "To hear back in time, you'd have to ask outside your hours, by {words.moment(latest, @today)}."
+      } else {
+        "{plan.colleague.name} has too little working time left to answer before this deadline."
+      }
+    </p>
+  }
+  if plan.leaves_first is some(leaving) {
+    <p class="alert warning">
+      <span>
+        "You stop work {words.moment(leaving, @today)}, so an answer may come after you've gone. "
+        <a href="/plan/{plan.colleague.id}?date={leaving.date}&clock={leaving.time}">
+          "Plan for then instead"
+        </a>
+      </span>
+    </p>
+  }
+}
+
+view MomentStat(label: Str, stamp: Stamp?, now: Stamp) {
+  <div>
+    <dt>{label}</dt>
+    if stamp is some(coming) {
+      <dd>{words.moment(coming.mine, now.mine.date)}</dd>
+      <dd>{words.time_left(coming.minute - now.minute)}</dd>
+    } else {
+      <dd class="muted">"None in time"</dd>
+    }
+  </div>
+}
+
+pub view RoundTable(plan: Plan) {
+  live columns = [
+    data_table.column("number", "Exchange", sortable: false, width: 96),
+    data_table.column("question", "You ask", sortable: false, has_data: false),
+    data_table.column("answer", "They answer", sortable: false, has_data: false),
+  ]
+  live table = data_table.table(plan.rounds, round => "{round.number}", @columns)
+
+  <data_table.Table table={@table} label="Exchanges" cards={false}>
+    view cell(round, field) {
+      match field {
+        "question" => <BothClocks stamp={round.asked} now={plan.now}/>
+        "answer" => <BothClocks stamp={round.answered} now={plan.now}/>
+        else => "{round.number}"
+      }
+    }
+  </data_table.Table>
+  if @table.page_count > 1 { <data_table.Footer table={@table}/> }
+}
+
+view BothClocks(stamp: Stamp, now: Stamp) {
+  <div>{words.moment(stamp.mine, now.mine.date)}</div>
+  <small class="muted">"{words.moment(stamp.theirs, now.theirs.date)} for them"</small>
+}
+
+pub view LastCalls(plan: Plan) {
+  live today = plan.now.mine.date
+
+  <ul class="list last-calls">
+    for i, latest in plan.last_calls key i {
+      <li>
+        <div>"For {(i + 1).with_noun("answer", "answers")}, ask by"</div>
+        <strong>{words.moment(latest.mine, @today)}</strong>
+      </li>
+    }
+  </ul>
+  if plan.after_hours_call is some(latest) {
+    <p class="muted">
+      "Outside your hours, one question could wait until {words.moment(latest, @today)}."
+    </p>
+  }
+}

@@ -1,0 +1,98 @@
+// What still fits between the user and one colleague before a deadline.
+import fields
+import time { Date, TimeOfDay }
+import zone { LocalTime }
+import server/backend { Now, User }
+import ../share/span { Minute }
+import ./access
+import ./calendar { Calendar, minute_of }
+import ./chain { Pair }
+import ./deadline { Deadline }
+import ./state { State }
+
+pub data Colleague { key id: Text, name: Text, zone_name: Text }
+
+// One moment, on both people's clocks.
+pub data Stamp { minute: Minute, mine: LocalTime, theirs: LocalTime }
+
+pub data Round { key number: Int, asked: Stamp, answered: Stamp }
+
+pub Round is fields.Fields
+
+pub data Plan {
+  colleague: Colleague,
+  reply_minutes: Int,
+  now: Stamp,
+  due: Deadline,
+  rounds: List<Round> = [],
+
+  // The latest moments to ask for one answer, for two, and so on.
+  last_calls: List<Stamp> = [],
+
+  // A later moment that would do for one answer, if they don't mind asking outside their hours.
+  after_hours_call: LocalTime? = none,
+
+  // When they stop work, if an answer that's in time could come after they've gone.
+  leaves_first: LocalTime? = none,
+}
+
+const max_last_calls = 5
+
+fn Colleague.new(person: access.Teammate) -> Colleague {
+  Colleague { id: person.id, name: person.name, zone_name: person.zone_name }
+}
+
+fn Stamp.new(own: Calendar, other: Calendar, minute: Minute) -> Stamp {
+  Stamp { minute, mine: own.local(minute), theirs: other.local(minute) }
+}
+
+export query colleagues(user: User, db: State) -> List<Colleague> {
+  access.colleagues(db, user).map(person => Colleague(person))
+}
+
+export query with_colleague(
+  user: User,
+  db: State,
+  now: Now,
+  id: Text,
+  date: Date?,
+  clock: TimeOfDay?,
+) -> Plan {
+  (own, colleague) = (access.own_calendar(db, user), access.colleague(db, user, id))
+  (other, start) = (colleague.calendar, minute_of(now))
+  due = deadline.choose(own, start, date, clock)
+  var plan = Plan {
+    colleague: Colleague(colleague),
+    reply_minutes: db.reply_minutes,
+    now: Stamp(own, other, start),
+    due,
+  }
+
+  pair = due.pair(own, other, start, db.reply_minutes) else return plan
+  for i, exchange in pair.fastest(start, due.minute) {
+    (asked, answered) = (Stamp(own, other, exchange.asked), Stamp(own, other, exchange.answered))
+    plan.rounds.push(Round { number: i + 1, asked, answered })
+  }
+
+  for count in 1..=min(plan.rounds.size, max_last_calls) {
+    latest = pair.last_call(due.minute, count) else panic("the fastest chain has that many")
+    plan.last_calls.push(Stamp(own, other, latest))
+  }
+
+  plan.after_hours_call = after_hours_call(pair, start, due.minute).map(it => own.local(it))
+  plan.leaves_first = leaves_first(pair, start, due.minute).map(it => own.local(it))
+  plan
+}
+
+fn after_hours_call(pair: Pair, now: Minute, due: Minute) -> Minute? {
+  latest = try pair.colleague.latest_start(due, pair.reply_minutes)
+  if latest >= now and not pair.asker.is_at_work(latest) { latest } else { none }
+}
+
+// No answer comes later than the one to a question that's sent at the last call.
+fn leaves_first(pair: Pair, now: Minute, due: Minute) -> Minute? {
+  latest = try pair.last_call(due, 1)
+  answered = try pair.colleague.finish(latest, pair.reply_minutes)
+  leaving = try pair.asker.last_at_work(due)
+  if latest >= now and leaving < answered { leaving } else { none }
+}

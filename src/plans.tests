@@ -1,0 +1,120 @@
+// A scene starts on Monday 2027-03-01, at 09:00 UTC. Ann works from 09:00 to 17:00 in London, which
+// is on UTC. Bo works the same hours in Los Angeles, which is from 17:00 to 01:00 on Ann's clock.
+import calls
+import test_tabs { BrowserTab, css }
+import server/scenarios { TestClient, anonymous, becomes_true, wait }
+import ../share/day_hours { clock }
+import ./account { joined, signed_in }
+import ./calendar { day }
+import ./exceptions { other_hours, time_off }
+import ./hours { teammate }
+import ./lead
+import ./main { play }
+import ./people { invited }
+
+with scenarios
+
+// Returns Ann, Bo and Bo's id.
+pub fn ann_and_bo() -> (TestClient, TestClient, Text) {
+  (bo, bo_id) = teammate("bo", "America/Los_Angeles")
+  (teammate("ann", "Europe/London").0, bo, bo_id)
+}
+
+fn figures(tab: BrowserTab) -> List<Text> { tab.texts(css(".stats dt + dd")) }
+
+test "two people who never overlap fit one exchange a day" with test_tabs {
+  play(() => {
+    (ann, _, bo_id) = ann_and_bo()
+    tab = ann.open_tab("/plan/{bo_id}")
+    expect tab.value("Deadline") == "2027-03-05" and tab.value("At, on your clock") == "17:00"
+    expect tab.is_visible("It's Mon 1:00 AM in Los Angeles.")
+    expect figures(tab) == ["4", "Thu 5:00 PM", "Mon 6:00 PM"]
+    expect tab.texts(css(".stats dd + dd"))
+      == ["at 1 h of work for each reply", "in 3d 8h", "in 9h"]
+    expect tab.texts(css("tbody div:has(+ small)")) == [
+      "Mon 9:00 AM", "Mon 6:00 PM", "Tue 10:00 AM", "Tue 6:00 PM",
+      "Wed 10:00 AM", "Wed 6:00 PM", "Thu 10:00 AM", "Thu 6:00 PM",
+    ]
+    expect tab.texts(css("tbody small"))[..2] == ["Mon 1:00 AM for them", "Mon 10:00 AM for them"]
+    expect tab.texts(css(".last-calls strong"))
+      == ["Thu 5:00 PM", "Wed 5:00 PM", "Tue 5:00 PM", "Mon 5:00 PM"]
+    expect tab.is_visible("Outside your hours, one question could wait until Fri 12:00 AM.")
+    expect tab.count(css(".alert")) == 0
+  })
+}
+
+test "an open plan follows an exception, the reply time and the clock" with test_tabs {
+  play(() => {
+    (ann, bo, bo_id) = ann_and_bo()
+    tab = ann.open_tab("/plan/{bo_id}")
+    bo.send(Server.exceptions.add(time_off("2027-03-04", reason: "Interview")))
+    expect becomes_true(5s, () => figures(tab) == ["3", "Wed 5:00 PM", "Mon 6:00 PM"])
+
+    // Bo needs all of Monday and an hour of Tuesday. Ann's follow-up then takes her until Thursday.
+    _ = signed_in("admin").send(Server.lead.set_reply_minutes(calls.Edit.of(60, 540)))
+    expect becomes_true(5s, () => figures(tab) == ["1", "Tue 5:00 PM", "Tue 6:00 PM"])
+    expect tab.is_visible("in 1d 8h")
+    expect becomes_true(70s, () => tab.is_visible("in 1d 7h"))
+  })
+}
+
+test "a plan says why nothing fits" with test_tabs {
+  play(() => {
+    (ann, _, bo_id) = ann_and_bo()
+    wait(9h)
+    tab = ann.open_tab("/plan/{bo_id}?clock=18:30")
+    for (date, why) in [
+      ("2027-03-01", "bo has too little working time left to answer before this deadline."),
+      ("0001-01-01", "That deadline has already passed. Choose a later one."),
+      ("2027-04-01", "Choose a deadline within 30 days."),
+      ("9999-12-31", "Choose a deadline within 30 days."),
+    ] {
+      tab.type("Deadline", date)
+      tab.press("enter")
+      expect tab.texts(css(".alert")) == [why]
+    }
+
+    tab.visit("/plan/{bo_id}?date=2027-03-02&clock=08:00")
+    expect figures(tab) == ["0", "None in time", "None in time"]
+    expect tab.texts(css(".alert"))
+      == ["To hear back in time, you'd have to ask outside your hours, by Tue 12:00 AM."]
+  })
+}
+
+test "someone who would have gone home is offered an earlier deadline" with test_tabs {
+  play(() => {
+    ((ann, _, bo_id), _) = (ann_and_bo(), teammate("cy", "America/New_York"))
+    ann.send(Server.exceptions.add(other_hours("2027-03-05", "09:00-13:00")))
+    tab = ann.open_tab("/plan/{bo_id}")
+    tab.type("Colleague", "cy")
+    expect figures(tab)[1] == "Fri 1:00 PM"
+    tab.click("Plan for then instead")
+    expect figures(tab)[1] == "Thu 5:00 PM" and tab.count(css(".alert")) == 0
+  })
+}
+
+test "after Friday's deadline the next Friday is suggested, and a clock change is followed" {
+  play(() => {
+    (ann, _, bo_id) = ann_and_bo()
+    wait(11 * 24h + 8h + 1m)  // It's Friday at 17:01, and Bo's clocks go forward on Sunday.
+    plan = ann.send(Server.plans.with_colleague(bo_id, none, none))
+    expect plan.due.local == LocalTime { date: day("2027-03-19"), time: clock("17:00") }
+    expect plan.rounds.map(round => round.answered.mine.time) == List.filled(5, clock("17:00"))
+  })
+}
+
+test "there's no plan for a visitor, with yourself, or with someone who isn't on the board" {
+  play(() => {
+    ((ann, bo, bo_id), admin, (cy, cy_id)) = (ann_and_bo(), signed_in("admin"), invited("cy"))
+    with_bo = Server.plans.with_colleague(bo_id, none, none)
+    expect anonymous().send(with_bo) fails e and e.kind is :signed_out
+    expect bo.send(with_bo) fails e and e.message == "Choose someone other than yourself."
+    expect cy.send(with_bo) fails e and e.message == "Post your weekly hours first."
+    expect ann.send(Server.plans.with_colleague(cy_id, none, none)) fails e and e.kind is :not_found
+
+    admin.send(Server.people.set_disabled(bo_id, true))
+    expect ann.send(with_bo) fails e and e.message == "That person isn't on the board."
+    admin.send(Server.people.set_disabled(bo_id, false))
+    expect ann.send(with_bo).rounds.size == 4
+  })
+}
