@@ -7,3 +7,12 @@ pub data Span { start: Minute, end: Minute } where start < end
 
 // How far ahead the board and the plans look.
 pub const max_days_ahead = 30
+
+// The part of this span that's between two moments, if there is any.
+pub fn Span.between(self, first: Minute, last: Minute) -> Span? {
+  (start, end) = (max(@start, first), min(@end, last))
+  if start < end { Span { start, end } } else { none }
+}
+
+pub fn Span.has(self, minute: Minute) -> Bool { @start <= minute < @end }
+pub fn Span.minutes(self) -> Int { @end - @start }

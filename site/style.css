@@ -12,5 +12,21 @@
 fieldset[name=code] { display: contents }
 .short-form { max-width: 30rem }
 
-.controls { display: flex; flex-wrap: wrap; gap: 0.75rem; align-items: end }
+.controls { display: flex; flex-wrap: wrap; gap: 0.75rem; align-items: end; padding-bottom: 0.75rem }
 .controls > label { flex: 1 1 9rem; max-width: 14rem }
+
+/* In every drawing, the viewer is indigo and a colleague is teal. */
+:root {
+  --mine: light-dark(#4f46b8, #a9a3f7);
+  --theirs: light-dark(#0b7a75, #4fd1c5);
+  --last-call: light-dark(#b45309, #fbbf24);
+  --deadline: light-dark(#c81e3a, #fb7185);
+  --hatching: light-dark(#f0c987, #6b5220);
+  --track: color-mix(in srgb, var(--foreground) 5%, var(--background));
+}
+
+.legend { display: flex; flex-wrap: wrap; gap: 0.375rem 1.25rem; padding: 0; font-size: 0.8125rem; color: var(--muted-foreground) }
+
+@media (max-width: 40rem) {
+  .stats dt + dd { font-size: 1.375rem }
+}

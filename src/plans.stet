@@ -9,6 +9,7 @@ import ./calendar { Calendar, minute_of }
 import ./chain { Pair }
 import ./deadline { Deadline }
 import ./state { State }
+import ./timeline { Day, Lane, Tick }
 
 pub data Colleague { key id: Text, name: Text, zone_name: Text }
 
@@ -19,12 +20,15 @@ pub data Round { key number: Int, asked: Stamp, answered: Stamp }
 
 pub Round is fields.Fields
 
+pub data PlanDay { day: Day, their_ticks: List<Tick>, mine: Lane, theirs: Lane }
+
 pub data Plan {
   colleague: Colleague,
   reply_minutes: Int,
   now: Stamp,
   due: Deadline,
   rounds: List<Round> = [],
+  days: List<PlanDay> = [],
 
   // The latest moments to ask for one answer, for two, and so on.
   last_calls: List<Stamp> = [],
@@ -81,7 +85,18 @@ export query with_colleague(
 
   plan.after_hours_call = after_hours_call(pair, start, due.minute).map(it => own.local(it))
   plan.leaves_first = leaves_first(pair, start, due.minute).map(it => own.local(it))
+  plan.days = plan.now.mine.date.through(due.local.date).filter_map(it => plan_day(own, other, it))
   plan
+}
+
+fn plan_day(own: Calendar, other: Calendar, date: Date) -> PlanDay? {
+  shown = try timeline.day_of(own, date)
+  PlanDay {
+    day: shown,
+    their_ticks: shown.ticks.map(tick => timeline.tick_at(other, tick.minute)),
+    mine: timeline.lane_of(own, own, shown.span),
+    theirs: timeline.lane_of(own, other, shown.span),
+  }
 }
 
 fn after_hours_call(pair: Pair, now: Minute, due: Minute) -> Minute? {

@@ -118,3 +118,45 @@ test "there's no plan for a visitor, with yourself, or with someone who isn't on
     expect ann.send(with_bo).rounds.size == 4
   })
 }
+
+// Where the one piece that matches is drawn.
+pub fn place(tab: BrowserTab, selector: Str) -> Text {
+  tab.attribute(css(selector), "style") else "nowhere"
+}
+
+test "the drawing puts each reply inside its writer's hours, even across midnight" with test_tabs {
+  play(() => {
+    (ann, bo, bo_id) = ann_and_bo()
+    _ = signed_in("admin").send(Server.lead.set_reply_minutes(calls.Edit.of(60, 360)))
+
+    // On Ann's clock, Bo now works from Monday at 21:00 until 06:00.
+    bo.send(Server.exceptions.add(other_hours("2027-03-01", "13:00-22:00")))
+    tab = ann.open_tab("/plan/{bo_id}?date=2027-03-03&clock=12:00")
+    expect tab.texts(css(".chain .date strong")) == ["Mon", "Tue", "Wed"]
+    expect tab.texts(css(".chain .replying")) == ["A1", "Q2", "A1", "A2"]
+    for (date, piece, style) in [
+      ("01", ".now", "left: 37.5%;"),
+      ("01", ".question", "left: 37.5%;"),
+      ("01", ".mine .work", "left: 37.5%; width: 33.33%;"),
+      ("01", ".waiting", "left: 37.5%; width: 62.5%;"),
+      ("01", ".track:not(.mine) .replying", "left: 87.5%; width: 12.5%;"),
+      ("02", ".exception", "left: 0%; width: 33.33%;"),
+      ("02", ".mine .waiting", "left: 12.5%; width: 50%;"),
+      ("02", ".mine .replying", "left: 37.5%; width: 25%;"),
+      ("02", ".question ~ .answer", "left: 95.83%;"),
+      ("02", ".last_call", "left: 70.83%;"),
+      ("03", ".deadline", "left: 50%;"),
+    ] {
+      expect place(tab, "[data-date='2027-03-{date}'] {piece}") == style
+    }
+  })
+}
+
+test "the colleague's clock is drawn again after it goes forward" with test_tabs {
+  play(() => {
+    (ann, _, bo_id) = ann_and_bo()
+    tab = ann.open_tab("/plan/{bo_id}?date=2027-03-16")
+    expect tab.texts(css(".axis span:first-child"))
+      == ["12:00 AM", "4:00 PM", "12:00 AM", "4:00 PM", "12:00 AM", "5:00 PM"]
+  })
+}

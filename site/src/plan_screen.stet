@@ -2,6 +2,7 @@
 import router
 import time { Date, TimeOfDay }
 import ../../src/plans
+import ./chain_drawing { ChainDrawing }
 import ./deadline_fields { DeadlineFields, DeadlineProblem }
 import ./layout { Shell }
 import ./plan_parts { LastCalls, RoundTable, Summary }
@@ -39,6 +40,7 @@ view PlanScreen(
   <DeadlineProblem due={@plan.due}/>
   if @plan.due.reach == :ahead {
     <Summary plan={@plan}/>
+    <section><h2>"The fastest chain"</h2><ChainDrawing plan={@plan}/></section>
   }
   if not @plan.rounds.is_empty() {
     <div class="columns">
