@@ -142,7 +142,7 @@ test "exceptions that are over a week old are forgotten, with their reasons" {
 
 test "someone leaves early, which is saved once whatever the network does" with test_tabs {
   play(() => {
-    tab = teammate("ann", "UTC").0.open_tab("/")
+    tab = teammate("ann", "UTC").0.open_tab("/hours")
     tab.click("Leave early today")
     tab.type("I'm leaving at", "15:30")
     tab.type("Private reason", "School play")
@@ -157,7 +157,7 @@ test "someone leaves early, which is saved once whatever the network does" with 
 
 test "someone adds time off and a late start, changes one and removes the other" with test_tabs {
   play(() => {
-    tab = teammate("ann", "UTC").0.open_tab("/")
+    tab = teammate("ann", "UTC").0.open_tab("/hours")
     expect tab.is_visible("Nothing is coming up, so your usual week applies.")
     tab.click("Time off")
     tab.type("Date", "2027-03-04")

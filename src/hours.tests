@@ -27,7 +27,7 @@ test "a newcomer starts from office hours in their device's zone" with test_tabs
     ann = joined("ann")
     tab = open_blank_tab()
     tab.set_time_zone("America/New_York")
-    tab.visit("/")
+    tab.visit("/hours")
     sign_in_by_form(tab, "ann", "a-password")
     tab.click("Save hours")
     expect tab.is_visible("Confirmed this week")
@@ -40,7 +40,7 @@ test "someone picks a zone, adds a lunch break and copies it, which outlasts a r
     with test_tabs {
   play(() => {
     (ann, _) = teammate("ann", "UTC")
-    tab = ann.open_tab("/")
+    tab = ann.open_tab("/hours")
     tab.type("Time zone", "sao pau")
     tab.click(role(:option, "America/Sao Paulo"))
     tab.type("Monday end 1", "12:00")
@@ -61,7 +61,7 @@ test "someone picks a zone, adds a lunch break and copies it, which outlasts a r
 test "mistakes in a week are explained, and nothing is saved" with test_tabs {
   play(() => {
     ann = joined("ann")
-    tab = ann.open_tab("/")
+    tab = ann.open_tab("/hours")
     tab.type("Monday end 1", "06:00")
     tab.click("Save hours")
     expect tab.has_text(css("form"), "Hours have to end after they start.")
@@ -99,7 +99,7 @@ test "a confirmation lapses when Monday begins on its owner's clock" with test_t
     wait(10m)
     expect bo.send(Server.hours.mine())?.is_confirmed == true
 
-    tab = ann.open_tab("/")
+    tab = ann.open_tab("/hours")
     expect not tab.is_visible("Confirmed this week")
     tab.click("Confirm my hours")
     expect tab.is_visible("Confirmed this week")

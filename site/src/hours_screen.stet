@@ -6,7 +6,7 @@ import ./exception_list { ExceptionList }
 import ./layout { Shell }
 import ./week_form { WeekForm }
 
-view HoursScreen() at "/" in Shell {
+view HoursScreen() at "/hours" in Shell {
   live own = await Server.hours.mine()
   live upcoming = await Server.exceptions.upcoming()
 

@@ -29,7 +29,6 @@ pub view VisitorLayout(children: view()) in Layout {
 pub view Shell(children: view()) in Layout {
   live name = await Server.account.my_name()
   live is_lead = await Server.account.is_lead()
-  live section = Text(router.segments().first() else "")
 
   task live { await Server.follow_changes() }
 
@@ -37,13 +36,11 @@ pub view Shell(children: view()) in Layout {
     <header>
       <a class="brand" href="/"><Icon name={icons.messages_square}/>"Replies Before Friday"</a>
       <nav>
+        <NavLink to="/"><Icon name={icons.chart_gantt}/>"Board"</NavLink>
+        <NavLink to="/hours"><Icon name={icons.clock}/>"My hours"</NavLink>
         if @is_lead {
-          <a href="/team" aria-current={if @section == "team" { "page" }}>
-            <Icon name={icons.clipboard_check}/>"Team"
-          </a>
-          <a href="/people" aria-current={if @section == "people" { "page" }}>
-            <Icon name={icons.users}/>"People"
-          </a>
+          <NavLink to="/team"><Icon name={icons.clipboard_check}/>"Team"</NavLink>
+          <NavLink to="/people"><Icon name={icons.users}/>"People"</NavLink>
         }
       </nav>
       <div class="row">
@@ -56,6 +53,14 @@ pub view Shell(children: view()) in Layout {
   <dialog.ConfirmDialog/>
   <toasts.ToastList/>
   <tooltips.Tooltips/>
+}
+
+view NavLink(to: Href, children: view()) {
+  live is_current = "/{router.segments().join("/")}" == "{to}"
+
+  <a href={to} aria-current={if @is_current { "page" }}>
+    children()
+  </a>
 }
 
 // An input and its label. If what's typed is refused, Stet puts the reason after the label, inside

@@ -27,7 +27,12 @@ pub view Mark(kind: MarkKind, minute: Minute, day: Span, label: Str = "") {
   live left = percent(minute - day.start, day)
 
   if day.has(minute) {
-    <div class="mark {kind.name}" class.early={@left < 15.0} class.late={@left > 80.0} style.left="{@left}%">
+    <div
+      class="mark {kind.name}"
+      class.early={@left < 15.0}
+      class.late={@left > 80.0}
+      style.left="{@left}%"
+    >
       if not label.is_empty() { <span>{label}</span> }
     </div>
   }
@@ -36,7 +41,9 @@ pub view Mark(kind: MarkKind, minute: Minute, day: Span, label: Str = "") {
 // One person's hours. `children` is drawn over them.
 pub view Track(day: Day, lane: Lane, is_mine: Bool, children: view()) {
   <div class="track" class.mine={is_mine}>
-    for i, tick in day.ticks key i { <Mark kind={:tick} minute={tick.minute} day={day.span}/> }
+    for i, tick in day.ticks key i {
+      <Mark kind={:tick} minute={tick.minute} day={day.span}/>
+    }
     for dated in lane.exceptions key dated.date {
       tip = "Exception on {words.day(dated.date)}, local time: {words.hours(dated.hours)}"
       <Bar kind={:exception} part={dated.span} day={day.span} tip={tip}/>

@@ -1,0 +1,1 @@
+.day-picker { flex: 100 1 20rem }

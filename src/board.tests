@@ -1,0 +1,97 @@
+// plans.tests says when Ann and Bo work. Cy, in Kolkata, works from 03:30 to 11:30 on Ann's clock.
+import test_tabs { css }
+import server/scenarios { becomes_true, wait }
+import ../share/day_hours { clock }
+import ./account { joined, signed_in }
+import ./calendar { day }
+import ./exceptions { time_off }
+import ./hours { teammate }
+import ./main { play }
+import ./people
+import ./plans { ann_and_bo, place }
+
+with scenarios, test_tabs
+
+test "the board shows everyone's day on the viewer's clock, and what fits with each" {
+  play(() => {
+    ((ann, _, _), _) = (ann_and_bo(), teammate("cy", "Asia/Kolkata"))
+    tab = ann.open_tab("/")
+    expect tab.texts(css(".person strong")) == ["ann (you)", "cy", "bo"]
+    expect tab.texts(css(".place"))
+      == ["Mon 9:00 AM in London", "Mon 2:30 PM in Kolkata", "Mon 1:00 AM in Los Angeles"]
+    expect tab.texts(css(".person .status"))
+      == ["Working, stops in 8h", "Working, stops in 2h 30m", "Back in 8h"]
+    expect tab.texts(css(".hours small"))
+      == ["9:00 AM – 5:00 PM", "3:30 AM – 11:30 AM · 2 h 30 min with you", "5:00 PM – 12:00 AM"]
+    expect place(tab, ".board .shared") == "left: 37.5%; width: 10.42%;"
+
+    // Cy answers at 10:00 on Monday, at 04:00 and 11:00 on Tuesday, and then daily at 04:30 and
+    // 11:00.
+    expect tab.texts(css("a.fit :is(strong, small)"))
+      == ["9 exchanges", "Ask by Fri 10:30 AM", "4 exchanges", "Ask by Thu 5:00 PM"]
+  })
+}
+
+test "the day and the deadline can be changed, and a plan opens with that deadline" {
+  play(() => {
+    tab = ann_and_bo().0.open_tab("/")
+    expect tab.is_disabled("Previous day")
+    tab.click("Next day")
+    expect tab.is_visible("Tue, Mar 2") and tab.is_visible("12:00 AM – 1:00 AM, 5:00 PM – 12:00 AM")
+    tab.type("Deadline", "2027-03-01")
+    tab.press("enter")
+    expect tab.is_visible("None fit")
+    tab.type("At, on your clock", "18:00")
+    tab.press("enter")
+    expect tab.texts(css("a.fit :is(strong, small)")) == ["1 exchange", "Ask by Mon 5:00 PM"]
+
+    tab.click(css("a.fit"))
+    expect tab.value("Deadline") == "2027-03-01" and tab.value("At, on your clock") == "18:00"
+    tab.visit("/?day=9999-12-31&date=2020-01-01")
+    expect tab.is_visible("Wed, Mar 31") and tab.count(css("a.fit")) == 0
+  })
+}
+
+test "an open board shows that a colleague is leaving early, but not why" {
+  play(() => {
+    ((ann, _), (cy, _)) = (teammate("ann", "Europe/London"), teammate("cy", "Asia/Kolkata"))
+    tab = ann.open_tab("/")
+    cy.send(Server.exceptions.leave_early(day("2027-03-01"), clock("15:00"), "Interview"))
+    shortened = "3:30 AM – 9:30 AM · 30 min with you · Exception on Mon, Mar 1"
+    expect becomes_true(5s, () => tab.is_visible(shortened))
+    expect not ann.post_call(Server.board.overview(none, none, none)).contains("Interview")
+  })
+}
+
+test "someone on long leave is away, and someone who has left is gone" {
+  play(() => {
+    (ann, bo, bo_id) = ann_and_bo()
+    bo.send(Server.exceptions.add(time_off("2027-03-01", "2027-06-01")))
+    tab = ann.open_tab("/")
+    expect tab.is_visible("Away for a month or more") and tab.is_visible("None fit")
+    signed_in("admin").send(Server.people.set_disabled(bo_id, true))
+    expect becomes_true(5s, () => tab.texts(css(".person strong")) == ["ann (you)"])
+  })
+}
+
+test "a newcomer is led to post their hours, and then sees the board" {
+  play(() => {
+    tab = joined("ann").open_tab("/")
+    tab.click("Post my hours")
+    tab.click("Save hours")
+    tab.click("Board")
+    expect tab.is_visible("Your colleagues will appear here once they've posted their hours.")
+  })
+}
+
+test "no screen is wider than a phone" {
+  play(() => {
+    (ann, _, bo_id) = ann_and_bo()
+    tab = ann.open_tab("/")
+    tab.resize(360, 800)
+    for address in [Text("/"), "/hours", "/plan/{bo_id}"] {
+      tab.visit(address)
+      expect not tab.overflows_horizontally(css("html"))
+    }
+  })
+}
