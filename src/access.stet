@@ -4,10 +4,10 @@ import calls
 import text_search
 import time { Date }
 import server/backend { Staff, User }
-import server/private_rows
+import server/private_rows { Private }
 import ./account
 import ./calendar { Calendar }
-import ./state { Reason, Schedule, State }
+import ./state { Reason, Schedule, State, Watch }
 
 pub fn own_schedule(db: State, user: User) -> Schedule? { db.schedules.get(user.id) }
 
@@ -26,12 +26,29 @@ fn calendar_of(db: State, id: Str, schedule: Schedule) -> Calendar {
   found
 }
 
-// This is the only way to read a reason, as main.stet claims.
-pub fn own_reason(db: State, user: User, date: Date) -> Reason? {
-  claim if result is not none { db.reasons.row((user.id, date))?.owner == user.id }
+// This is the only way to look inside a private row, as main.stet claims.
+pub fn read_own<T>(user: User, stored: Private<T>) -> read T? {
+  from stored
 
+  claim (result is not none) == (stored.owner == user.id)
+
+  stored.read(private_rows.read_as(user.id))
+}
+
+pub fn own_reason(db: State, user: User, date: Date) -> Reason? {
   stored = try db.reasons.get((user.id, date))
-  copy (try stored.read(private_rows.read_as(user.id)))
+  copy (try read_own(user, stored))
+}
+
+// By id.
+pub fn own_watches(db: State, user: User) -> Map<Text, Watch> {
+  var found = Map<Text, Watch>()
+  for row in db.watches.all().under(user.id) {
+    stored = row.value()
+    if read_own(user, stored) is some(watch) { found[row.key().1] = watch }
+  }
+
+  found
 }
 
 // Someone who has been disabled has left the team, though their rows stay.

@@ -9,6 +9,7 @@ import ./hours { post_hours, saved_pattern, teammate }
 import ./main { play }
 import ./people { invited }
 import ./plans
+import ./watches { watching }
 
 // This fails if a user can see or change what's another's, or use what's only for staff. It finds
 // each export by itself, so keep it when you replace the example. If the app is meant to share
@@ -20,6 +21,7 @@ test "each route keeps users apart" with scenarios {
     :shared("/_calls/reset/*"),
     :shared_reply("/_calls/board/*"),
     :shared_reply("/_calls/plans/*"),
+    :shared_input("POST /_calls/watches/add", "colleague_id"),  // Anyone may choose any colleague.
   ])
 }
 
@@ -52,6 +54,19 @@ test "nobody else can tell an exception's reason, or whether it has one" with sc
 
     fill_in(bo, "bo", ann_id)
     fill_in(admin, "admin", ann_id)
+  })
+}
+
+test "nobody else can tell what someone is watching" with scenarios {
+  set_time_limit(5m)
+  two_worlds.run(play, worlds => {
+    ((ann, _), (bo, bo_id)) = (teammate("ann", "UTC"), teammate("bo", "UTC"))
+    _ = worlds.secretly_either(
+      owner: ann,
+      outsiders: [bo, signed_in("admin")],
+      () => ann.post_call(watching("Pay rise", bo_id, "2027-03-04T12:00:00Z")),
+      () => ann.post_call(watching("Complaint", bo_id, "2027-03-05T15:00:00Z", answers: 2)),
+    )
   })
 }
 
@@ -93,4 +108,5 @@ fn fill_in(user: TestClient, name: Str, colleague_id: Str) {
   _ = user.send(Server.exceptions.change(trip.date, longer))
 
   _ = user.send(Server.plans.with_colleague(colleague_id, day("2027-03-04"), clock("12:00")))
+  user.send(watching("{name}'s report", colleague_id, "2027-03-04T12:00:00Z"))
 }

@@ -83,7 +83,9 @@ fn colleague_row(board: Board, own: Calendar, person: Teammate) -> Row {
     board.me.lane.work.filter_map(mine => mine.span.between(theirs.span.start, theirs.span.end))
   })
 
-  pair = board.due.pair(own, person.calendar, board.now, board.reply_minutes) else return row
+  if board.due.reach != :ahead { return row }
+
+  pair = board.due.pair(own, person.calendar, board.now, board.reply_minutes)
   row.exchanges = pair.fastest(board.now, board.due.minute).size
   if row.exchanges > 0 {
     row.last_call = pair.last_call(board.due.minute, 1).map(latest => own.local(latest))

@@ -24,15 +24,14 @@ pub fn choose(own: Calendar, now: Minute, date: Date?, clock: TimeOfDay?) -> Dea
   Deadline(own, now, own.minute_at(date else coming_friday, hour))
 }
 
-// Two people's work from now until the deadline, or none if that can't be planned for.
+// Two people's work from now until the deadline. Check `reach` first, since this visits each day.
 pub fn Deadline.pair(
   self,
   asker: Calendar,
   colleague: Calendar,
   now: Minute,
   reply_minutes: Size,
-) -> Pair? {
-  if @reach != :ahead { return none }
+) -> Pair {
   Pair {
     asker: asker.working_time(now, @minute),
     colleague: colleague.working_time(now, @minute),

@@ -18,7 +18,7 @@ import ./routes
 import ./state { database }
 
 // Nothing else can look inside a private row, and this only reads for the row's owner.
-claim never uses private_rows.read_as except [access.own_reason]
+claim never uses private_rows.read_as except [access.read_own]
 
 fn main() {
   system.private_file_modes()  // so that this machine's other users can't read what it saves

@@ -72,7 +72,9 @@ export query with_colleague(
     due,
   }
 
-  pair = due.pair(own, other, start, db.reply_minutes) else return plan
+  if due.reach != :ahead { return plan }
+
+  pair = due.pair(own, other, start, db.reply_minutes)
   for i, exchange in pair.fastest(start, due.minute) {
     (asked, answered) = (Stamp(own, other, exchange.asked), Stamp(own, other, exchange.answered))
     plan.rounds.push(Round { number: i + 1, asked, answered })

@@ -18,11 +18,19 @@ pub type Reason = Text where it.char_count() <= 200, "Keep the reason to 200 cha
 
 pub type ReplyMinutes = Int where 5 <= it <= 1_440, "Choose from 5 to 1,440 minutes."
 
+pub type WatchTitle = Text
+  where not it.is_blank() and it.char_count() <= 80, "Say what it's for, in up to 80 characters."
+
+pub type AnswerCount = Int where 1 <= it <= 5, "Choose from 1 to 5 answers."
+
 // Someone's usual week, on the clock of the IANA time zone that's named.
 pub data Schedule { zone_name: Text, week: Week, confirmed_at: Moment }
 
 // What replaces the usual hours on one date.
 pub data DatedHours { hours: DayHours }
+
+// A deadline that someone keeps an eye on, and how many answers they need before it.
+pub data Watch { title: WatchTitle, colleague_id: Text, due: Moment, answers: AnswerCount }
 
 pub type State {
   // How much of their working time anyone usually needs for a reply.
@@ -39,6 +47,8 @@ pub type State {
   // colleague's hours ever holds one.
   pub exceptions: store.Table<(Text, Date), DatedHours> = store.Table(),
   pub reasons: store.Table<(Text, Date), Private<Reason>> = store.Table(),
+
+  pub watches: store.Table<(Text, Text), Private<Watch>> = store.Table(),  // by user id and id
 }
 
 pub State is store.Tables
@@ -65,7 +75,7 @@ pub State is saved_state.Stored {
   // nothing is saved. To add a rule, copy one of these, and test it in state.tests.
   fn rules(before: State, after: State, edit tx: saved_state.Tx) {
     // A new table won't compile until it's listed here. Give it a rule, or write `name: _`.
-    State { reply_minutes, names, schedules, departures, exceptions, reasons } = after
+    State { reply_minutes, names, schedules, departures, exceptions, reasons, watches } = after
 
     is_lead = tx.role >= Role.lead.rank()
     is_same_time = reply_minutes == before.reply_minutes
@@ -100,6 +110,13 @@ pub State is saved_state.Stored {
 
     kept_own_reasons = tx.keeps_rule("a reason stays its writer's own", only_own_reasons)
     proved require kept_own_reasons
+
+    only_own_watches = watches.all_changes(before.watches, (key, _, watch) => {
+      key.0 == tx.user_id and (watch is none or watch?.owner == tx.user_id)
+    })
+
+    kept_own_watches = tx.keeps_rule("people change only their own watches", only_own_watches)
+    proved require kept_own_watches
   }
 
   fn invariants(before: State, after: State, edit checks: saved_state.Checks) {

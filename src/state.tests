@@ -72,3 +72,10 @@ test "only a lead takes someone off the team" {
   expect is_allowed("bo", :lead, db => db.departures.put("ann", Moment.epoch()))
   expect not is_allowed("bo", db => db.departures.put("ann", Moment.epoch()))
 }
+
+test "people change only their own watches" {
+  watch = Watch { title: "Budget", colleague_id: "bo", due: Moment.epoch(), answers: 1 }
+  expect is_allowed("ann", db => db.watches.put(("ann", "1"), Private("ann", watch)))
+  expect not is_allowed("bo", :admin, db => db.watches.put(("ann", "1"), Private("ann", watch)))
+  expect not is_allowed(each("ann", "bo"), db => db.watches.put(("ann", "1"), Private("bo", watch)))
+}

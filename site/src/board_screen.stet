@@ -5,10 +5,12 @@ import ../../share/span { max_days_ahead }
 import ../../src/board { Board }
 import ../../src/exceptions
 import ../../src/hours
+import ../../src/watches
 import ./board_rows { BoardRows }
 import ./deadline_fields { DeadlineFields, DeadlineProblem }
 import ./exception_dialogs { LeaveEarlyButton }
 import ./layout { Shell }
+import ./watch_parts { WatchList }
 import ./words
 
 view BoardScreen(
@@ -19,6 +21,7 @@ view BoardScreen(
   live overview = await Server.board.overview(@day, @date, @clock)
   live own = await Server.hours.mine()
   live upcoming = await Server.exceptions.upcoming()
+  live watched = await Server.watches.mine()
 
   <title>"Board"</title>
   if @overview is some(overview) {
@@ -39,6 +42,7 @@ view BoardScreen(
         </span>
       </p>
     }
+    <WatchList watched={@watched} today={overview.today}/>
     <section class="stack">
       <div class="controls">
         <DayPicker overview={overview} on.pick={@day = value}/>

@@ -6,6 +6,7 @@ import ./chain_drawing { ChainDrawing }
 import ./deadline_fields { DeadlineFields, DeadlineProblem }
 import ./layout { Shell }
 import ./plan_parts { LastCalls, RoundTable, Summary }
+import ./watch_parts { WatchButton }
 import ./words
 
 view PlanScreen(
@@ -24,6 +25,7 @@ view PlanScreen(
       <h1>"You and {@plan.colleague.name}"</h1>
       <p>"It's {words.moment(@there, @there.date)} in {words.city(@plan.colleague.zone_name)}."</p>
     </hgroup>
+    if @plan.due.reach == :ahead { <WatchButton plan={@plan}/> }
   </header>
   <div class="controls">
     <label>

@@ -1,0 +1,4 @@
+.watches { display: grid; grid-template-columns: repeat(auto-fill, minmax(min(20rem, 100%), 1fr)); gap: 0.75rem; padding: 0 }
+.watches li { display: grid; grid-template-columns: 1fr auto; align-items: start; padding: 0.75rem 0.5rem 0.75rem 1rem; overflow-wrap: anywhere }
+.verdict { margin-block: 0.125rem }
+.verdict strong { font-size: 1.125rem }

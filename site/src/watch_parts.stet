@@ -1,0 +1,88 @@
+// Watching a deadline from a plan, and the cards that then show on the board.
+import icons { Icon }
+import router
+import time { Date }
+import widgets/dialog
+import ../../src/plans { Plan }
+import ../../src/watches { Outlook, Watched }
+import ./layout { Field }
+import ./words
+
+const urgent_minutes = 4 * 60
+
+pub view WatchButton(plan: Plan) {
+  var is_open = false
+
+  <button class="primary" on.click={@is_open = true}>
+    <Icon name={icons.pin}/>"Watch this deadline"
+  </button>
+  if @is_open {
+    <dialog.Dialog aria-label="Watch a deadline" on.close={@is_open = false}>
+      <form
+        on.submit={
+          await Server.watches.add(plan.colleague.id, plan.due.minute, form)
+          router.push("/")
+        }
+      >
+        <hgroup>
+          <h2>"Watch a deadline"</h2>
+          <p>"It stays on your board, and follows any change of hours. Only you see it."</p>
+        </hgroup>
+        <Field label="What's it for?" name="title" required autofocus autocomplete="off"/>
+        <Field label="Answers you need" name="answers" type="number" value="1" required/>
+        <footer>
+          <button type="button" on.click={@is_open = false}>"Cancel"</button>
+          <button class="primary">"Watch"</button>
+        </footer>
+      </form>
+    </dialog.Dialog>
+  }
+}
+
+pub view WatchList(watched: List<Watched>, today: Date) {
+  if not watched.is_empty() {
+    <ul class="watches" aria-label="Deadlines that you watch">
+      for watch in watched { <WatchCard watch={watch} today={today}/> }
+    </ul>
+  }
+}
+
+view WatchCard(watch: Watched, today: Date) {
+  live due = watch.due.local
+
+  <li class="card">
+    <div>
+      <a href="/plan/{watch.colleague_id}?date={@due.date}&clock={@due.time}">{watch.title}</a>
+      <Verdict outlook={watch.outlook} today={today}/>
+      <small class="muted">
+        "{watch.answers.with_noun("answer", "answers")} from {watch.colleague_name} "
+        "by {words.moment(@due, today)}"
+      </small>
+    </div>
+    <button
+      class="ghost icon small"
+      aria-label="Stop watching {watch.title}"
+      data-tip="Stop watching"
+      on.click={await Server.watches.remove(watch.id)}
+    >
+      <Icon name={icons.x}/>
+    </button>
+  </li>
+}
+
+view Verdict(outlook: Outlook, today: Date) {
+  <p class="row verdict">
+    match outlook {
+      :ask_by(latest) => {
+        <strong>"Ask by {words.moment(latest.local, today)}"</strong>
+        <span class="badge" class.warning={latest.minutes_left <= urgent_minutes}>
+          {words.time_left(latest.minutes_left)}
+        </span>
+      }
+      :too_few(0) => <strong class="danger">"No exchange fits now"</strong>
+      :too_few(fitting) => <strong class="danger">"There's only time for {fitting} now"</strong>
+      :passed => <strong class="muted">"The deadline has passed"</strong>
+      :colleague_left => <strong class="muted">"They've left the team"</strong>
+    }
+  </p>
+}
