@@ -116,6 +116,7 @@ pub fn Pair.last_call(self, deadline: Minute, count: Size) -> Minute? {
 // The chain of `count` exchanges that starts last, found by working back from the deadline.
 fn Pair.latest(self, deadline: Minute, count: Size) -> List<Exchange>? {
   require count > 0
+  claim terminates
   claim if result is some(found) { found.size == count and @allows(found, deadline) }
   claim every other: List<Exchange> {
     if other.size == count and @allows(other, deadline) {
@@ -137,6 +138,7 @@ fn Pair.latest(self, deadline: Minute, count: Size) -> List<Exchange>? {
     }
   }
 
+  // allow(deep-input): It goes `count` deep, and nobody can ask for more than five answers.
   var chain = try @latest(try previous_due, count - 1)
   chain.push(Exchange { asked, answered: deadline })
   chain

@@ -134,8 +134,19 @@ fn check_new(db: State, user: User, now: Moment, exception: Exception) {
   }
 }
 
+// What the rules' proofs need to know about the two loops below.
+spec fn changes_only_own(before: State, after: State, owner: Str) -> Bool {
+  every key: (Text, Date) {
+    (key.0 == owner or identical(after.exceptions.row(key), before.exceptions.row(key)))
+      and (identical(after.reasons.row(key), before.reasons.row(key))
+        or (key.0 == owner and (if after.reasons.row(key) is some(row) { row.owner == owner })))
+  }
+}
+
 fn put(edit db: State, tx: Tx, exception: Exception) {
   for date in exception.dates() {
+    invariant changes_only_own(old db, db, tx.user_id)
+
     db.exceptions.put((tx.user_id, date), DatedHours { hours: exception.hours })
 
     // A blank reason is saved too, since a private row's key isn't hidden.
@@ -145,6 +156,8 @@ fn put(edit db: State, tx: Tx, exception: Exception) {
 
 fn clear(edit db: State, tx: Tx, dates: [Date]) {
   for date in dates {
+    invariant changes_only_own(old db, db, tx.user_id)
+
     db.exceptions.remove((tx.user_id, date))
     db.reasons.remove((tx.user_id, date))
   }

@@ -60,7 +60,7 @@ pub view LeaveEarlyButton(upcoming: Upcoming) {
       <form
         on.submit={
           await Server.exceptions.leave_early(today, form)
-          @opened_on = none
+          if @opened_on == today { @opened_on = none }
         }
       >
         <hgroup>
