@@ -36,6 +36,7 @@ The brief is silent on these. Each says what the app does today.
 - When the clocks change, a time that's skipped means the moment of the change, and one that's repeated means its first coming.
 - An exception is for today or a date within a year, on its owner's clock. Time off can cover a range of dates, and different hours cover one.
 - A date has one exception. Adding a second is refused, except that leaving early shortens whatever today has.
+- Leaving early changes only today, and can't cancel a stretch that has already begun.
 - Exceptions keep their dates and clock times if their owner changes time zone.
 - A week starts on Monday, on each person's own clock. Saving your weekly hours confirms them too.
 - Confirming deletes your exceptions that are over a week old, with their reasons.

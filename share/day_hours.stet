@@ -43,8 +43,17 @@ pub type DayHours = List<Stretch>
 // Monday comes first.
 pub type Week = List<DayHours> where it.size == 7, "A week has seven days."
 
+spec fn covers(stretches: [Stretch], minute: Int) -> Bool {
+  any stretch in stretches { stretch.start_minute() <= minute < stretch.end_minute() }
+}
+
 // What's left of a day for someone who leaves at that time.
 pub fn cut_short(stretches: [Stretch], leaving: TimeOfDay) -> List<Stretch> {
+  // Leaving early takes away every minute from then on, and never adds one.
+  claim every minute in 0..minutes_per_day {
+    covers(result, minute) == (covers(stretches, minute) and minute < minute_of_day(leaving))
+  }
+
   begun = stretches.filter(it => it.start_minute() < minute_of_day(leaving))
   begun.map(it => Stretch {
     start: it.start,

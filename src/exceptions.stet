@@ -99,8 +99,20 @@ export mutation leave_early(
     fail calls.invalid("A new day has begun. Check it, and try again.")
   }
 
-  hours = DayHours(day_hours.cut_short(own.hours_on(today), leaving))
-  if hours == own.hours_on(today) {
+  hours = shortened(own.hours_on(today), leaving, own.time_zone.to_local(tx.now).time)
+  kept = if reason.is_blank() { access.own_reason(db, user, today) else "" } else { reason }
+  put(edit db, tx, Exception { date: today, hours, reason: kept })
+}
+
+fn shortened(planned: DayHours, leaving: TimeOfDay, clock: TimeOfDay) -> DayHours {
+  // On a night shift, 03:00 means tomorrow. Taking it as today would cancel the work under way.
+  if planned.any(stretch => leaving < stretch.start <= clock) {
+    why = "That time has passed. If you mean after midnight, add different hours for tomorrow."
+    fail calls.invalid(why, field: "leaving")
+  }
+
+  hours = DayHours(day_hours.cut_short(planned, leaving))
+  if hours == planned {
     fail calls.invalid("You've already finished by then.", field: "leaving")
   }
 
@@ -108,8 +120,7 @@ export mutation leave_early(
     fail calls.invalid("You haven't started by then. Add time off instead.", field: "leaving")
   }
 
-  kept = if reason.is_blank() { access.own_reason(db, user, today) else "" } else { reason }
-  put(edit db, tx, Exception { date: today, hours, reason: kept })
+  hours
 }
 
 fn check_new(db: State, user: User, now: Moment, exception: Exception) {

@@ -92,6 +92,18 @@ test "leaving early shortens today's exception and keeps its reason, but never a
   })
 }
 
+test "leaving a night shift at 03:00 doesn't cancel the evening before" with test_tabs {
+  play(() => {
+    (ann, _) = teammate("ann", "Pacific/Auckland", "00:00-05:00 21:00-00:00")  // It's 22:00 there.
+    tab = ann.open_tab("/")
+    tab.click("Leave early today")
+    expect tab.has_text(css("dialog"), "Any hours after midnight belong to tomorrow")
+    tab.type("I'm leaving at", "03:00")
+    tab.click("Save exception")
+    expect tab.has_text(css("dialog"), "That time has passed.") and listed(ann).is_empty()
+  })
+}
+
 test "a change frees the old dates, and a screen from before it is refused" {
   play(() => {
     (ann, _) = teammate("ann", "UTC")

@@ -3,6 +3,7 @@ import editing { Draft }
 import icons { Icon }
 import time { Date }
 import widgets/dialog
+import ../../share/day_hours { minutes_per_day }
 import ../../src/exceptions { Exception, Upcoming }
 import ./layout { Field }
 import ./stretch_fields { StretchFields }
@@ -67,6 +68,9 @@ pub view LeaveEarlyButton(upcoming: Upcoming) {
           <h2>"Leaving early"</h2>
           <p>"Your hours today: {words.hours(upcoming.hours_today)}"</p>
         </hgroup>
+        if upcoming.hours_today.any(it => it.end_minute() == minutes_per_day) {
+          <p class="alert">"Any hours after midnight belong to tomorrow, and need their own exception."</p>
+        }
         <Field label="I'm leaving at" name="leaving" type="time" required autofocus/>
         <ReasonField name="reason"/>
         <Buttons on.cancel={@opened_on = none}/>
