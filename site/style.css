@@ -3,6 +3,10 @@
 /* The build works out the page's colors from this one. `stet doc PAGE-PARTS.look` has the other settings, and the classes. */
 @palette { color: #4f46b8 }
 
+.welcome { display: grid; grid-template-columns: repeat(auto-fit, minmax(min(20rem, 100%), 1fr)); gap: 2.5rem; align-items: center; align-content: center; min-height: 90dvh; max-width: 58rem; margin-inline: auto; padding: 1.5rem }
+.welcome h1 { font-size: 2.5rem; line-height: 1.1 }
+.welcome h1 + p { font-size: 1.125rem; color: var(--muted-foreground) }
+.welcome > div > svg { width: 3rem; height: 3rem; color: var(--primary-text) }
 .sign-in { width: 100%; max-width: 24rem; margin-inline: auto }
 .signed-out { visibility: hidden }
 .sign-in-again { width: 26rem; border: 0; background: none; box-shadow: none }
@@ -10,7 +14,6 @@
 .sign-in-again > .row { order: -1 }
 .sign-in-again::backdrop { background: var(--background) }
 fieldset[name=code] { display: contents }
-.short-form { max-width: 30rem }
 
 .controls { display: flex; flex-wrap: wrap; gap: 0.75rem; align-items: end; padding-bottom: 0.75rem }
 .controls > label { flex: 1 1 9rem; max-width: 14rem }

@@ -52,7 +52,7 @@ view BoardScreen(
       <BoardRows overview={overview}/>
     </section>
   } else {
-    <div class="empty stack">
+    <div class="empty first-visit">
       <Icon name={icons.clock}/>
       <h1>"When do you work?"</h1>
       <p>"Post your hours, and you'll see the whole team's on your own clock."</p>

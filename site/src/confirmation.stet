@@ -7,7 +7,7 @@ pub view ConfirmPrompt(pattern: Pattern) {
   live decision = calls.deciding_on(pattern)
 
   <div class="alert warning row">
-    <span>"You haven't confirmed your hours this week. Are these still right?"</span>
+    <span>"You haven't confirmed your hours this week. Are the saved ones still right?"</span>
     <button
       class="end"
       on.click={
