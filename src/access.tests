@@ -4,7 +4,7 @@ import server/two_worlds
 import ../share/day_hours { clock }
 import ./account { joined, signed_in }
 import ./calendar { day }
-import ./exceptions { Exception, time_off }
+import ./exceptions { Exception, other_hours, time_off }
 import ./hours { post_hours, saved_pattern, teammate }
 import ./main { play }
 import ./people { invited }
@@ -100,6 +100,8 @@ fn fill_in(user: TestClient, name: Str, colleague_id: Str) {
   user.send(Server.hours.confirm(calls.Seen.of(saved_pattern(user) else never)))
 
   user.send(Server.exceptions.leave_early(day("2027-03-01"), clock("15:00"), "{name}'s errand"))
+  user.send(Server.exceptions.add(time_off("2027-04-01", "2027-04-02")))
+  user.send(Server.exceptions.add(other_hours("2027-04-05", "09:00-10:00 11:00-12:00")))
   trip = time_off("2027-03-09", reason: "{name}'s trip")
   user.send(Server.exceptions.add(trip))
   user.send(Server.exceptions.remove(calls.Seen.of(trip)))

@@ -84,6 +84,23 @@ test "a newcomer is led to post their hours, and then sees the board" {
   })
 }
 
+test "a member is reminded to confirm, and can't tell whether a colleague has" {
+  play(() => {
+    (ann, bo, bo_id) = ann_and_bo()
+    wait(7 * 24h)
+    (overview, plan) =
+      (Server.board.overview(none, none, none), Server.plans.with_colleague(bo_id, none, none))
+    before = (ann.send(overview), ann.send(plan))
+
+    tab = bo.open_tab("/")
+    tab.click("Check them")
+    tab.click("Confirm my hours")
+    tab.click("Board")
+    expect not tab.is_visible("Check them")
+    expect (ann.send(overview), ann.send(plan)) == before
+  })
+}
+
 test "no screen is wider than a phone" {
   play(() => {
     (ann, _, bo_id) = ann_and_bo()
@@ -93,5 +110,13 @@ test "no screen is wider than a phone" {
       tab.visit(address)
       expect not tab.overflows_horizontally(css("html"))
     }
+  })
+}
+
+test "no screen panics or hangs under random use" {
+  set_time_limit(3m)
+  play(() => {
+    (ann, _, bo_id) = ann_and_bo()
+    ann.open_tab(each(Text("/"), "/hours", "/plan/{bo_id}")).run_random_steps(40)
   })
 }

@@ -61,3 +61,33 @@ test "in every zone, working round the clock leaves no gap or overlap when the c
     }
   }
 }
+
+// Each item of `hours` says whether they work in that hour of the day.
+fn hourly(hours: [Bool; 24]) -> DayHours {
+  var found = List<Stretch>()
+  for hour, is_working in hours {
+    if is_working and found.size < day_hours.max_stretches {
+      start = day_hours.on_the_hour(hour)
+      found.push(Stretch { start, end: start.plus(1h) })
+    }
+  }
+
+  found.reversed()
+}
+
+test "a minute is worked just when its owner's clock is within their posted hours" (
+  usual: [[Bool; 24]; 7],
+  instead: [Bool; 24],
+  place: u8,
+) {
+  zones: [Str] = ["Pacific/Kiritimati", "Asia/Kathmandu", "America/St_Johns", "Pacific/Pago_Pago"]
+  var person = calendar_in(zones[place % 4], usual.map(hours => hourly(hours)))
+  person.exceptions[day("2027-03-03")] = hourly(instead)
+  first = minute_of(day("2027-03-01").start_of_day())
+  worked = person.working_time(first, first + 7 * 1440)
+  for minute in first..first + 7 * 1440 by 45 {
+    LocalTime { date, time: clock } = person.local(minute)
+    posted = hourly(if date == day("2027-03-03") { instead } else { usual[date.weekday() - 1] })
+    expect worked.spans.any(it => it.has(minute)) == posted.any(it => it.start.hour == clock.hour)
+  }
+}

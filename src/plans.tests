@@ -160,3 +160,16 @@ test "the colleague's clock is drawn again after it goes forward" with test_tabs
       == ["12:00 AM", "4:00 PM", "12:00 AM", "4:00 PM", "12:00 AM", "5:00 PM"]
   })
 }
+
+test "a plan of thousands of exchanges is counted right, and is listed a page at a time"
+    with test_tabs {
+  set_time_limit(3m)
+  play(() => {
+    ((ann, _), (_, bo_id)) =
+      (teammate("ann", "UTC", "00:00-00:00"), teammate("bo", "UTC", "00:00-00:00"))
+    _ = signed_in("admin").send(Server.lead.set_reply_minutes(calls.Edit.of(60, 5)))
+    tab = ann.open_tab("/plan/{bo_id}?date=2027-03-31&clock=09:00")
+    expect figures(tab)[0] == "{22 * 24 * 6}"  // There are 22 weekdays, with six exchanges an hour.
+    expect tab.count(css("tbody tr")) == 25
+  })
+}

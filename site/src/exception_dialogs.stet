@@ -69,7 +69,9 @@ pub view LeaveEarlyButton(upcoming: Upcoming) {
           <p>"Your hours today: {words.hours(upcoming.hours_today)}"</p>
         </hgroup>
         if upcoming.hours_today.any(it => it.end_minute() == minutes_per_day) {
-          <p class="alert">"Any hours after midnight belong to tomorrow, and need their own exception."</p>
+          <p class="alert">
+            "Any hours after midnight belong to tomorrow, and need their own exception."
+          </p>
         }
         <Field label="I'm leaving at" name="leaving" type="time" required autofocus/>
         <ReasonField name="reason"/>
