@@ -35,6 +35,20 @@ spec fn worked_in(spans: [Span], moment: Minute) -> Int {
 // How many minutes they've worked when `moment` comes.
 pub spec fn WorkingTime.worked_by(self, moment: Minute) -> Int { worked_in(@spans, moment) }
 
+// The clock gains a minute in each minute that they work, and stands still in every other.
+pub proof fn runs_only_at_work(hours: WorkingTime, minute: Minute, next: Minute) {
+  require next == minute + 1
+
+  spec is_working = any span in hours.spans { span.start <= minute < span.end }
+  claim hours.worked_by(next) - hours.worked_by(minute) == (if is_working { 1 } else { 0 })
+
+  if hours.spans.find_where(span => span.start <= minute < span.end) is some(i) {
+    split_at(hours, i, minute)
+    split_at(hours, i, next)
+    prove worked_in(hours.spans[..i], minute) == worked_in(hours.spans[..i], next)
+  }
+}
+
 pub proof fn never_runs_back(hours: WorkingTime, earlier: Minute, later: Minute) {
   claim if earlier <= later { hours.worked_by(earlier) <= hours.worked_by(later) }
 }
