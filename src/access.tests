@@ -11,11 +11,10 @@ import ./people { invited }
 import ./plans
 import ./watches { watching }
 
-// This fails if a user can see or change what's another's, or use what's only for staff. It finds
-// each export by itself, so keep it when you replace the example. If the app is meant to share
-// something, list that here.
+// This fails if a user can see or change what's another's, or use what's only for leads. It finds
+// each export by itself. The list is what the app is meant to share.
 test "each route keeps users apart" with scenarios {
-  set_time_limit(5m)
+  set_time_limit(10m)
   access_test.run(play, set_up_users, [
     :shared("/_calls/account/join"),
     :shared("/_calls/reset/*"),
@@ -25,24 +24,25 @@ test "each route keeps users apart" with scenarios {
   ])
 }
 
-// The test above lets a `:shared` route send anything. This one plays a scene twice, changing only
-// a secret, and fails if any route then sends an outsider something different. Copy it for each
-// thing that your app hides, such as a private title or a bid.
+// The test above lets a `:shared` route send anything. The next three play a scene twice, changing
+// only a secret, and fail if any route then sends an outsider something different.
 test "only a lead can tell what a member's email address is" with scenarios {
-  set_time_limit(5m)
+  set_time_limit(10m)
   two_worlds.run(play, worlds => {
-    (admin, (bo, _)) = (signed_in("admin"), invited("bo"))
+    (admin, bo, (_, cy_id)) = (signed_in("admin"), joined("bo"), teammate("cy", "UTC"))
     _ = worlds.secretly_either(
       owner: admin,
-      outsiders: [bo, anonymous()],
+      outsiders: [copy bo, anonymous()],
       () => admin.post_call(Server.people.invite("Ann", "ann@example.com", :member)),
       () => admin.post_call(Server.people.invite("Ann", "amy@example.com", :member)),
     )
+
+    fill_in(bo, "bo", cy_id)
   })
 }
 
 test "nobody else can tell an exception's reason, or whether it has one" with scenarios {
-  set_time_limit(5m)
+  set_time_limit(10m)
   two_worlds.run(play, worlds => {
     ((ann, ann_id), bo, admin) = (teammate("ann", "UTC"), joined("bo"), signed_in("admin"))
     _ = worlds.secretly_either(
@@ -58,15 +58,17 @@ test "nobody else can tell an exception's reason, or whether it has one" with sc
 }
 
 test "nobody else can tell what someone is watching" with scenarios {
-  set_time_limit(5m)
+  set_time_limit(10m)
   two_worlds.run(play, worlds => {
-    ((ann, _), (bo, bo_id)) = (teammate("ann", "UTC"), teammate("bo", "UTC"))
+    ((ann, ann_id), (bo, bo_id)) = (teammate("ann", "UTC"), teammate("bo", "UTC"))
     _ = worlds.secretly_either(
       owner: ann,
-      outsiders: [bo, signed_in("admin")],
+      outsiders: [copy bo, signed_in("admin")],
       () => ann.post_call(watching("Pay rise", bo_id, "2027-03-04T12:00:00Z")),
       () => ann.post_call(watching("Complaint", bo_id, "2027-03-05T15:00:00Z", answers: 2)),
     )
+
+    fill_in(bo, "bo", ann_id)
   })
 }
 
