@@ -173,3 +173,11 @@ test "a plan of thousands of exchanges is counted right, and is listed a page at
     expect tab.count(css("tbody tr")) == 25
   })
 }
+
+test "an answer that comes just as the asker stops work needs no warning" {
+  play(() => {
+    ((ann, _), (_, cy_id)) = (teammate("ann", "UTC"), teammate("cy", "UTC"))
+    plan = ann.send(Server.plans.with_colleague(cy_id, none, none))
+    expect plan.last_calls[0].mine.time == clock("16:00") and plan.leaves_first is none
+  })
+}

@@ -82,3 +82,15 @@ test "only twenty watches are saved, even if more are sent at once" {
     expect ann.send(Server.watches.mine()).size == 20
   })
 }
+
+test "the minute in which work ends is still in time, and the next one isn't" with test_tabs {
+  play(() => {
+    (ann, _, bo_id) = ann_and_bo()
+    ann.send(watching("Launch", bo_id, "2027-03-02T12:00:00Z"))
+    wait(8h)
+    tab = ann.open_tab("/")
+    expect tab.texts(css(".verdict > *")) == ["Ask by Mon 5:00 PM", "right now"]
+    expect tab.texts(css(".person .status")) == ["Back in 16h", "Working, stops in 8h"]
+    expect becomes_true(70s, () => tab.is_visible("No exchange fits now"))
+  })
+}
