@@ -16,13 +16,41 @@ pub fn posted_schedule(db: State, user: User) -> Schedule {
   own_schedule(db, user) else fail calls.invalid("Post your weekly hours first.")
 }
 
+// Whether a calendar has just what this person has posted: their zone, their week, all of their
+// exceptions, and nobody else's.
+pub spec fn is_calendar_of(db: State, id: Text, found: Calendar) -> Bool {
+  schedule = db.schedules.row(id) else return false
+  identical(found.time_zone, schedule.time_zone())
+    and found.week == schedule.week
+    and (every date: Date { found.exceptions.get(date) == db.exceptions.row((id, date))?.hours })
+}
+
 pub fn own_calendar(db: State, user: User) -> Calendar {
+  claim succeeds == (db.schedules.row(user.id) is not none)
+  claim if succeeds { is_calendar_of(db, user.id, result) }
+
   calendar_of(db, user.id, posted_schedule(db, user))
 }
 
 fn calendar_of(db: State, id: Str, schedule: Schedule) -> Calendar {
+  claim identical(result.time_zone, schedule.time_zone()) and result.week == schedule.week
+  claim every date: Date { result.exceptions.get(date) == db.exceptions.row((id, date))?.hours }
+
   var found = Calendar { time_zone: schedule.time_zone(), week: schedule.week, exceptions: Map() }
-  for row in db.exceptions.all().under(id) { found.exceptions[row.key().1] = row.value().hours }
+  for row in db.exceptions.all().under(id) {
+    invariant every key: (Text, Date) {
+      if _rest.rows_left().has(key) {
+        key.0 == id and _rest.rows_left().get(key) == db.exceptions.row(key)
+      }
+    }
+    invariant every date: Date {
+      is_to_come = _rest.rows_left().has((id, date))
+      found.exceptions.get(date) == if is_to_come { none } else { db.exceptions.row((id, date))?.hours }
+    }
+
+    found.exceptions[row.key().1] = row.value().hours
+  }
+
   found
 }
 
@@ -62,8 +90,15 @@ pub fn team_schedules(db: State, _lead: Staff) -> Map<Text, Schedule?> {
 // All that any member may know about another. It has no reasons, and no confirmation.
 pub data Teammate { id: Text, name: Text, zone_name: Text, calendar: Calendar }
 
+pub spec fn is_on_board(db: State, id: Text) -> Bool {
+  db.schedules.row(id) is not none and db.departures.row(id) is none
+}
+
 // Returns none for someone who has left, or hasn't posted their hours.
 pub fn find_teammate(db: State, id: Str) -> Teammate? {
+  claim (result is not none) == is_on_board(db, id)
+  claim if result is some(found) { found.id == id and is_calendar_of(db, id, found.calendar) }
+
   if not is_on_team(db, id) { return none }
   schedule = try db.schedules.get(id)
   Teammate {
@@ -76,11 +111,20 @@ pub fn find_teammate(db: State, id: Str) -> Teammate? {
 
 // Everyone else who is on the board, in order of their names.
 pub fn colleagues(db: State, user: User) -> List<Teammate> {
+  claim every id: Text {
+    (any found in result { found.id == id }) == (id != user.id and is_on_board(db, id))
+  }
+
+  claim every found in result { is_calendar_of(db, found.id, found.calendar) }
+
   others = db.schedules.all().keys().filter(id => id != user.id)
   others.filter_map(id => find_teammate(db, id)).sorted_by(it => text_search.fold(it.name))
 }
 
 pub fn colleague(db: State, user: User, id: Str) -> Teammate {
+  claim succeeds == (id != user.id and is_on_board(db, id))
+  claim if succeeds { result.id == id and is_calendar_of(db, id, result.calendar) }
+
   if id == user.id { fail calls.invalid("Choose someone other than yourself.") }
   find_teammate(db, id) else fail calls.not_found("That person isn't on the board.")
 }
