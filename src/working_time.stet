@@ -10,10 +10,18 @@ pub type WorkingTime { pub readonly spans: List<Span> = [] }
 
 pub fn WorkingTime.new() -> WorkingTime { WorkingTime {} }
 
+// Whether they work in the minute that begins at `minute`.
+pub spec fn WorkingTime.works_in(self, minute: Minute) -> Bool {
+  any span in @spans { span.start <= minute < span.end }
+}
+
 // Adds a span after the others. If it touches the last one, as at midnight in a night shift, the
 // two become one.
 pub fn WorkingTime.add(edit self, span: Span) {
   require if @spans.last() is some(last) { last.end <= span.start }
+  claim every minute: Minute {
+    @works_in(minute) == ((old self).works_in(minute) or span.start <= minute < span.end)
+  }
 
   if @spans.last() is some(last) and last.end == span.start {
     @spans[@spans.size - 1] = Span { start: last.start, end: span.end }
@@ -39,8 +47,8 @@ pub spec fn WorkingTime.worked_by(self, moment: Minute) -> Int { worked_in(@span
 pub proof fn runs_only_at_work(hours: WorkingTime, minute: Minute, next: Minute) {
   require next == minute + 1
 
-  spec is_working = any span in hours.spans { span.start <= minute < span.end }
-  claim hours.worked_by(next) - hours.worked_by(minute) == (if is_working { 1 } else { 0 })
+  claim hours.worked_by(next) - hours.worked_by(minute)
+    == (if hours.works_in(minute) { 1 } else { 0 })
 
   if hours.spans.find_where(span => span.start <= minute < span.end) is some(i) {
     split_at(hours, i, minute)
