@@ -22,7 +22,9 @@ pub spec fn is_calendar_of(db: State, id: Text, found: Calendar) -> Bool {
   schedule = db.schedules.row(id) else return false
   identical(found.time_zone, schedule.time_zone())
     and found.week == schedule.week
-    and (every date: Date { found.exceptions.get(date) == db.exceptions.row((id, date))?.hours })
+    and (every date: Date {
+      found.exceptions.get(date) == db.exceptions.row((id, date))?.hours
+    })
 }
 
 pub fn own_calendar(db: State, user: User) -> Calendar {
@@ -34,7 +36,9 @@ pub fn own_calendar(db: State, user: User) -> Calendar {
 
 fn calendar_of(db: State, id: Str, schedule: Schedule) -> Calendar {
   claim identical(result.time_zone, schedule.time_zone()) and result.week == schedule.week
-  claim every date: Date { result.exceptions.get(date) == db.exceptions.row((id, date))?.hours }
+  claim every date: Date {
+    result.exceptions.get(date) == db.exceptions.row((id, date))?.hours
+  }
 
   var found = Calendar { time_zone: schedule.time_zone(), week: schedule.week, exceptions: Map() }
   for row in db.exceptions.all().under(id) {
@@ -43,9 +47,11 @@ fn calendar_of(db: State, id: Str, schedule: Schedule) -> Calendar {
         key.0 == id and _rest.rows_left().get(key) == db.exceptions.row(key)
       }
     }
+
     invariant every date: Date {
       is_to_come = _rest.rows_left().has((id, date))
-      found.exceptions.get(date) == if is_to_come { none } else { db.exceptions.row((id, date))?.hours }
+      found.exceptions.get(date)
+        == if is_to_come { none } else { db.exceptions.row((id, date))?.hours }
     }
 
     found.exceptions[row.key().1] = row.value().hours

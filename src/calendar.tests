@@ -1,5 +1,7 @@
+import random
 import tzdata
 import ../share/day_hours { stretches, weekdays }
+import ./model { odd_zones }
 
 pub fn day(text: Str) -> Date { Date.parse(text) else panic("that isn't a date") }
 
@@ -89,5 +91,25 @@ test "a minute is worked just when its owner's clock is within their posted hour
     LocalTime { date, time: clock } = person.local(minute)
     posted = hourly(if date == day("2027-03-03") { instead } else { usual[date.weekday() - 1] })
     expect worked.spans.any(it => it.has(minute)) == posted.any(it => it.start.hour == clock.hour)
+  }
+}
+
+test "around a clock change, any hours and exceptions give the minutes that a watched clock does" (
+  seed: u32,
+) {
+  var rng = random.new(seed)
+  zones = if rng.below(4) == 0 { tzdata.names() } else { odd_zones.map(name => Text(name)) }
+  (zone_name, from) = (zones[rng.below(zones.size)], shift(day("2027-01-01"), rng.below(730)))
+  time_zone = model.zone_named(zone_name)
+  change = time_zone.next_change(from.start_of_day()) else from.start_of_day()
+  dates = shift(time.date(change), -3).through(shift(time.date(change), 3))
+  posted = model.drawn_posts(edit rng, zone_name, dates)
+  (first, last) =
+    (minute_of(change) + 60 - rng.below(1500), minute_of(change) + 61 + rng.below(1500))
+
+  person = Calendar { time_zone, week: posted.week, exceptions: posted.exceptions }
+  worked = person.working_time(first, last)
+  for i, is_working in posted.lived(first, last) {
+    expect worked.spans.any(it => it.has(first + i)) == is_working
   }
 }
