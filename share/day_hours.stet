@@ -43,7 +43,7 @@ pub type DayHours = List<Stretch>
 // Monday comes first.
 pub type Week = List<DayHours> where it.size == 7, "A week has seven days."
 
-spec fn covers(stretches: [Stretch], minute: Int) -> Bool {
+pub spec fn covers(stretches: [Stretch], minute: Int) -> Bool {
   any stretch in stretches { stretch.start_minute() <= minute < stretch.end_minute() }
 }
 

@@ -1,4 +1,6 @@
 // Turns what a person has posted, which is on their own clock, into the minutes that they work.
+part steady_clock
+
 import time { Date, TimeOfDay }
 import zone { LocalTime, Zone }
 import ../share/day_hours { DayHours, Stretch, Week }
