@@ -25,6 +25,10 @@ spec fn starts_from(chain: [Exchange], now: Minute) -> Bool {
   chain.size == 0 or chain[0].asked >= now
 }
 
+spec fn Pair.is_sent_from_work(self, exchange: Exchange) -> Bool {
+  @asker.is_at_work(exchange.asked) and @colleague.is_at_work(exchange.answered)
+}
+
 // The chain in which each message is sent as early as it can be.
 pub fn Pair.fastest(self, now: Minute, deadline: Minute) -> List<Exchange> {
   claim @allows(result, deadline) and starts_from(result, now)
@@ -40,6 +44,9 @@ pub fn Pair.fastest(self, now: Minute, deadline: Minute) -> List<Exchange> {
   // Nobody is told to ask in the past, or promised an answer before its question or too late.
   claim every exchange in result { now <= exchange.asked < exchange.answered <= deadline }
 
+  // Nobody is shown sending a message in their time off.
+  claim every exchange in result { @is_sent_from_work(exchange) }
+
   prove every other: List<Exchange> {
     if @allows(other, deadline) {
       every i in 0..other.size { other[i].answered <= deadline }
@@ -52,7 +59,9 @@ pub fn Pair.fastest(self, now: Minute, deadline: Minute) -> List<Exchange> {
   loop {
     invariant @allows(chain, deadline) and starts_from(chain, now)
     invariant every exchange in chain { now <= exchange.asked < exchange.answered <= deadline }
+    invariant every exchange in chain { @is_sent_from_work(exchange) }
     invariant if next_question is some(next) { next >= now and @may_ask(chain, next) }
+    invariant if next_question is some(next) { @asker.is_at_work(next) }
     invariant every other: List<Exchange> {
       if @allows(other, deadline) and starts_from(other, now) {
         is_ahead(chain, next_question, other)

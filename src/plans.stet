@@ -101,13 +101,56 @@ fn plan_day(own: Calendar, other: Calendar, date: Date) -> PlanDay? {
   }
 }
 
+// Whether a question that's sent then is answered by the deadline.
+spec fn is_in_time(pair: Pair, asked: Minute, due: Minute) -> Bool {
+  pair.colleague.can_reply(asked, due, pair.reply_minutes)
+}
+
 fn after_hours_call(pair: Pair, now: Minute, due: Minute) -> Minute? {
+  // It's still to come, and is outside their hours. Asking by then is in time, and any later isn't.
+  claim if result is some(latest) {
+    latest >= now
+      and not pair.asker.is_at_work(latest)
+      and (every asked: Minute { is_in_time(pair, asked, due) == (asked <= latest) })
+  }
+
+  // It's only left out if asking outside their hours would gain them nothing.
+  claim every asked: Minute {
+    if result is none and asked >= now and is_in_time(pair, asked, due) {
+      any later: Minute {
+        later >= asked and pair.asker.is_at_work(later) and is_in_time(pair, later, due)
+      }
+    }
+  }
+
   latest = try pair.colleague.latest_start(due, pair.reply_minutes)
   if latest >= now and not pair.asker.is_at_work(latest) { latest } else { none }
 }
 
-// No answer comes later than the one to a question that's sent at the last call.
+// Whether a question that's sent from work then gets an answer that's in time, though the asker
+// isn't at work again to read it by the deadline.
+spec fn goes_unread(pair: Pair, asked: Minute, due: Minute) -> Bool {
+  answered = pair.colleague.finish(asked, pair.reply_minutes) else return false
+  pair.asker.is_at_work(asked)
+    and answered <= due
+    and (every moment: Minute {
+      if answered <= moment <= due { not pair.asker.is_at_work(moment) }
+    })
+}
+
 fn leaves_first(pair: Pair, now: Minute, due: Minute) -> Minute? {
+  // They're warned just when that could happen to a question that they can still send.
+  claim (result is not none) == any asked: Minute { asked >= now and goes_unread(pair, asked, due) }
+
+  // The moment is their last at work before the deadline, and it isn't too late to plan for it.
+  claim if result is some(leaving) {
+    now <= leaving < due
+      and (every moment: Minute {
+        if leaving <= moment <= due { pair.asker.is_at_work(moment) == (moment == leaving) }
+      })
+  }
+
+  // No answer comes later than the one to a question that's sent at the last call.
   latest = try pair.last_call(due, 1)
   answered = try pair.colleague.finish(latest, pair.reply_minutes)
   leaving = try pair.asker.last_at_work(due)

@@ -11,7 +11,7 @@ pub type WorkingTime { pub readonly spans: List<Span> = [] }
 pub fn WorkingTime.new() -> WorkingTime { WorkingTime {} }
 
 // Whether they work in the minute that begins at `minute`.
-pub spec fn WorkingTime.works_in(self, minute: Minute) -> Bool {
+pub spec fn WorkingTime.works_in(self, minute: Int) -> Bool {
   any span in @spans { span.start <= minute < span.end }
 }
 
@@ -69,6 +69,8 @@ fn WorkingTime.count_worked(self, moment: Minute) -> Int {
 
 // This includes the moment at which they stop, when they can still send a message.
 pub fn WorkingTime.is_at_work(self, moment: Minute) -> Bool {
+  claim result == (@works_in(moment) or @works_in(moment - 1))
+
   @spans.any(span => span.start <= moment <= span.end)
 }
 
@@ -97,7 +99,7 @@ pub fn WorkingTime.last_at_work(self, latest: Minute) -> Minute? {
 // The first moment by which they've worked `total` minutes, or none if they never do.
 fn WorkingTime.reaching(self, total: Int) -> Minute? {
   require total > 0
-  claim if result is some(reached) { @worked_by(reached) == total }
+  claim if result is some(reached) { @worked_by(reached) == total and @is_at_work(reached) }
   claim every moment: Minute {
     (@worked_by(moment) >= total) == (result is some(reached) and reached <= moment)
   }
@@ -140,7 +142,7 @@ proof fn split_at(hours: WorkingTime, i: Size, moment: Minute) {
 pub fn WorkingTime.finish(self, received: Minute, minutes: Size) -> Minute? {
   require minutes > 0
   claim if result is some(sent) {
-    sent > received and @worked_by(sent) - @worked_by(received) == minutes
+    sent > received and @is_at_work(sent) and @worked_by(sent) - @worked_by(received) == minutes
   }
 
   claim every moment: Minute {
