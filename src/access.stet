@@ -5,8 +5,10 @@ import text_search
 import time { Date }
 import server/backend { Staff, User }
 import server/private_rows { Private }
+import ../share/span { Minute }
 import ./account
 import ./calendar { Calendar }
+import ./chain { Pair }
 import ./state { Reason, Schedule, State, Watch }
 
 pub fn own_schedule(db: State, user: User) -> Schedule? { db.schedules.get(user.id) }
@@ -58,6 +60,25 @@ fn calendar_of(db: State, id: Str, schedule: Schedule) -> Calendar {
   }
 
   found
+}
+
+pub spec fn saved_calendar(db: State, id: Text) -> Calendar? {
+  calendar_of(db, id, try db.schedules.row(id))
+}
+
+// What a plan, a row of the board and a watched deadline all claim to be worked out from.
+pub spec fn saved_pair(
+  db: State,
+  asker_id: Text,
+  colleague_id: Text,
+  now: Minute,
+  due: Minute,
+) -> Pair? {
+  Pair {
+    asker: (try saved_calendar(db, asker_id)).working_time(now, due),
+    colleague: (try saved_calendar(db, colleague_id)).working_time(now, due),
+    reply_minutes: db.reply_minutes,
+  }
 }
 
 // This is the only way to look inside a private row, as main.stet claims.

@@ -28,6 +28,9 @@ pub fn Calendar.hours_on(self, date: Date) -> DayHours {
 pub fn Calendar.local(self, minute: Minute) -> LocalTime { @time_zone.to_local(moment_of(minute)) }
 pub fn Calendar.today(self, now: Moment) -> Date { @time_zone.to_local(now).date }
 
+// What their clock reads at a minute, if there is one.
+pub spec fn Calendar.reading(self, minute: Minute?) -> LocalTime? { @local(try minute) }
+
 spec fn Calendar.first_shows(self, wall: LocalTime, moment: Moment) -> Bool {
   @time_zone.shows(moment, wall)
     and (every other: Moment {

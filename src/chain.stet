@@ -122,6 +122,21 @@ pub fn Pair.last_call(self, deadline: Minute, count: Size) -> Minute? {
   latest_chain[0].asked
 }
 
+// The count and the latest moment are worked out in opposite directions, but never disagree: that
+// many exchanges fit just until their last call has passed.
+pub proof fn fits_until_last_call(pair: Pair, now: Minute, deadline: Minute, count: Size) {
+  require count > 0
+  claim if pair.fastest(now, deadline) returns chain {
+    if pair.last_call(deadline, count) returns found {
+      (chain.size >= count) == (found is some(latest) and latest >= now)
+    }
+  }
+
+  if pair.fastest(now, deadline) returns chain {
+    prove if chain.size >= count { pair.allows(chain[..count], deadline) }
+  }
+}
+
 // The chain of `count` exchanges that starts last, found by working back from the deadline.
 fn Pair.latest(self, deadline: Minute, count: Size) -> List<Exchange>? {
   require count > 0

@@ -10,6 +10,11 @@ pub type Reach = passed | ahead | too_far
 pub data Deadline { local: LocalTime, minute: Minute, reach: Reach }
 
 pub fn Deadline.new(own: Calendar, now: Minute, minute: Minute) -> Deadline {
+  spec days_ahead = own.local(minute).date.day_number() - own.local(now).date.day_number()
+  claim result.minute == minute and result.local == own.local(minute)
+  claim (result.reach == :passed) == (minute < now)
+  claim (result.reach == :ahead) == (minute >= now and days_ahead <= 30)
+
   local = own.local(minute)
   is_far = time.days_between(own.local(now).date, local.date) > max_days_ahead
   reach: Reach = if minute < now { :passed } else if is_far { :too_far } else { :ahead }
@@ -18,6 +23,10 @@ pub fn Deadline.new(own: Calendar, now: Minute, minute: Minute) -> Deadline {
 
 // Whatever hasn't been chosen comes from "the coming Friday at 17:00".
 pub fn choose(own: Calendar, now: Minute, date: Date?, clock: TimeOfDay?) -> Deadline {
+  claim if date is some(chosen_date) and clock is some(chosen_clock) {
+    result == Deadline(own, now, own.minute_at(chosen_date, chosen_clock))
+  }
+
   hour = clock else day_hours.on_the_hour(17)
   friday = shift(own.local(now).date.monday(), 4)
   coming_friday = if own.minute_at(friday, hour) < now { shift(friday, 7) } else { friday }

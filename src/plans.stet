@@ -54,6 +54,27 @@ export query colleagues(user: User, db: State) -> List<Colleague> {
   access.colleagues(db, user).map(person => Colleague(person))
 }
 
+spec fn Stamp.is_at(self, minute: Minute, own: Calendar) -> Bool {
+  @minute == minute and @mine == own.local(minute)
+}
+
+spec fn Plan.has_chain_of(self, pair: Pair, own: Calendar) -> Bool {
+  fastest = pair.fastest(@now.minute, @due.minute)
+  @rounds.size == fastest.size
+    and (every i, round in @rounds {
+      round.asked.is_at(fastest[i].asked, own) and round.answered.is_at(fastest[i].answered, own)
+    })
+}
+
+spec fn Plan.has_advice_of(self, pair: Pair, own: Calendar) -> Bool {
+  @last_calls.size == min(@rounds.size, 5)
+    and (every i, stamp in @last_calls {
+      pair.last_call(@due.minute, i + 1) is some(latest) and stamp.is_at(latest, own)
+    })
+    and @after_hours_call == own.reading(after_hours_call(pair, @now.minute, @due.minute))
+    and @leaves_first == own.reading(leaves_first(pair, @now.minute, @due.minute))
+}
+
 export query with_colleague(
   user: User,
   db: State,
@@ -62,6 +83,23 @@ export query with_colleague(
   date: Date?,
   clock: TimeOfDay?,
 ) -> Plan {
+  spec asker = access.saved_calendar(db, user.id)
+  claim succeeds == (asker is not none and id != user.id and access.is_on_board(db, id))
+  claim if succeeds {
+    asker is some(own)
+      and result.colleague.id == id
+      and result.reply_minutes == db.reply_minutes
+      and result.now.minute == minute_of(now)
+      and result.due == deadline.choose(own, minute_of(now), date, clock)
+  }
+
+  claim if succeeds and result.due.reach == :ahead {
+    asker is some(own)
+      and access.saved_pair(db, user.id, id, minute_of(now), result.due.minute) is some(pair)
+      and result.has_chain_of(pair, own)
+      and result.has_advice_of(pair, own)
+  }
+
   (own, colleague) = (access.own_calendar(db, user), access.colleague(db, user, id))
   (other, start) = (colleague.calendar, minute_of(now))
   due = deadline.choose(own, start, date, clock)
@@ -75,13 +113,27 @@ export query with_colleague(
   if due.reach != :ahead { return plan }
 
   pair = due.pair(own, other, start, db.reply_minutes)
+  prove asker is some(saved) and identical(saved, own)
+  prove access.saved_pair(db, user.id, id, start, due.minute) is some(saved)
+    and identical(saved, pair)
+  spec fastest = pair.fastest(start, due.minute)
   for i, exchange in pair.fastest(start, due.minute) {
+    invariant plan.rounds.size == i
+    invariant every j, round in plan.rounds {
+      round.asked.is_at(fastest[j].asked, own) and round.answered.is_at(fastest[j].answered, own)
+    }
+
     (asked, answered) = (Stamp(own, other, exchange.asked), Stamp(own, other, exchange.answered))
     plan.rounds.push(Round { number: i + 1, asked, answered })
   }
 
-  for count in 1..=min(plan.rounds.size, max_last_calls) {
-    latest = pair.last_call(due.minute, count) else panic("the fastest chain has that many")
+  for i in 0..min(plan.rounds.size, max_last_calls) {
+    invariant plan.last_calls.size == i
+    invariant every j, stamp in plan.last_calls {
+      pair.last_call(due.minute, j + 1) is some(found) and stamp.is_at(found, own)
+    }
+
+    latest = pair.last_call(due.minute, i + 1) else panic("the fastest chain has that many")
     plan.last_calls.push(Stamp(own, other, latest))
   }
 
