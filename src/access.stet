@@ -95,10 +95,27 @@ pub fn own_reason(db: State, user: User, date: Date) -> Reason? {
   copy (try read_own(user, stored))
 }
 
+pub spec fn saved_watch(db: State, user: User, id: Text) -> Watch? {
+  read_own(user, try db.watches.row((user.id, id)))
+}
+
 // By id.
 pub fn own_watches(db: State, user: User) -> Map<Text, Watch> {
+  claim every id: Text { result.get(id) == saved_watch(db, user, id) }
+
   var found = Map<Text, Watch>()
   for row in db.watches.all().under(user.id) {
+    invariant every key: (Text, Text) {
+      if _rest.rows_left().has(key) {
+        key.0 == user.id and identical(_rest.rows_left().get(key), db.watches.row(key))
+      }
+    }
+
+    invariant every id: Text {
+      is_to_come = _rest.rows_left().has((user.id, id))
+      found.get(id) == if is_to_come { none } else { saved_watch(db, user, id) }
+    }
+
     stored = row.value()
     if read_own(user, stored) is some(watch) { found[row.key().1] = watch }
   }
@@ -143,6 +160,9 @@ pub fn colleagues(db: State, user: User) -> List<Teammate> {
   }
 
   claim every found in result { is_calendar_of(db, found.id, found.calendar) }
+  claim every found in result {
+    identical(saved_calendar(db, found.id), some(found.calendar))
+  }
 
   others = db.schedules.all().keys().filter(id => id != user.id)
   others.filter_map(id => find_teammate(db, id)).sorted_by(it => text_search.fold(it.name))

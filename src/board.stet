@@ -5,6 +5,7 @@ import server/backend { Now, User }
 import ../share/span { Minute, Span, max_days_ahead }
 import ./access { Teammate }
 import ./calendar { Calendar, minute_of, shift }
+import ./chain { Pair }
 import ./deadline { Deadline }
 import ./state { State }
 import ./timeline { Day, Lane }
@@ -34,6 +35,18 @@ pub data Board {
   colleagues: List<Row>,
 }
 
+// Whether a row has the count and the latest moment that a plan with that colleague has.
+spec fn Row.is_planned(self, db: State, viewer_id: Text, now: Minute, due: Minute) -> Bool {
+  own = access.saved_calendar(db, viewer_id) else return false
+  pair = access.saved_pair(db, viewer_id, @id, now, due) else return false
+  @has_figures_of(pair, own, now, due)
+}
+
+spec fn Row.has_figures_of(self, pair: Pair, own: Calendar, now: Minute, due: Minute) -> Bool {
+  @exchanges == pair.fastest(now, due).size
+    and @last_call == if @exchanges > 0 { own.reading(pair.last_call(due, 1)) } else { none }
+}
+
 // Returns none until the user has posted their hours. Those whose day begins first come first.
 export query overview(
   user: User,
@@ -43,6 +56,24 @@ export query overview(
   date: Date?,
   clock: TimeOfDay?,
 ) -> Board? {
+  claim succeeds and (result is not none) == access.is_on_board(db, user.id)
+  claim if succeeds and result is some(sent) {
+    access.saved_calendar(db, user.id) is some(own)
+      and sent.due == deadline.choose(own, minute_of(now), date, clock)
+      and sent.reply_minutes == db.reply_minutes
+  }
+
+  claim if succeeds and result is some(sent) {
+    every id: Text {
+      (any row in sent.colleagues { row.id == id })
+        == (id != user.id and access.is_on_board(db, id))
+    }
+  }
+
+  claim if succeeds and result is some(sent) and sent.due.reach == :ahead {
+    every row in sent.colleagues { row.is_planned(db, user.id, minute_of(now), sent.due.minute) }
+  }
+
   viewer = try access.find_teammate(db, user.id)
   (own, start) = (viewer.calendar, minute_of(now))
   day = day_to_show(own, own.today(now), shown)
@@ -57,6 +88,18 @@ export query overview(
   }
 
   rows = access.colleagues(db, user).map(person => colleague_row(board, own, person))
+
+  // Each row was worked out from the two people's saved calendars.
+  spec people = access.colleagues(db, user)
+  prove identical(access.saved_calendar(db, user.id), some(own))
+  prove every i, row in rows {
+    if board.due.reach == :ahead { row.is_planned(db, user.id, start, board.due.minute) }
+  } by {
+    spec pair = board.due.pair(own, people[i].calendar, start, db.reply_minutes)
+    prove identical(access.saved_calendar(db, row.id), some(people[i].calendar))
+    prove row.has_figures_of(pair, own, start, board.due.minute)
+  }
+
   board.colleagues = rows.sorted_by(row => now - row.their_time.date.at(row.their_time.time))
   board
 }
@@ -78,6 +121,12 @@ fn row_of(own: Calendar, person: Teammate, now: Minute, day: Day) -> Row {
 }
 
 fn colleague_row(board: Board, own: Calendar, person: Teammate) -> Row {
+  claim result.id == person.id
+  claim if board.due.reach == :ahead {
+    both = board.due.pair(own, person.calendar, board.now, board.reply_minutes)
+    result.has_figures_of(both, own, board.now, board.due.minute)
+  }
+
   var row = row_of(own, person, board.now, board.day)
   row.shared = row.lane.work.flat_map(theirs => {
     board.me.lane.work.filter_map(mine => mine.span.between(theirs.span.start, theirs.span.end))

@@ -7,6 +7,7 @@ import ../share/span { Minute }
 import ./access
 import ./account
 import ./calendar { Calendar, minute_of, moment_of }
+import ./chain
 import ./deadline { Deadline }
 import ./state { State, Watch }
 
@@ -28,12 +29,54 @@ pub data Watched {
 
 const max_watches = 20
 
+// Whether an outlook says what a plan for the same colleague and deadline does.
+spec fn Outlook.is_planned(self, db: State, owner_id: Text, watch: Watch, now: Minute) -> Bool {
+  due = minute_of(watch.due)
+  if due < now { return self is :passed }
+  if not access.is_on_board(db, watch.colleague_id) { return self is :colleague_left }
+  own = access.saved_calendar(db, owner_id) else return false
+  pair = access.saved_pair(db, owner_id, watch.colleague_id, now, due) else return false
+  if pair.last_call(due, watch.answers) is some(latest) and latest >= now {
+    self is :ask_by(call) and call.local == own.local(latest) and call.minutes_left == latest - now
+  } else {
+    self is :too_few(fitting) and fitting == pair.fastest(now, due).size and fitting < watch.answers
+  }
+}
+
+spec fn Watched.is_right(self, db: State, user: User, now: Minute) -> Bool {
+  watch = access.saved_watch(db, user, @id) else return false
+  @title == watch.title
+    and @colleague_id == watch.colleague_id
+    and @due.minute == minute_of(watch.due)
+    and @answers == watch.answers
+    and @outlook.is_planned(db, user.id, watch, now)
+}
+
 // The nearest deadline comes first.
 export query mine(user: User, db: State, now: Now) -> List<Watched> {
+  claim succeeds and every card in result { card.is_right(db, user, minute_of(now)) }
+
+  // None is left out. Nobody has a watch until they've posted their hours.
+  claim if succeeds and db.schedules.row(user.id) is not none {
+    every id: Text {
+      if access.saved_watch(db, user, id) is not none {
+        any card in result { card.id == id }
+      }
+    }
+  }
+
   if access.own_schedule(db, user) is none { return [] }
   (own, start) = (access.own_calendar(db, user), minute_of(now))
+  watches = access.own_watches(db, user)
   var found = List<Watched>()
-  for id, watch in access.own_watches(db, user) {
+  for id, watch in watches {
+    invariant every card in found { card.is_right(db, user, start) }
+    invariant every done: Text {
+      if access.saved_watch(db, user, done) is not none and not _rest.has(done) {
+        any card in found { card.id == done }
+      }
+    }
+
     due = Deadline(own, start, minute_of(watch.due))
     found.push(Watched {
       id,
@@ -50,9 +93,17 @@ export query mine(user: User, db: State, now: Now) -> List<Watched> {
 }
 
 fn outlook_of(db: State, own: Calendar, watch: Watch, now: Minute, due: Deadline) -> Outlook {
+  proved require due == Deadline(own, now, minute_of(watch.due))
+  claim every owner_id: Text {
+    if identical(access.saved_calendar(db, owner_id), some(own)) {
+      result.is_planned(db, owner_id, watch, now)
+    }
+  }
+
   if due.reach == :passed { return :passed }
   colleague = access.find_teammate(db, watch.colleague_id) else return :colleague_left
   pair = due.pair(own, colleague.calendar, now, db.reply_minutes)
+  proof chain.fits_until_last_call(pair, now, due.minute, watch.answers)
   if pair.last_call(due.minute, watch.answers) is some(latest) and latest >= now {
     :ask_by(LastCall { local: own.local(latest), minutes_left: latest - now })
   } else {
