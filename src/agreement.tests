@@ -1,0 +1,179 @@
+// Draws a team, and compares its plans, its board and its watched deadlines with one slow model. It
+// goes through the real server, so it covers saving, loading and clock changes too.
+import calls { Edit }
+import random { Rng }
+import zone { LocalTime }
+import server/scenarios { TestClient, wait }
+import ./account { signed_in }
+import ./board
+import ./exceptions { Exception }
+import ./hours { Pattern, saved_pattern, teammate }
+import ./lead
+import ./main { play }
+import ./model { Posted, odd_zones }
+import ./plans { Plan }
+import ./timeline
+import ./watches { LastCall, Outlook }
+
+data Member { client: TestClient, id: Text, posted: Posted }
+
+fn Member.clock(self, minute: Int) -> LocalTime {
+  model.clock_in(model.zone_named(@posted.zone_name), minute)
+}
+
+fn this_minute() -> Int { Clock.now().seconds() / 60 }
+
+// They start with office hours, until `post` is called.
+fn drawn_member(edit rng: Rng, name: Str) -> Member {
+  zone_name = odd_zones[rng.below(odd_zones.size)]
+  (client, id) = teammate(name, zone_name)
+  today = model.clock_in(model.zone_named(zone_name), this_minute()).date
+  dates = today.through(today.plus_days(9) else never)
+  Member { client, id, posted: model.drawn_posts(edit rng, zone_name, dates) }
+}
+
+fn Member.post(self) {
+  for date, hours in @posted.exceptions {
+    @client.send(Server.exceptions.add(Exception { date, hours }))
+  }
+
+  pattern = Pattern { zone_name: @posted.zone_name, week: @posted.week }
+  _ = @client.send(Server.hours.save(Edit.of(saved_pattern(@client), some(pattern))))
+}
+
+// The minutes of `first..last` in which they work.
+fn Member.minutes(self, first: Int, last: Int) -> List<Int> {
+  var found = List<Int>()
+  for i, is_working in @posted.lived(first, last) {
+    if is_working { found.push(first + i) }
+  }
+
+  found
+}
+
+// `mine` and `theirs` list each minute that's worked, from just before now until the deadline.
+data Slow { mine: List<Int>, theirs: List<Int>, reply: Int, now: Int, due: Int }
+
+fn Slow.reply_sent(self, worked: [Int], received: Int) -> Int? {
+  sent = (try worked.get(worked.partition_point(it => it < received) + @reply - 1)) + 1
+  if sent <= @due { sent } else { none }
+}
+
+// When each question and its answer are sent, up to a limit.
+fn Slow.chain(self, first_question: Int?, limit: Int = 9999) -> List<(Int, Int)> {
+  var found = List<(Int, Int)>(), question = first_question
+  while question is some(asked) and found.size < limit {
+    answered = @reply_sent(@theirs, asked) else break
+    found.push((asked, answered))
+    question = @reply_sent(@mine, answered)
+  }
+
+  found
+}
+
+// The asker is at work at the start and the end of each minute that they work.
+fn Slow.at_work(self) -> List<Int> {
+  @mine.flat_map(it => [it, it + 1]).filter(it => @now <= it <= @due)
+}
+
+fn Slow.last_call(self, answers: Int) -> Int? {
+  @at_work().last_where(it => @chain(it, limit: answers).size == answers)
+}
+
+fn Slow.after_hours_call(self) -> Int? {
+  moments = List.filled_by(@due - @now + 1, i => @now + i)
+  latest = try moments.last_where(it => @reply_sent(@theirs, it) is not none)
+  if @at_work().has(latest) { none } else { latest }
+}
+
+fn Slow.leaves_first(self) -> Int? {
+  leaving = try @at_work().last()
+  may_miss = @at_work().any(it => @reply_sent(@theirs, it) is some(sent) and sent > leaving)
+  if may_miss { leaving } else { none }
+}
+
+fn check_plan(plan: Plan, slow: Slow, asker: Member, colleague: Member) {
+  chain = slow.chain(slow.at_work().first())
+  expect plan.rounds.map(it => (Int(it.asked.minute), Int(it.answered.minute))) == chain
+  expect plan.last_calls.map(it => it.minute) == [1, 2, 3, 4, 5].filter_map(n => slow.last_call(n))
+  expect plan.after_hours_call == slow.after_hours_call().map(it => asker.clock(it))
+  expect plan.leaves_first == slow.leaves_first().map(it => asker.clock(it))
+  for stamp in plan.rounds.flat_map(it => [it.asked, it.answered]) + plan.last_calls {
+    expect (stamp.mine, stamp.theirs) == (asker.clock(stamp.minute), colleague.clock(stamp.minute))
+  }
+
+  // The drawing has both people's hours, on every day until the deadline's.
+  (first, last) = (plan.days[0].day.span.start, plan.days[plan.days.size - 1].day.span.end)
+  expect first <= slow.now and slow.due < last
+  expect plan.days.flat_map(it => minutes_in(it.mine)) == asker.minutes(first, last)
+  expect plan.days.flat_map(it => minutes_in(it.theirs)) == colleague.minutes(first, last)
+}
+
+fn minutes_in(lane: timeline.Lane) -> List<Int> {
+  lane.work.flat_map(it => List.filled_by(it.span.minutes(), i => it.span.start + i))
+}
+
+fn check_all_three(
+  asker: Member,
+  colleague: Member,
+  reply: Int,
+  deadline: LocalTime,
+  answers: Int,
+) {
+  plan = asker.client.send(Server.plans.with_colleague(colleague.id, deadline.date, deadline.time))
+  overview = asker.client.send(Server.board.overview(none, deadline.date, deadline.time)) else never
+  row = overview.colleagues.first_where(it => it.id == colleague.id) else never
+  cards = asker.client.send(Server.watches.mine())
+  card = cards.first_where(it => it.colleague_id == colleague.id) else never
+  expect overview.due == plan.due and card.due == plan.due
+  expect minutes_in(row.lane) == colleague.minutes(overview.day.span.start, overview.day.span.end)
+
+  (now, due) = (this_minute(), plan.due.minute)
+  if due < now {
+    expect plan.rounds.is_empty() and plan.last_calls.is_empty() and card.outlook is :passed
+    expect row.exchanges == 0 and row.last_call is none
+    return
+  }
+
+  (mine, theirs) = (asker.minutes(now - 1, due + 1), colleague.minutes(now - 1, due + 1))
+  slow = Slow { mine, theirs, reply, now, due }
+  check_plan(plan, slow, asker, colleague)
+  expect row.exchanges == plan.rounds.size
+  expect row.last_call == slow.last_call(1).map(it => asker.clock(it))
+  expect card.outlook == match slow.last_call(answers) {
+    some(latest) =>
+      Outlook.ask_by(LastCall { local: asker.clock(latest), minutes_left: latest - now })
+    none => Outlook.too_few(plan.rounds.size)
+  }
+}
+
+test "a plan, the board and a watched deadline agree with a slow model" (seed: u32) with scenarios {
+  set_time_limit(5m)
+  play(() => {
+    var rng = random.new(seed)
+
+    // It's now a few days before March 14, March 28 or April 4, when most of these clocks change.
+    wait(24h * [9, 23, 30][rng.below(3)] + 1m * rng.below(4 * 1440))
+    team = ["ann", "bo", "cy"].map(name => drawn_member(edit rng, name))
+    (asker, colleagues, answers) = (team[0], team[1..], [1 + rng.below(5), 1 + rng.below(5)])
+    deadline = asker.clock(this_minute() + 121 + rng.below([1, 4, 4, 9, 29][rng.below(5)] * 1440))
+    for i, colleague in colleagues {
+      plan =
+        asker.client.send(Server.plans.with_colleague(colleague.id, deadline.date, deadline.time))
+      expect asker.clock(plan.due.minute) == deadline
+      asker.client.send(Server.watches.add(colleague.id, plan.due.minute, "Report", answers[i]))
+    }
+
+    // All of this comes after the watches, which have to follow it.
+    for member in team { member.post() }
+    reply = 5 + rng.below([30, 240, 1436][rng.below(3)])
+    _ = signed_in("admin").send(Server.lead.set_reply_minutes(Edit.of(60, reply)))
+    for _ in 0..3 {
+      for i, colleague in colleagues {
+        check_all_three(asker, colleague, reply, deadline, answers[i])
+      }
+
+      wait(1m * rng.below(1440))
+    }
+  })
+}
