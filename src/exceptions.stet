@@ -4,7 +4,7 @@ import time { Date, TimeOfDay }
 import zone
 import server/backend { Now, Tx, User }
 import server/private_rows { Private }
-import ../share/day_hours { DayHours }
+import ../share/day_hours { DayHours, covers, minute_of_day }
 import ./access
 import ./calendar { shift }
 import ./state { DatedHours, State }
@@ -105,8 +105,15 @@ export mutation leave_early(
 }
 
 fn shortened(planned: DayHours, leaving: TimeOfDay, clock: TimeOfDay) -> DayHours {
+  // No stretch that has begun is canceled.
+  claim every stretch in planned {
+    if succeeds and stretch.start_minute() <= minute_of_day(clock) {
+      covers(result, stretch.start_minute())
+    }
+  }
+
   // On a night shift, 03:00 means tomorrow. Taking it as today would cancel the work under way.
-  if planned.any(stretch => leaving < stretch.start <= clock) {
+  if planned.any(it => minute_of_day(leaving) <= it.start_minute() <= minute_of_day(clock)) {
     why = "That time has passed. If you mean after midnight, add different hours for tomorrow."
     fail calls.invalid(why, field: "leaving")
   }

@@ -104,6 +104,17 @@ test "leaving a night shift at 03:00 doesn't cancel the evening before" with tes
   })
 }
 
+test "leaving in the minute that a stretch began doesn't cancel it, and a minute later is saved" {
+  play(() => {
+    ((ann, _), today) = (teammate("ann", "UTC", "05:00-07:00 08:00-17:00"), day("2027-03-01"))
+    leaving = clock(each("08:00", "08:00:30"))
+    expect ann.send(Server.exceptions.leave_early(today, leaving, "")) fails e
+      and e.message.starts_with("That time has passed.")
+    ann.send(Server.exceptions.leave_early(today, clock("08:01"), ""))
+    expect listed(ann) == [other_hours("2027-03-01", "05:00-07:00 08:00-08:01")]
+  })
+}
+
 test "a change frees the old dates, and a screen from before it is refused" {
   play(() => {
     (ann, _) = teammate("ann", "UTC")
