@@ -29,15 +29,23 @@ fn Exception.runs_into(self, next: Exception) -> Bool {
     and shift(@last_date(), 1) == next.date
 }
 
-// Lists those from today on. Days off in a row that have the same reason are one exception.
+// Lists those from today on.
 fn own_exceptions(db: State, user: User, now: Moment) -> List<Exception> {
   own = access.own_calendar(db, user)
+  dates = own.exceptions.keys().filter(date => date >= own.today(now))
+  grouped(dates.map(date => Exception {
+    date,
+    hours: own.hours_on(date),
+    reason: access.own_reason(db, user, date) else "",
+  }))
+}
+
+// Days off in a row that have the same reason are one exception.
+fn grouped(days: [Exception]) -> List<Exception> {
   var found = List<Exception>()
-  for date, hours in own.exceptions {
-    if date < own.today(now) { continue }
-    next = Exception { date, hours, reason: access.own_reason(db, user, date) else "" }
+  for next in days {
     if found.last()?.runs_into(next) == true {
-      found[found.size - 1].until = date
+      found[found.size - 1].until = next.date
     } else {
       found.push(next)
     }
