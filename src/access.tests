@@ -20,6 +20,7 @@ test "each route keeps users apart" with scenarios {
     :shared("/_calls/reset/*"),
     :shared_reply("/_calls/board/*"),
     :shared_reply("/_calls/plans/*"),
+    :shared_reply("/_calls/hours/find_zones"),  // It's proved to be the same for everyone.
     :shared_input("POST /_calls/watches/add", "colleague_id"),  // Anyone may choose any colleague.
   ])
 }
@@ -38,6 +39,7 @@ test "only a lead can tell what a member's email address is" with scenarios {
     )
 
     fill_in(bo, "bo", cy_id)
+    ask_for_plans([bo, anonymous()], [cy_id])
   })
 }
 
@@ -54,6 +56,7 @@ test "nobody else can tell an exception's reason, or whether it has one" with sc
 
     fill_in(bo, "bo", ann_id)
     fill_in(admin, "admin", ann_id)
+    ask_for_plans([bo, admin, anonymous()], [ann_id])
   })
 }
 
@@ -61,15 +64,32 @@ test "nobody else can tell what someone is watching" with scenarios {
   set_time_limit(10m)
   two_worlds.run(play, worlds => {
     ((ann, ann_id), (bo, bo_id)) = (teammate("ann", "UTC"), teammate("bo", "UTC"))
+    admin = signed_in("admin")
     _ = worlds.secretly_either(
       owner: ann,
-      outsiders: [copy bo, signed_in("admin")],
+      outsiders: [copy bo, copy admin],
       () => ann.post_call(watching("Pay rise", bo_id, "2027-03-04T12:00:00Z")),
       () => ann.post_call(watching("Complaint", bo_id, "2027-03-05T15:00:00Z", answers: 2)),
     )
 
     fill_in(bo, "bo", ann_id)
+    fill_in(admin, "admin", ann_id)
+    ask_for_plans([bo, admin], [ann_id, bo_id])
   })
+}
+
+// A plan has too many arguments for two_worlds to combine. So each outsider asks for plans whose
+// deadlines have passed, are on or after the secret's date, or are too far ahead.
+fn ask_for_plans(outsiders: [TestClient], ids: [Text]) {
+  for outsider in outsiders {
+    for id in ids {
+      _ = outsider.post_call(Server.plans.with_colleague(id, none, none))
+      for date in ["2027-02-28", "2027-03-01", "2027-03-04", "2027-03-31", "2027-04-01"] {
+        _ = outsider.post_call(Server.plans.with_colleague(id, day(date), clock("12:00")))
+        _ = outsider.post_call(Server.plans.with_colleague(id, day(date), clock("15:00")))
+      }
+    }
+  }
 }
 
 // List what a lower role may use after `except`, so that a route that's added later is refused too.
@@ -78,20 +98,38 @@ const only_for_admins = """
   /_calls/people/set_disabled
   """
 
+const only_for_the_team = """
+  /_calls/* except /_calls/account/join /_calls/account/sign_in /_calls/reset/* /_calls/session
+  /_calls/sign_out
+  """
+
 // This is called for each of two users, on one server. If the test can't make an export work, it
 // prints a line to add here, and a release waits for that.
 fn set_up_users(name: Str) -> Customer {
   (user, signed_out, admin) = (joined(name), joined("old-{name}"), signed_in("admin"))
   expect signed_out.post("/_calls/sign_out", "").status() == 204
   ((clerk, clerk_id), (leaver, leaver_id)) =
-    (invited("clerk-{name}", :lead), invited("left-{name}", :lead))
+    (invited("clerk-{name}", :lead), invited("left-{name}", :admin))
+
+  // `leavers` may go on using what's shared, such as the board, so this one has to be refused it.
+  (gone, gone_id) = invited("gone-{name}")
+  admin.send(Server.people.set_disabled(gone_id, true))
+
   post_hours(clerk, "UTC")
   fill_in(user, name, clerk_id)
+
+  // The leaver needs rows to lose. The test learns which ids to try from these two replies.
+  fill_in(leaver, "left-{name}", clerk_id)
+  _ = (user.send(Server.watches.mine()), leaver.send(Server.watches.mine()))
   Customer {
     people: [user],
     staff: [copy admin, copy clerk],  // They may see every user's data.
     staff_only: ["/_calls/lead/*", "/_calls/people/*"],
-    refused: [(signed_out, "/_calls/account/my_name"), (clerk, only_for_admins)],
+    refused: [
+      (signed_out, "/_calls/account/my_name"),
+      (clerk, only_for_admins),
+      (gone, only_for_the_team),
+    ],
     leavers: [(leaver, admin.new_call(Server.people.set_disabled(leaver_id, true)))],
   }
 }

@@ -1,5 +1,5 @@
 import test_tabs { css, open_blank_tab, role }
-import server/scenarios { TestClient, kill, start, wait }
+import server/scenarios { TestClient, anonymous, kill, start, wait }
 import ../share/day_hours { stretches, weekdays }
 import ./account { joined, sign_in_by_form }
 import ./main { play }
@@ -55,6 +55,17 @@ test "someone picks a zone, adds a lunch break and copies it, which outlasts a r
     var week = weekdays("09:00-12:00 13:00-17:30")
     week[4] = stretches("09:00-12:00")
     expect saved_pattern(ann) == Pattern { zone_name: "America/Sao_Paulo", week }
+  })
+}
+
+test "the zone search finds places but not offsets, and isn't for visitors" {
+  play(() => {
+    ann = joined("ann")
+    expect ann.send(Server.hours.find_zones("new york")) == ["America/New_York"]
+    expect ann.send(Server.hours.find_zones("utc")) == ["UTC"]
+    expect ann.send(Server.hours.find_zones("gmt")).is_empty()
+    expect ann.send(Server.hours.find_zones("")).size == 30
+    expect anonymous().send(Server.hours.find_zones("")) fails e and e.kind is :signed_out
   })
 }
 

@@ -97,3 +97,8 @@ pub fn secret_changes_no_reply(
   after = reply_or_refusal(db, user, staff, now, query)
   proof_only(identical(before, after))
 }
+
+// The zone search takes no State, and a claim couldn't call it if it read the store another way.
+pub proof fn zones_are_the_same_for_everyone(one: User, another: User, search: Text) {
+  claim hours.find_zones(one, search) == hours.find_zones(another, search)
+}
