@@ -1,10 +1,10 @@
 import server/access_test { Customer }
-import server/scenarios { TestClient, anonymous }
+import server/scenarios { Reply, TestClient, anonymous }
 import server/two_worlds
 import ../share/day_hours { clock }
 import ./account { joined, signed_in }
 import ./calendar { day }
-import ./exceptions { Exception, other_hours, time_off }
+import ./exceptions { Exception, Reason, other_hours, time_off }
 import ./hours { post_hours, saved_pattern, teammate }
 import ./main { play }
 import ./people { invited }
@@ -43,15 +43,51 @@ test "only a lead can tell what a member's email address is" with scenarios {
   })
 }
 
+// Gives a reason in every way that there is, each on its own dates, and returns the owner's list.
+// Leaving early either gives today's reason, or keeps the one that today had.
+fn check_in(ann: TestClient, reason: Reason, is_kept: Bool) -> Reply {
+  (earlier, on_leaving) = if is_kept { (reason, Reason("")) } else { (Reason(""), reason) }
+  save(ann, Server.exceptions.add(other_hours("2027-03-01", "09:00-16:00", earlier)))
+  save(ann, Server.exceptions.leave_early(day("2027-03-01"), clock("14:00"), on_leaving))
+  save(ann, Server.exceptions.add(other_hours("2027-03-02", "11:00-17:00", reason)))
+  save(ann, Server.exceptions.add(time_off("2027-03-08", "2027-03-09", reason)))
+
+  // The owner's list has these two days as one exception, but only if the reason is blank.
+  save(ann, Server.exceptions.add(time_off("2027-03-03")))
+  save(ann, Server.exceptions.add(time_off("2027-03-04", reason: reason)))
+
+  // A change gives a reason with new hours, gives one alone, takes one away, or joins two days off.
+  save(ann, Server.exceptions.add(time_off("2027-03-23")))
+  for (saved, wanted) in [
+    (time_off("2027-03-11"), other_hours("2027-03-11", "09:00-12:00", reason)),
+    (time_off("2027-03-15"), time_off("2027-03-15", reason: reason)),
+    (time_off("2027-03-17", reason: reason), time_off("2027-03-17")),
+    (time_off("2027-03-19"), time_off("2027-03-22", reason: reason)),
+  ] {
+    save(ann, Server.exceptions.add(saved))
+    save(ann, Server.exceptions.change(saved.date, calls.Edit.of(saved, wanted)))
+  }
+
+  listed = ann.post_call(Server.exceptions.upcoming())
+  expect listed.int_at("exceptions.size") == if reason == "" { 8 } else { 10 }
+  listed
+}
+
+// Like `send`, for a secret's steps, which aren't allowed to fail.
+fn save<T: Owned>(owner: TestClient, call: calls.ExportCall<T>) {
+  expect owner.post_call(call).status() == 200
+}
+
 test "nobody else can tell an exception's reason, or whether it has one" with scenarios {
   set_time_limit(10m)
+  is_kept = each(false, true)
   two_worlds.run(play, worlds => {
     ((ann, ann_id), bo, admin) = (teammate("ann", "UTC"), joined("bo"), signed_in("admin"))
     _ = worlds.secretly_either(
       owner: ann,
       outsiders: [copy bo, copy admin, anonymous()],
-      () => ann.post_call(Server.exceptions.add(time_off("2027-03-01", reason: "Interview"))),
-      () => ann.post_call(Server.exceptions.add(time_off("2027-03-01"))),
+      () => check_in(ann, "Interview", is_kept),
+      () => check_in(ann, "", is_kept),
     )
 
     fill_in(bo, "bo", ann_id)
