@@ -1,5 +1,5 @@
 import server/access_test { Customer }
-import server/scenarios { Reply, TestClient, anonymous }
+import server/scenarios { Reply, TestClient, anonymous, wait }
 import server/two_worlds
 import ../share/day_hours { clock }
 import ./account { joined, signed_in }
@@ -25,7 +25,7 @@ test "each route keeps users apart" with scenarios {
   ])
 }
 
-// The test above lets a `:shared` route send anything. The next three play a scene twice, changing
+// The test above lets a `:shared` route send anything. The others play a scene twice, changing
 // only a secret, and fail if any route then sends an outsider something different.
 test "only a lead can tell what a member's email address is" with scenarios {
   set_time_limit(10m)
@@ -111,6 +111,35 @@ test "nobody else can tell what someone is watching" with scenarios {
     fill_in(bo, "bo", ann_id)
     fill_in(admin, "admin", ann_id)
     ask_for_plans([bo, admin], [ann_id, bo_id])
+  })
+}
+
+test "nobody can tell whether a watched deadline is about them" with scenarios {
+  set_time_limit(10m)
+  two_worlds.run(play, worlds => {
+    ((ann, ann_id), (bo, bo_id)) = (teammate("ann", "UTC"), teammate("bo", "UTC"))
+    _ = worlds.secretly(
+      owner: ann,
+      outsiders: [copy bo],
+      () => ann.post_call(watching("Complaint", bo_id, "2027-03-04T12:00:00Z")),
+    )
+
+    fill_in(bo, "bo", ann_id)
+    ask_for_plans([bo], [ann_id])
+  })
+}
+
+test "a member can't tell whether a colleague has confirmed their hours" with scenarios {
+  set_time_limit(10m)
+  two_worlds.run(play, worlds => {
+    // It's Sunday at 23:00 in Honolulu, so Ann's confirmation lapses in an hour.
+    ((ann, ann_id), bo) = (teammate("ann", "Pacific/Honolulu"), joined("bo"))
+    wait(1h)
+    confirming = Server.hours.confirm(calls.Seen.of(saved_pattern(ann) else never))
+    _ = worlds.secretly(owner: ann, outsiders: [copy bo], () => ann.post_call(confirming))
+
+    fill_in(bo, "bo", ann_id)
+    ask_for_plans([bo], [ann_id])
   })
 }
 
