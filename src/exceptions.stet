@@ -67,7 +67,26 @@ export query upcoming(user: User, db: State, now: Now) -> Upcoming? {
   Upcoming { today, hours_today: own.hours_on(today), exceptions: own_exceptions(db, user, now) }
 }
 
+spec fn Exception.is_on(self, date: Date) -> Bool {
+  @date.day_number() <= date.day_number() <= (@until else @date).day_number()
+}
+
+spec fn saved_hours(db: State, owner: Text, date: Date) -> DayHours? {
+  db.exceptions.row((owner, date))?.hours
+}
+
 export mutation add(user: User, edit db: State, edit tx: Tx, exception: Exception) {
+  // Each of its dates gets its hours, and every other keeps what it had.
+  claim every date: Date {
+    wanted = if exception.is_on(date) {
+      some(exception.hours)
+    } else {
+      saved_hours(old db, tx.user_id, date)
+    }
+
+    if succeeds { saved_hours(db, tx.user_id, date) == wanted }
+  }
+
   check_new(db, user, tx.now, exception)
   put(edit db, tx, exception)
 }
@@ -79,6 +98,10 @@ export mutation change(
   date: Date,
   edited: Edit<Exception>,
 ) -> Exception {
+  claim every day: Date {
+    if succeeds and result.is_on(day) { saved_hours(db, tx.user_id, day) == some(result.hours) }
+  }
+
   saved = starting_on(db, user, tx.now, date)
   exception = edited.over(saved)
   clear(edit db, tx, saved.dates())
@@ -102,6 +125,10 @@ export mutation leave_early(
   leaving: TimeOfDay,
   reason: Reason,
 ) {
+  claim every date: Date {
+    date == today or saved_hours(db, tx.user_id, date) == saved_hours(old db, tx.user_id, date)
+  }
+
   own = access.own_calendar(db, user)
   if today != own.today(tx.now) {
     fail calls.invalid("A new day has begun. Check it, and try again.")
@@ -170,8 +197,18 @@ spec fn changes_only_own(before: State, after: State, owner: Str) -> Bool {
 }
 
 fn put(edit db: State, tx: Tx, exception: Exception) {
-  for date in exception.dates() {
+  dates = exception.dates()
+  for i, date in dates {
     invariant changes_only_own(old db, db, tx.user_id)
+    invariant every day: Date {
+      wanted = if dates[..i].has(day) {
+        some(exception.hours)
+      } else {
+        saved_hours(old db, tx.user_id, day)
+      }
+
+      saved_hours(db, tx.user_id, day) == wanted
+    }
 
     db.exceptions.put((tx.user_id, date), DatedHours { hours: exception.hours })
 

@@ -83,10 +83,12 @@ pub State is saved_state.Stored {
     proved require kept_reply_time
 
     only_own_name = names.all_changes(before.names, (member_id, _, _) => member_id == tx.user_id)
-    tx.guard_rule("only a lead can set someone else's name", only_own_name or is_lead)
+    kept_names = tx.keeps_rule("only a lead can set someone else's name", only_own_name or is_lead)
+    proved require kept_names
 
     is_same_team = departures.all_changes(before.departures, (_, _, _) => false)
-    tx.guard_rule("only a lead takes someone off the team", is_lead or is_same_team)
+    kept_team = tx.keeps_rule("only a lead takes someone off the team", is_lead or is_same_team)
+    proved require kept_team
 
     only_own_week = schedules.all_changes(before.schedules, (id, _, _) => id == tx.user_id)
     kept_own_week = tx.keeps_rule("people change only their own weekly hours", only_own_week)
@@ -125,7 +127,8 @@ pub State is saved_state.Stored {
       schedule => schedule.zone_name,
       name => tzdata.load(name) is not none,
     )
-    checks.guard_rule("everyone's time zone exists", are_zones_known)
+    kept_are_zones_known = checks.keeps_rule("everyone's time zone exists", are_zones_known)
+    proved require kept_are_zones_known
   }
 }
 
