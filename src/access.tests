@@ -1,4 +1,5 @@
 import server/access_test { Customer }
+import server/request_search
 import server/scenarios { Reply, TestClient, anonymous, wait }
 import server/two_worlds
 import ../share/day_hours { clock }
@@ -155,6 +156,21 @@ fn ask_for_plans(outsiders: [TestClient], ids: [Text]) {
       }
     }
   }
+}
+
+// All 128 of request_search's seeds take over five minutes on eight cores.
+type SearchSeed = u8 where it < 16
+
+// The claims say nothing of a call that panics, so this looks for one.
+test "no request panics or breaks a rule" (seed: SearchSeed) with scenarios {
+  set_time_limit(10m)
+
+  // These can't save anything here, since joining is closed and no invitation is left open.
+  request_search.run(play, seed, set_up_users, except: [
+    "POST /_calls/account/join",
+    "POST /_calls/people/withdraw",
+    "POST /_calls/reset/set_password",
+  ])
 }
 
 // List what a lower role may use after `except`, so that a route that's added later is refused too.
