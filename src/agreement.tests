@@ -107,6 +107,14 @@ fn check_plan(plan: Plan, slow: Slow, asker: Member, colleague: Member) {
   expect first <= slow.now and slow.due < last
   expect plan.days.flat_map(it => minutes_in(it.mine)) == asker.minutes(first, last)
   expect plan.days.flat_map(it => minutes_in(it.theirs)) == colleague.minutes(first, last)
+
+  // Each day marks the exceptions that fall in it, on the colleague's own dates.
+  for shown in plan.days {
+    span = shown.day.span
+    dates = colleague.clock(span.start).date.through(colleague.clock(span.end - 1).date)
+    expect shown.theirs.exceptions.map(it => (it.date, it.hours))
+      == dates.filter_map(date => some((date, try colleague.posted.exceptions.get(date))))
+  }
 }
 
 fn minutes_in(lane: timeline.Lane) -> List<Int> {

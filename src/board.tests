@@ -74,6 +74,17 @@ test "someone on long leave is away, and someone who has left is gone" {
   })
 }
 
+test "someone who is back in four weeks isn't away" {
+  play(() => {
+    (ann, bo, _) = ann_and_bo()
+    bo.send(Server.exceptions.add(time_off("2027-03-01", "2027-03-29")))
+    board = ann.send(Server.board.overview(none, none, none)) else never
+
+    // Bo's clocks have gone forward by then, so he starts at 16:00 UTC.
+    expect board.colleagues[0].presence == :off((29 * 24 + 7) * 60)
+  })
+}
+
 test "a newcomer is led to post their hours, and then sees the board" {
   play(() => {
     tab = joined("ann").open_tab("/")

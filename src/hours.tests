@@ -1,7 +1,10 @@
 import test_tabs { css, open_blank_tab, role }
+import server/private_rows { Private }
+import server/saved_state
 import server/scenarios { TestClient, anonymous, kill, start, wait }
 import ../share/day_hours { stretches, weekdays }
 import ./account { joined, sign_in_by_form }
+import ./calendar { day }
 import ./main { play }
 import ./people { invited }
 
@@ -115,4 +118,17 @@ test "a confirmation lapses when Monday begins on its owner's clock" with test_t
     tab.click("Confirm my hours")
     expect tab.is_visible("Confirmed this week")
   })
+}
+
+test "confirming deletes your own old exceptions and reasons, and nobody else's" {
+  var db = State {}
+  for owner in [Text("ann"), "bo"] {
+    db.exceptions.put((owner, day("2027-03-01")), state.DatedHours { hours: [] })
+    db.reasons.put((owner, day("2027-03-01")), Private(owner, state.Reason("Flu")))
+  }
+
+  tx = saved_state.fake_tx("ann", day("2027-03-10").start_of_day())
+  save_confirmed(edit db, tx, Pattern { zone_name: "UTC", week: weekdays("") })
+  expect db.exceptions.all().keys().map(key => key.0) == ["bo"]
+  expect db.reasons.all().keys() == db.exceptions.all().keys()
 }

@@ -35,6 +35,14 @@ test "a lead sees who hasn't confirmed this week, apart from anyone who has left
   })
 }
 
+test "a confirmation is dated on its owner's clock" {
+  play(() => {
+    _ = teammate("ann", "Pacific/Honolulu")  // It's still Sunday there.
+    rows = signed_in("admin").send(Server.lead.confirmations())
+    expect rows.first_where(it => it.name == "ann")?.confirmed_on == Date.parse("2027-02-28")
+  })
+}
+
 test "a lead sets the reply time, within its limits, and it outlasts a restart" with test_tabs {
   play(() => {
     (lee, _) = invited("lee", :lead)
