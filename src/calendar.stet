@@ -9,7 +9,12 @@ import ./working_time { WorkingTime }
 
 pub data Calendar { time_zone: Zone, week: Week, exceptions: Map<Date, DayHours> }
 
-pub fn minute_of(moment: Moment) -> Minute { moment.seconds().floor_div(60) }
+pub fn minute_of(moment: Moment) -> Minute {
+  claim result * 60 <= moment.seconds() < (result + 1) * 60
+
+  moment.seconds().floor_div(60)
+}
+
 pub fn moment_of(minute: Minute) -> Moment { Moment.from_seconds(minute * 60) }
 
 // This is for dates that are known to be near today.
@@ -25,7 +30,12 @@ pub fn Calendar.hours_on(self, date: Date) -> DayHours {
   @exceptions.get(date) else @week[date.weekday() - 1]
 }
 
-pub fn Calendar.local(self, minute: Minute) -> LocalTime { @time_zone.to_local(moment_of(minute)) }
+pub fn Calendar.local(self, minute: Minute) -> LocalTime {
+  claim result == @time_zone.to_local(Moment.from_seconds(minute * 60))
+
+  @time_zone.to_local(moment_of(minute))
+}
+
 pub fn Calendar.today(self, now: Moment) -> Date { @time_zone.to_local(now).date }
 
 // What their clock reads at a minute, if there is one.
