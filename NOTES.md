@@ -3,11 +3,12 @@
 ## Open questions
 The brief is silent on these. Each says what the app does today.
 
-- **Have you "heard back" if the answer comes after you've gone home?** Yes. An exchange counts when its answer is sent by the deadline. The plan warns you if you won't be at work again in time to read it.
+- **Have you "heard back" if the answer comes after you've gone home?** Yes. An exchange counts when its answer is sent by the deadline. The plan warns you if you won't be at work again in time to read it. That warning only covers questions that you send from work.
 - **Does a follow-up question take time?** Yes. It's a reply too, so it takes the usual reply time, within the asker's hours. Only the first question takes none.
 - **Is the reply time the team's or each person's?** The team's. It's one hour until a lead sets it.
 - **Does a day off cancel the end of the night shift before it?** Yes. An exception replaces a whole calendar date, from midnight to midnight on its owner's clock.
 - **May members see who hasn't confirmed their hours?** No, only their own standing. Leads see everyone's.
+- **Should a time in the hour that your clock repeats say which coming it is?** It doesn't. A latest moment or an answer can fall in either, and both are shown as, say, 1:30 AM.
 
 ## Rules that always hold
 | Who | May see | May do |
@@ -36,7 +37,7 @@ The brief is silent on these. Each says what the app does today.
 - When the clocks change, a time that's skipped means the moment of the change, and one that's repeated means its first coming.
 - An exception is for today or a date within a year, on its owner's clock. Time off can cover a range of dates, and different hours cover one.
 - A date has one exception. Adding a second is refused, except that leaving early shortens whatever today has.
-- Leaving early changes only today, and can't cancel a stretch that has already begun.
+- Leaving early changes only today, and can't cancel a stretch that has already begun, so you leave at least a minute after its start.
 - Exceptions keep their dates and clock times if their owner changes time zone.
 - A week starts on Monday, on each person's own clock. Saving your weekly hours confirms them too.
 - Confirming deletes your exceptions that are over a week old, with their reasons.

@@ -18,21 +18,50 @@ Open http://127.0.0.1:8081, sign in, post your hours, and invite your team from 
 To check a change, run `stet prove --thorough` and `stet test --thorough --scripts`. If it changes a saved type, run `stet accept` too.
 
 ## What's proved, and what's only tested
-These are proved for every mutation (src/state.stet):
+The proofs are about calls that return, and take Stet's store and time zone library at their word. That no request panics is only tested. They stop at what the server sends, so all of the page is only tested.
+
+### Who may change what
+Proved for every mutation, and checked again at each one (src/state.stet):
 - Nobody changes or confirms someone else's hours, or changes their exceptions, reasons or watched deadlines.
-- Only a lead or an admin changes the reply time.
-- A confirmation carries the time at which it was made.
+- Only a lead or an admin changes the reply time, sets someone else's name, or takes someone off the team.
+- A confirmation carries the time at which it was made, and a saved time zone exists.
 
-These are proved of the functions that plan, given each person's working minutes:
+### From posted hours to working minutes
+Proved:
+- An exception that's added or changed has its hours saved for each of its dates. Adding one changes no other date. Leaving early changes one date, and never cancels a stretch that has begun (src/exceptions.stet).
+- A person's calendar has their week, all of their exceptions, and nobody else's (src/access.stet).
+- For each date in a plan, their working time has the minutes of that date's exception, or of the weekly pattern if it has none. It has no minute that they haven't posted (src/calendar.stet).
+- A time that their clock shows twice means its first coming.
+- If their clock doesn't change within two weeks of a plan, a minute in it is worked just when their own clock is within those hours (src/steady_clock.stet).
+
+Nearer to a clock change, that last rule and the meaning of a skipped time are only tested, on drawn hours and exceptions, against a model that watches the clock each minute. Which exceptions are accepted, which dates a change or a removal frees, and that leaving early uses today's hours and the person's own clock are tested against another model (src/checking_in.tests).
+
+### Plans
+Proved of any two people's working minutes:
 - A reply takes exactly the reply time, counting only minutes that its writer works (src/working_time.stet).
-- The chain is one that both people's hours allow, and none of its answers is late. No other has more exchanges, or gets an answer sooner (src/chain.stet).
-- Asking at the latest moment leaves time for the answers that you need, and asking at any later moment of your working hours doesn't.
+- The chain is one that both people's hours allow, each of its messages is sent from work, and none of its answers is late. No other has more exchanges, or gets an answer sooner (src/chain.stet).
+- Asking at the latest moment leaves time for the answers that you need, and asking at any later moment of your working hours doesn't. That many exchanges fit until that moment has passed, and no longer.
+- The moment for asking outside your hours is the last that gets an answer in time, and hasn't passed. It's only left out if it would gain you nothing (src/plans.stet).
+- You're warned that you'll have gone just when a question that you can still send from work would be answered in time, but after your last moment at work before the deadline. The warning names that moment.
 
-It's also proved that a date's exception is chosen over the weekly pattern (src/calendar.stet). Loading someone's exceptions, and turning their hours into working minutes across time zones and clock changes, is only tested. So is everything between those functions and the screen.
+It's proved that a plan, each row of the board and each watched deadline send those answers for the same things: your saved hours, that colleague's, the team's reply time, and the time from now until the deadline. The board has every colleague who has posted their hours and hasn't left, and nobody else. A drawn test also compares all three with a slow model, through the real server (src/agreement.tests).
 
-Reasons and watched deadlines are private rows. The compiler checks that only one function opens those, and it's proved to do so only for the row's owner. That nothing in any reply gives one away is tested, by playing a scene with two different secrets and comparing what colleagues and admins are sent.
+The coming Friday's deadline, times on the colleague's clock, the hours that are drawn, and who is shown as working or away are only tested.
 
-The rest is only tested, including who counts as confirmed, the limits on dates, stale screens, simultaneous saves, lost replies and crashes. Page tests read back the figures, lists and drawings. Whoever runs the server can read the reasons on its disk.
+### What's private
+Reasons and watched deadlines are private rows. The compiler checks that only one function opens those, and it's proved to do so only for the row's owner.
+
+It's proved that setting, changing or removing someone's reason or watched deadline makes no difference to the reply or refusal that anyone else gets from a query, even an admin (src/privacy.stet). That covers the queries in its type `Query`, which today are all that read the saved data except the list of accounts. For your list of watched deadlines, what's proved about other people's is that it has none of them.
+
+These are only tested, by playing a scene in two worlds and comparing what every route sends to outsiders (src/access.tests):
+- That no mutation gives a reason away, whether it's given by adding an exception, changing one or leaving early, and however days off are grouped.
+- That nobody can tell that you've begun to watch a deadline.
+- That members can't tell a colleague's email address, or whether they've confirmed.
+
+Nothing checks how long a reply takes, and whoever runs the server can read the reasons on its disk.
+
+### The rest
+Everything else is only tested, including signing in, who counts as confirmed, forgetting old reasons, stale screens, simultaneous saves, lost replies and crashes. Page tests read back the figures, lists and drawings. The limits on a day's stretches, a text's length and the reply time are checked as each request is read.
 
 ## Finding your way
 src/ is the server, site/ is the page, and share/ is used by both. Start at src/state.stet for the data and its rules, and src/access.stet for who sees what. A plan goes from calendar.stet through working_time.stet and chain.stet to plans.stet.
