@@ -11,9 +11,37 @@ const limitMs = 2500
 const huge = "É".repeat(950_000) // A body may have two million bytes.
 const admin = { email: "admin@example.com", password: "a-long-password" }
 
-// Each has an export, its arguments, and the status of its reply.
+const date = new Date().toISOString().slice(0, 10)
+const pattern = { zone_name: "UTC", week: Array(7).fill([]) }
+const dayOff = { date, hours: [] }
+
+// No two of these overlap, so checking for that would compare every pair.
+const stretches = Array(55_000).fill({ start: "09:00", end: "09:00" })
+
+// Every export that takes a text or a list, with its arguments and a part of its reply.
 const requests = [
-  ["hours/find_zones", { search: huge }, 200],
+  ["hours/save", { change: { was: null, now: { ...pattern, zone_name: huge } } }, "Choose a time zone"],
+  ["hours/save", { change: { was: null, now: { ...pattern, week: [stretches] } } }, "six stretches"],
+  ["hours/save", { change: { was: null, now: pattern } }, "UTC"], // The rest need posted hours.
+  ["hours/confirm", { seen: { ...pattern, zone_name: huge } }, "changed_elsewhere"],
+  ["hours/find_zones", { search: huge }, "[]"],
+  ["exceptions/add", { exception: { date, hours: stretches } }, "six stretches"],
+  ["exceptions/change", { date, edited: { was: dayOff, now: { ...dayOff, reason: huge } } }, "Keep the"],
+  ["exceptions/remove", { seen: { date, hours: stretches } }, "six stretches"],
+  ["exceptions/leave_early", { today: date, leaving: "12:00", reason: huge }, "Keep the reason"],
+  ["plans/with_colleague", { id: huge, date: null, clock: null }, "isn't on the board"],
+  ["watches/add", { colleague_id: huge, due: 0, title: "Report", answers: 1 }, "isn't on the board"],
+  ["watches/remove", { id: huge }, "null"],
+  ["people/invite", { name: "Ann", email: huge, role: "member" }, "bad_name"],
+  ["people/withdraw", { id: huge }, "not_found"],
+  ["people/set_role", { id: huge, role: "lead" }, "not_found"],
+  ["people/set_disabled", { id: huge, is_disabled: true }, "not_found"],
+  ["account/rename", { name: { was: "Admin", now: huge } }, "Enter a name"],
+  ["account/change_password", { old_password: huge, new_password: admin.password }, "isn't your"],
+  ["account/join", { ...admin, name: "Ann", code: huge }, "You need an invitation"],
+  ["account/sign_in", { ...admin, email: huge }, "don't match an account"],
+  ["reset/send_link", { email: huge }, "null"],
+  ["reset/set_password", { code: huge, password: admin.password }, "bad-link"],
 ]
 
 const { PROGRAM, URL: origin } = process.env
@@ -37,8 +65,7 @@ async function call(name, args, cookie = "") {
     headers: { "content-type": "application/json", "idempotency-key": crypto.randomUUID(), cookie },
     body: JSON.stringify(args),
   })
-  await reply.text()
-  return reply
+  return { headers: reply.headers, text: await reply.text() }
 }
 
 try {
@@ -51,10 +78,10 @@ try {
   const cookie = signedIn.headers.getSetCookie().map(line => line.split(";")[0]).join("; ")
   for (const [name, args, expected] of requests) {
     const began = Date.now()
-    const { status } = await call(name, args, cookie)
+    const { text } = await call(name, args, cookie)
     const tookMs = Date.now() - began
-    const isRight = status === expected && tookMs <= limitMs
-    console.log(`${isRight ? "ok" : "FAILED"}: ${name} gave ${status} in ${tookMs} ms`)
+    const isRight = text.includes(expected) && tookMs <= limitMs
+    console.log(`${isRight ? "ok" : "FAILED"}: ${name} took ${tookMs} ms: ${text.slice(0, 200)}`)
     if (!isRight) process.exitCode = 1
   }
 } finally {
