@@ -47,9 +47,10 @@ fn save_confirmed(edit db: State, tx: Tx, pattern: Pattern) {
 
 // Names such as EST and Etc/GMT+5 are left out, since they seldom mean what people expect.
 export query find_zones(_: User, search: Text) -> List<Text> {
+  wanted = text_search.fold(search)  // This is done once, since a search can be megabytes long.
   var found = tzdata.names()
   found.retain(name => name == "UTC" or (name.contains("/") and not name.starts_with("Etc/")))
-  found.retain(name => text_search.contains(name.replace("_", " "), search))
+  found.retain(name => text_search.fold(name.replace("_", " ")).contains(wanted))
   found.truncate(30)
   found
 }

@@ -65,6 +65,7 @@ test "the zone search finds places but not offsets, and isn't for visitors" {
   play(() => {
     ann = joined("ann")
     expect ann.send(Server.hours.find_zones("new york")) == ["America/New_York"]
+    expect ann.send(Server.hours.find_zones("SÃO")) == ["Africa/Sao_Tome", "America/Sao_Paulo"]
     expect ann.send(Server.hours.find_zones("utc")) == ["UTC"]
     expect ann.send(Server.hours.find_zones("gmt")).is_empty()
     expect ann.send(Server.hours.find_zones("")).size == 30
