@@ -73,6 +73,19 @@ test "the zone search finds places but not offsets, and isn't for visitors" {
   })
 }
 
+test "someone who types GMT or EST is sent to the list, since those have no summer time"
+    with test_tabs {
+  play(() => {
+    (ann, _) = teammate("ann", "Europe/London")
+    tab = ann.open_tab("/hours")
+    tab.type("Time zone", each("GMT", "EST"))
+    tab.press("escape")
+    tab.click("Save hours")
+    expect saved_pattern(ann)?.zone_name == "Europe/London"
+    expect tab.is_visible("Choose a time zone from the list.")
+  })
+}
+
 test "mistakes in a week are explained, and nothing is saved" with test_tabs {
   play(() => {
     ann = joined("ann")
