@@ -86,6 +86,19 @@ test "someone who types GMT or EST is sent to the list, since those have no summ
   })
 }
 
+test "a zone can be saved just when the search offers it" {
+  set_time_limit(2m)
+  play(() => {
+    (ann, _) = teammate("ann", "UTC")
+    for zone_name in tzdata.names() {
+      offered = ann.send(Server.hours.find_zones(zone_name.replace("_", " ")))
+      change = Edit.of(saved_pattern(ann), some(Pattern { zone_name, week: weekdays("") }))
+      status = ann.post_call(Server.hours.save(change)).status()
+      expect (zone_name, status) == (zone_name, if offered.has(zone_name) { 200 } else { 400 })
+    }
+  })
+}
+
 test "mistakes in a week are explained, and nothing is saved" with test_tabs {
   play(() => {
     ann = joined("ann")
