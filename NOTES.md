@@ -31,6 +31,7 @@ The brief is silent on these. Each says what the app does today.
 ## Other rules that you'd notice
 - A server has one team, and people join it only by invitation. Someone who is disabled leaves the board.
 - You post your own hours before you see the board, since every time is shown on your clock.
+- Your time zone has to be a place from the list, or UTC. Names such as GMT and EST are refused, since they have no summer time. If you already have one, it stays until you next save your week.
 - Time is counted in whole minutes. An answer that's sent in the deadline's own minute is in time.
 - The first question goes out while the asker is at work, which includes the minute at which they stop.
 - A day has up to six stretches of work, which can't overlap or cross midnight. An end of 00:00 is midnight, so a night shift is one stretch on each of two days.

@@ -24,7 +24,7 @@ export query mine(user: User, db: State, now: Now) -> OwnHours? {
 export mutation save(user: User, edit db: State, edit tx: Tx, change: Edit<Pattern?>) -> Pattern? {
   saved = access.own_schedule(db, user).map(schedule => Pattern(schedule))
   pattern = change.over(saved) else fail calls.invalid("Enter your hours.")
-  if tzdata.load(pattern.zone_name) is none {
+  if not is_offered(pattern.zone_name) or tzdata.load(pattern.zone_name) is none {
     fail calls.invalid("Choose a time zone from the list.")
   }
 
@@ -46,10 +46,14 @@ fn save_confirmed(edit db: State, tx: Tx, pattern: Pattern) {
 }
 
 // Names such as EST and Etc/GMT+5 are left out, since they seldom mean what people expect.
+fn is_offered(zone_name: Str) -> Bool {
+  zone_name == "UTC" or (zone_name.contains("/") and not zone_name.starts_with("Etc/"))
+}
+
 export query find_zones(_: User, search: Text) -> List<Text> {
   wanted = text_search.fold(search)  // This is done once, since a search can be megabytes long.
   var found = tzdata.names()
-  found.retain(name => name == "UTC" or (name.contains("/") and not name.starts_with("Etc/")))
+  found.retain(name => is_offered(name))
   found.retain(name => text_search.fold(name.replace("_", " ")).contains(wanted))
   found.truncate(30)
   found
