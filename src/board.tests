@@ -52,6 +52,18 @@ test "the day and the deadline can be changed, and a plan opens with that deadli
   })
 }
 
+test "on Friday evening, choosing a later time keeps next Friday's date" {
+  play(() => {
+    (ann, _, _) = ann_and_bo()
+    wait(4 * 24h + 9h)
+    tab = ann.open_tab("/")
+    expect tab.value("Deadline") == "2027-03-12"
+    tab.type("At, on your clock", "19:00")
+    tab.press("enter")
+    expect tab.texts(css(".heading .fit")) == ["Before Fri, Mar 12, 7:00 PM"]
+  })
+}
+
 test "an open board shows that a colleague is leaving early, but not why" {
   play(() => {
     ((ann, _), (cy, _)) = (teammate("ann", "Europe/London"), teammate("cy", "Asia/Kolkata"))

@@ -73,6 +73,20 @@ test "a watch needs a deadline within reach, and nobody else can remove it" {
   })
 }
 
+test "a deadline that passes while it's being named isn't swapped for next Friday" with test_tabs {
+  play(() => {
+    (ann, _, bo_id) = ann_and_bo()
+    wait(4 * 24h + 8h)
+    tab = ann.open_tab("/plan/{bo_id}")
+    tab.click("Watch this deadline")
+    tab.type("What's it for?", "Budget")
+    wait(70s)
+    tab.click("Watch")
+    expect ann.send(Server.watches.mine()).is_empty()
+    expect tab.has_text(css("dialog"), "That deadline has already passed.")
+  })
+}
+
 test "only twenty watches are saved, even if more are sent at once" {
   play(() => {
     (ann, _, bo_id) = ann_and_bo()
