@@ -1,6 +1,10 @@
+import test_tabs { css }
+import server/scenarios { wait }
 import ../share/day_hours { clock, weekdays }
 import ./calendar { day, minute_of }
+import ./main { play }
 import ./model { odd_zones }
+import ./plans { ann_and_bo }
 
 test "until it's chosen, the deadline is the next time that your clock shows Friday at 17:00" {
   time_zone = model.zone_named(each(odd_zones))
@@ -13,4 +17,25 @@ test "until it's chosen, the deadline is the next time that your clock shows Fri
     if shown.date.weekday() == 5 and shown.time == clock("17:00") { coming = now }
     if coming is some(friday) { expect choose(own, now, none, none).minute == friday }
   }
+}
+
+test "once either field is changed, the deadline is what they both showed, even after it passes"
+    with scenarios, test_tabs {
+  set_time_limit(2m)
+  play(() => {
+    (ann, _, bo_id) = ann_and_bo()
+    wait(4 * 24h + each(5h, 8h, 9h))  // It's Friday, before, at or after 17:00. Ann is on UTC.
+    tab = ann.open_tab(each(Text("/"), "/plan/{bo_id}"))
+    fields: [Str] = ["Deadline", "At, on your clock"]
+    var wanted = fields.map(field => tab.value(field))
+    (changed, text) = each((0, "2027-03-08"), (1, "13:00"), (1, "18:00"), (1, "19:00"))
+    tab.type(fields[changed], text)
+    tab.press("enter")
+    wanted[changed] = text
+
+    wait(70s)
+    expect fields.map(field => tab.value(field)) == wanted
+    has_passed = day(wanted[0]).at(clock(wanted[1])) < Clock.now()
+    expect tab.has_text(css("main"), "That deadline has already passed.") == has_passed
+  })
 }
