@@ -43,5 +43,5 @@ The brief is silent on these. Each says what the app does today.
 - A week starts on Monday, on each person's own clock. Saving your weekly hours confirms them too.
 - Confirming deletes your exceptions that are over a week old, with their reasons.
 - The reply time is from 5 minutes to 24 working hours.
-- A deadline is at most 30 days ahead. Until you choose one, it's the coming Friday at 17:00 on your clock.
+- A deadline is at most 30 days ahead. Until you choose one, it's the coming Friday at 17:00 on your clock. Changing its date or its time keeps the other as it was shown.
 - You can watch up to 20 deadlines. One that has passed stays until you remove it.

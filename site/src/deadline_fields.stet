@@ -7,13 +7,20 @@ pub view DeadlineFields(edit date: Date?, edit clock: TimeOfDay?, due: Deadline)
   live shown_date: Date? = @date else due.local.date
   live shown_clock: TimeOfDay? = @clock else due.local.time
 
+  // Both are set, since the server's choice of a Friday depends on the time.
+  fn choose(new_date: Date?, new_clock: TimeOfDay?) {
+    if new_date is none or new_clock is none { return }
+    @date = new_date
+    @clock = new_clock
+  }
+
   <label>
     "Deadline"
-    <input type="date" value={@shown_date} on.change={if value is not none { @date = value }}/>
+    <input type="date" value={@shown_date} on.change={choose(value, @shown_clock)}/>
   </label>
   <label>
     "At, on your clock"
-    <input type="time" value={@shown_clock} on.change={if value is not none { @clock = value }}/>
+    <input type="time" value={@shown_clock} on.change={choose(@shown_date, value)}/>
   </label>
 }
 

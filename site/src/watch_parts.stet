@@ -3,6 +3,7 @@ import icons { Icon }
 import router
 import time { Date }
 import widgets/dialog
+import ../../share/span { Minute }
 import ../../src/plans { Plan }
 import ../../src/watches { Outlook, Watched }
 import ./layout { Field }
@@ -11,16 +12,17 @@ import ./words
 const urgent_minutes = 4 * 60
 
 pub view WatchButton(plan: Plan) {
-  var is_open = false
+  // The plan may move on to the next Friday while the dialog is open.
+  var opened_for: Minute? = none
 
-  <button class="primary" on.click={@is_open = true}>
+  <button class="primary" on.click={@opened_for = plan.due.minute}>
     <Icon name={icons.pin}/>"Watch this deadline"
   </button>
-  if @is_open {
-    <dialog.Dialog aria-label="Watch a deadline" on.close={@is_open = false}>
+  if @opened_for is some(due) {
+    <dialog.Dialog aria-label="Watch a deadline" on.close={@opened_for = none}>
       <form
         on.submit={
-          await Server.watches.add(plan.colleague.id, plan.due.minute, form)
+          await Server.watches.add(plan.colleague.id, due, form)
           router.push("/")
         }
       >
@@ -31,7 +33,7 @@ pub view WatchButton(plan: Plan) {
         <Field label="What's it for?" name="title" required autofocus autocomplete="off"/>
         <Field label="Answers you need" name="answers" type="number" value="1" required/>
         <footer>
-          <button type="button" on.click={@is_open = false}>"Cancel"</button>
+          <button type="button" on.click={@opened_for = none}>"Cancel"</button>
           <button class="primary">"Watch"</button>
         </footer>
       </form>
