@@ -8,9 +8,10 @@ import ./account { joined, signed_in }
 import ./calendar { day }
 import ./exceptions { other_hours, time_off }
 import ./hours { teammate }
-import ./lead
+import ./lead { ReplyMinutes }
 import ./main { play }
 import ./people { invited }
+import ./watches { watching }
 
 with scenarios
 
@@ -100,6 +101,26 @@ test "after Friday's deadline the next Friday is suggested, and a clock change i
     plan = ann.send(Server.plans.with_colleague(bo_id, none, none))
     expect plan.due.local == LocalTime { date: day("2027-03-19"), time: clock("17:00") }
     expect plan.rounds.map(round => round.answered.mine.time) == List.filled(5, clock("17:00"))
+  })
+}
+
+test "a latest moment in the hour that's repeated says which coming it is" with test_tabs {
+  set_time_limit(2m)
+  play(() => {
+    // On Sunday, November 7, New York's clocks show 01:30 at 05:30 UTC, and again at 06:30.
+    wait(248 * 24h)
+    ((ann, _), (bo, bo_id)) = (teammate("ann", "America/New_York"), teammate("bo", "UTC"))
+    ann.send(Server.exceptions.add(other_hours("2027-11-07", "00:00-04:00")))
+    bo.send(Server.exceptions.add(other_hours("2027-11-07", "05:00-13:00")))
+    ann.send(watching("Launch", bo_id, "2027-11-07T07:30:00Z"))
+    (reply, side) = each((ReplyMinutes(120), "before"), (ReplyMinutes(60), "after"))
+    _ = signed_in("admin").send(Server.lead.set_reply_minutes(calls.Edit.of(60, reply)))
+
+    latest: Text = "Sun 1:30 AM ({side} the clocks go back)"
+    tab = ann.open_tab("/?date=2027-11-07&clock=02:30")
+    expect tab.texts(css(".verdict strong, a.fit small")) == ["Ask by {latest}", "Ask by {latest}"]
+    tab.click("Launch")
+    expect figures(tab)[1] == latest and tab.texts(css(".last-calls strong"))[0] == latest
   })
 }
 
