@@ -36,6 +36,13 @@ pub fn Calendar.local(self, minute: Minute) -> LocalTime {
   @time_zone.to_local(moment_of(minute))
 }
 
+// Nobody can take a time that they're given for a later one, even when their clock goes back. This
+// covers the years from 1970 to about 9500.
+pub proof fn no_two_minutes_read_alike(person: Calendar, earlier: Minute, later: Minute) {
+  require 0 <= earlier < later <= 4_000_000_000
+  claim person.local(earlier) != person.local(later)
+}
+
 pub fn Calendar.today(self, now: Moment) -> Date { @time_zone.to_local(now).date }
 
 // What their clock reads at a minute, if there is one.
