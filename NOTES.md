@@ -8,7 +8,7 @@ The brief is silent on these. Each says what the app does today.
 - **Is the reply time the team's or each person's?** The team's. It's one hour until a lead sets it.
 - **Does a day off cancel the end of the night shift before it?** Yes. An exception replaces a whole calendar date, from midnight to midnight on its owner's clock.
 - **May members see who hasn't confirmed their hours?** No, only their own standing. Leads see everyone's.
-- **Should a time in the hour that your clock repeats say which coming it is?** It doesn't. A latest moment or an answer can fall in either, and both are shown as, say, 1:30 AM.
+- **Should you be able to choose a deadline in the second coming of a repeated hour?** You can't. But a watched deadline can land there if you change time zone, and its link then opens a plan for the first coming, which may tell you to ask sooner.
 
 ## Rules that always hold
 | Who | May see | May do |
@@ -35,7 +35,8 @@ The brief is silent on these. Each says what the app does today.
 - Time is counted in whole minutes. An answer that's sent in the deadline's own minute is in time.
 - The first question goes out while the asker is at work, which includes the minute at which they stop.
 - A day has up to six stretches of work, which can't overlap or cross midnight. An end of 00:00 is midnight, so a night shift is one stretch on each of two days.
-- When the clocks change, a time that's skipped means the moment of the change, and one that's repeated means its first coming.
+- When the clocks change, entering a time that's skipped means the moment of the change, and one that's repeated means its first coming.
+- A deadline, a latest moment or a message at a repeated time says whether it's before or after the clocks go back. Working hours don't, since they're drawn.
 - An exception is for today or a date within a year, on its owner's clock. Time off can cover a range of dates, and different hours cover one.
 - A date has one exception. Adding a second is refused, except that leaving early shortens whatever today has.
 - Leaving early changes only today, and can't cancel a stretch that has already begun, so you leave at least a minute after its start.

@@ -2,8 +2,8 @@
 // goes through the real server, so it covers saving, loading and clock changes too.
 import calls { Edit }
 import random { Rng }
-import zone { LocalTime }
 import server/scenarios { TestClient, wait }
+import ../share/reading { Reading }
 import ./account { signed_in }
 import ./board
 import ./exceptions { Exception }
@@ -17,8 +17,8 @@ import ./watches { LastCall, Outlook }
 
 data Member { client: TestClient, id: Text, posted: Posted }
 
-fn Member.clock(self, minute: Int) -> LocalTime {
-  model.clock_in(model.zone_named(@posted.zone_name), minute)
+fn Member.clock(self, minute: Int) -> Reading {
+  model.reading_in(model.zone_named(@posted.zone_name), minute)
 }
 
 fn this_minute() -> Int { Clock.now().seconds() / 60 }
@@ -121,13 +121,7 @@ fn minutes_in(lane: timeline.Lane) -> List<Int> {
   lane.work.flat_map(it => List.filled_by(it.span.minutes(), i => it.span.start + i))
 }
 
-fn check_all_three(
-  asker: Member,
-  colleague: Member,
-  reply: Int,
-  deadline: LocalTime,
-  answers: Int,
-) {
+fn check_all_three(asker: Member, colleague: Member, reply: Int, deadline: Reading, answers: Int) {
   plan = asker.client.send(Server.plans.with_colleague(colleague.id, deadline.date, deadline.time))
   overview = asker.client.send(Server.board.overview(none, deadline.date, deadline.time)) else never
   row = overview.colleagues.first_where(it => it.id == colleague.id) else never

@@ -1,7 +1,7 @@
 // The whole team's hours on one of the user's days, and what still fits with each colleague.
 import time { Date, TimeOfDay }
-import zone { LocalTime }
 import server/backend { Now, User }
+import ../share/reading { Reading }
 import ../share/span { Minute, Span, max_days_ahead }
 import ./access { Teammate }
 import ./calendar { Calendar, minute_of, shift }
@@ -17,12 +17,12 @@ pub data Row {
   key id: Text,
   name: Text,
   zone_name: Text,
-  their_time: LocalTime,
+  their_time: Reading,
   presence: Presence,
   lane: Lane,
   shared: List<Span> = [],  // when the user works too
   exchanges: Int = 0,
-  last_call: LocalTime? = none,
+  last_call: Reading? = none,
 }
 
 pub data Board {

@@ -4,6 +4,7 @@ part steady_clock
 import time { Date, TimeOfDay }
 import zone { LocalTime, Zone }
 import ../share/day_hours { DayHours, Stretch, Week }
+import ../share/reading { Coming, Reading }
 import ../share/span { Minute, Span }
 import ./working_time { WorkingTime }
 
@@ -30,10 +31,18 @@ pub fn Calendar.hours_on(self, date: Date) -> DayHours {
   @exceptions.get(date) else @week[date.weekday() - 1]
 }
 
-pub fn Calendar.local(self, minute: Minute) -> LocalTime {
-  claim result == @time_zone.to_local(Moment.from_seconds(minute * 60))
+pub fn Calendar.local(self, minute: Minute) -> Reading {
+  spec shown = @time_zone.to_local(Moment.from_seconds(minute * 60))
+  claim result.date == shown.date and result.time == shown.time
 
-  @time_zone.to_local(moment_of(minute))
+  moment = moment_of(minute)
+  wall = @time_zone.to_local(moment)
+  coming: Coming = match @time_zone.to_moment(wall) {
+    :ambiguous(first, _) => if moment == first { :first } else { :again(minute - minute_of(first)) }
+    else => :only
+  }
+
+  Reading { date: wall.date, time: wall.time, coming }
 }
 
 // Nobody can take a time that they're given for a later one, even when their clock goes back. This
@@ -46,7 +55,7 @@ pub proof fn no_two_minutes_read_alike(person: Calendar, earlier: Minute, later:
 pub fn Calendar.today(self, now: Moment) -> Date { @time_zone.to_local(now).date }
 
 // What their clock reads at a minute, if there is one.
-pub spec fn Calendar.reading(self, minute: Minute?) -> LocalTime? { @local(try minute) }
+pub spec fn Calendar.reading(self, minute: Minute?) -> Reading? { @local(try minute) }
 
 spec fn Calendar.first_shows(self, wall: LocalTime, moment: Moment) -> Bool {
   @time_zone.shows(moment, wall)

@@ -88,7 +88,7 @@ test "a minute is worked just when its owner's clock is within their posted hour
   first = minute_of(day("2027-03-01").start_of_day())
   worked = person.working_time(first, first + 7 * 1440)
   for minute in first..first + 7 * 1440 by 45 {
-    LocalTime { date, time: clock } = person.local(minute)
+    Reading { date, time: clock, .. } = person.local(minute)
     posted = hourly(if date == day("2027-03-03") { instead } else { usual[date.weekday() - 1] })
     expect worked.spans.any(it => it.has(minute)) == posted.any(it => it.start.hour == clock.hour)
   }
@@ -111,5 +111,9 @@ test "around a clock change, any hours and exceptions give the minutes that a wa
   worked = person.working_time(first, last)
   for i, is_working in posted.lived(first, last) {
     expect worked.spans.any(it => it.has(first + i)) == is_working
+  }
+
+  for minute in minute_of(change) - 130..minute_of(change) + 130 {
+    expect person.local(minute) == model.reading_in(time_zone, minute)
   }
 }

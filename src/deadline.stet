@@ -1,13 +1,13 @@
 // A deadline, which is chosen on the asker's clock.
 import time { Date, TimeOfDay }
-import zone { LocalTime }
 import ../share/day_hours
+import ../share/reading { Reading }
 import ../share/span { Minute, max_days_ahead }
 import ./calendar { Calendar, shift }
 import ./chain { Pair }
 
 pub type Reach = passed | ahead | too_far
-pub data Deadline { local: LocalTime, minute: Minute, reach: Reach }
+pub data Deadline { local: Reading, minute: Minute, reach: Reach }
 
 pub fn Deadline.new(own: Calendar, now: Minute, minute: Minute) -> Deadline {
   spec days_ahead = own.local(minute).date.day_number() - own.local(now).date.day_number()

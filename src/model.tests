@@ -5,6 +5,7 @@ import time { Date, TimeOfDay }
 import tzdata
 import zone { LocalTime, Zone }
 import ../share/day_hours { DayHours, Stretch, Week }
+import ../share/reading { Coming, Reading }
 
 // All that one person has posted.
 pub data Posted { zone_name: Text, week: Week, exceptions: Map<Date, DayHours> = Map() }
@@ -59,6 +60,18 @@ pub fn zone_named(name: Str) -> Zone { tzdata.load(name) else panic("no such zon
 
 pub fn clock_in(place: Zone, minute: Int) -> LocalTime {
   place.to_local(Moment.from_seconds(minute * 60))
+}
+
+// Looks for the same time on either side. Clocks go back by half hours, and by two hours at most.
+pub fn reading_in(place: Zone, minute: Int) -> Reading {
+  shown = clock_in(place, minute)
+  var coming = Coming.only
+  for gap in [30, 60, 90, 120] {
+    if clock_in(place, minute + gap) == shown { coming = :first }
+    if clock_in(place, minute - gap) == shown { coming = :again(gap) }
+  }
+
+  Reading { date: shown.date, time: shown.time, coming }
 }
 
 // Whether they work in each minute of `first..last`, found by watching their clock. A time that's

@@ -1,8 +1,8 @@
 // What still fits between the user and one colleague before a deadline.
 import fields
 import time { Date, TimeOfDay }
-import zone { LocalTime }
 import server/backend { Now, User }
+import ../share/reading { Reading }
 import ../share/span { Minute }
 import ./access
 import ./calendar { Calendar, minute_of }
@@ -14,7 +14,7 @@ import ./timeline { Day, Lane, Tick }
 pub data Colleague { key id: Text, name: Text, zone_name: Text }
 
 // One moment, on both people's clocks.
-pub data Stamp { minute: Minute, mine: LocalTime, theirs: LocalTime }
+pub data Stamp { minute: Minute, mine: Reading, theirs: Reading }
 
 pub data Round { key number: Int, asked: Stamp, answered: Stamp }
 
@@ -34,10 +34,10 @@ pub data Plan {
   last_calls: List<Stamp> = [],
 
   // A later moment that would do for one answer, if they don't mind asking outside their hours.
-  after_hours_call: LocalTime? = none,
+  after_hours_call: Reading? = none,
 
   // When they stop work, if an answer that's in time could come after they've gone.
-  leaves_first: LocalTime? = none,
+  leaves_first: Reading? = none,
 }
 
 const max_last_calls = 5

@@ -99,7 +99,8 @@ test "after Friday's deadline the next Friday is suggested, and a clock change i
     (ann, _, bo_id) = ann_and_bo()
     wait(11 * 24h + 8h + 1m)  // It's Friday at 17:01, and Bo's clocks go forward on Sunday.
     plan = ann.send(Server.plans.with_colleague(bo_id, none, none))
-    expect plan.due.local == LocalTime { date: day("2027-03-19"), time: clock("17:00") }
+    expect plan.due.local
+      == Reading { date: day("2027-03-19"), time: clock("17:00"), coming: :only }
     expect plan.rounds.map(round => round.answered.mine.time) == List.filled(5, clock("17:00"))
   })
 }

@@ -1,8 +1,8 @@
 // The deadlines that someone watches. Each is planned afresh, so it follows everyone's hours.
 import calls
-import zone { LocalTime }
 import server/backend { Now, Tx, User }
 import server/private_rows { Private }
+import ../share/reading { Reading }
 import ../share/span { Minute }
 import ./access
 import ./account
@@ -14,7 +14,7 @@ import ./state { State, Watch }
 pub type WatchTitle = state.WatchTitle
 pub type AnswerCount = state.AnswerCount
 
-pub data LastCall { local: LocalTime, minutes_left: Int }
+pub data LastCall { local: Reading, minutes_left: Int }
 pub type Outlook = ask_by(LastCall) | too_few(fitting: Int) | passed | colleague_left
 
 pub data Watched {

@@ -1,8 +1,8 @@
 // How times, hours and places are written on every screen.
 import locale
 import time { Date }
-import zone { LocalTime }
 import ../../share/day_hours { Stretch }
+import ../../share/reading { Reading }
 
 pub fn zone_label(zone_name: Str) -> Text { zone_name.replace("_", " ") }
 
@@ -29,13 +29,19 @@ pub fn work(minutes: Int) -> Text {
 }
 
 // Names the weekday if that's clear, and otherwise the date as well.
-pub fn moment(local: LocalTime, today: Date) -> Text {
+pub fn moment(local: Reading, today: Date) -> Text {
   name = match time.days_between(today, local.date) {
     0..=6 => locale.date(local.date, :short_weekday)
     else => "{day(local.date)},"
   }
 
-  "{name} {locale.time(local.time)}"
+  which = match local.coming {
+    :only => ""
+    :first => " (before the clocks go back)"
+    :again(_) => " (after the clocks go back)"
+  }
+
+  "{name} {locale.time(local.time)}{which}"
 }
 
 pub fn time_left(minutes: Int) -> Text {
