@@ -61,6 +61,16 @@ test "someone picks a zone, adds a lunch break and copies it, which outlasts a r
   })
 }
 
+test "a double click on Remove takes the morning, and leaves the afternoon" with test_tabs {
+  play(() => {
+    (ann, _) = teammate("ann", "UTC", "09:00-12:00 13:00-17:00")
+    tab = ann.open_tab("/hours")
+    tab.double_click("Remove Monday hours 1")
+    tab.click("Save hours")
+    expect saved_pattern(ann)?.week[0] == stretches("13:00-17:00")
+  })
+}
+
 test "the zone search finds places but not offsets, and isn't for visitors" {
   play(() => {
     ann = joined("ann")
