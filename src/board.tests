@@ -5,10 +5,11 @@ import ../share/day_hours { clock }
 import ./account { joined, signed_in }
 import ./calendar { day }
 import ./exceptions { time_off }
-import ./hours { teammate }
+import ./hours { post_hours, teammate }
 import ./main { play }
-import ./people
+import ./people { invited }
 import ./plans { ann_and_bo, place }
+import ./watches { watching }
 
 with scenarios, test_tabs
 
@@ -121,6 +122,36 @@ test "a member is reminded to confirm, and can't tell whether a colleague has" {
     tab.click("Board")
     expect not tab.is_visible("Check them")
     expect (ann.send(overview), ann.send(plan)) == before
+  })
+}
+
+test "a double click removes just one row, in every list that doesn't ask first" {
+  set_time_limit(2m)
+  play(() => {
+    ((ann, _), (_, bo_id)) = (invited("ann", :lead), teammate("bo", "UTC"))
+    post_hours(ann, "UTC", "08:00-10:00 11:00-13:00 14:00-16:00")
+    for name in ["cy", "di", "ed"] {
+      ann.send(Server.people.invite(name, "{name}@example.com", :member))
+      ann.send(watching(name, bo_id, "2027-03-05T12:00:00Z"))
+    }
+
+    (address, opener, prefix) = each(
+      ("/hours", "", "Remove Monday hours"),
+      ("/hours", "Different hours", "Remove Exception hours"),
+      ("/", "", "Stop watching"),
+      ("/people", "", "Delete"),
+    )
+    tab = ann.open_tab(address)
+    if opener != "" { tab.click(opener) }
+    suffixes: [Str] = match address {
+      "/" => ["cy", "di"]
+      "/people" => ["cy@example.com", "di@example.com"]
+      else => ["1", "2"]
+    }
+
+    tab.double_click("{prefix} {each(suffixes)}")
+    wait(2s)
+    expect tab.count(css("[aria-label^='{prefix}']")) == 2
   })
 }
 
