@@ -22,12 +22,13 @@ pub view StretchFields(edit hours: Draft<DayHours>, day: Str) {
         <input type="time" aria-label="{day} start {i + 1}" value={edit @hours[i].start} required/>
         <span class="muted">"to"</span>
         <input type="time" aria-label="{day} end {i + 1}" value={edit @hours[i].end} required/>
+        // The rest of a double click would land on the stretch that takes this one's place.
         <button
           type="button"
           class="ghost icon small"
           aria-label="Remove {day} hours {i + 1}"
           data-tip="Remove"
-          on.click={_ = @hours.remove(i)}
+          on.click={if event.click_count <= 1 { _ = @hours.remove(i) }}
         >
           <Icon name={icons.x}/>
         </button>
