@@ -178,6 +178,25 @@ test "someone leaves early, which is saved once whatever the network does" with 
   })
 }
 
+test "a dialog that's left open overnight is refused once, and trying again works" with test_tabs {
+  play(() => {
+    (ann, _) = teammate("ann", "UTC")
+    tab = ann.open_tab("/hours")
+    tab.click("Leave early today")
+    tab.type("I'm leaving at", "15:30")
+    tab.type("Private reason", "School play")
+    tab.hide()
+    wait(24h)
+    tab.show()
+    tab.click("Save exception")
+    expect tab.has_text(css("dialog"), "A new day has begun.") and listed(ann).is_empty()
+
+    wait(1s)
+    tab.click("Save exception")
+    expect listed(ann) == [other_hours("2027-03-02", "09:00-15:30", "School play")]
+  })
+}
+
 test "someone adds time off and a late start, changes one and removes the other" with test_tabs {
   play(() => {
     tab = teammate("ann", "UTC").0.open_tab("/hours")
