@@ -178,22 +178,36 @@ test "someone leaves early, which is saved once whatever the network does" with 
   })
 }
 
-test "a dialog that's left open overnight is refused once, and trying again works" with test_tabs {
+test "a dialog that's left open is refused once for each new day, and trying again works"
+    with test_tabs {
   play(() => {
     (ann, _) = teammate("ann", "UTC")
-    tab = ann.open_tab("/hours")
+    tab = ann.open_tab(each("/hours", "/"))
     tab.click("Leave early today")
     tab.type("I'm leaving at", "15:30")
     tab.type("Private reason", "School play")
-    tab.hide()
-    wait(24h)
-    tab.show()
-    tab.click("Save exception")
-    expect tab.has_text(css("dialog"), "A new day has begun.") and listed(ann).is_empty()
+    nights = each(0..3)
+    for _ in 0..nights {
+      tab.hide()
+      wait(24h)
+      tab.show()
+
+      // A try that never arrives hasn't told them of the new day.
+      if each(false, true) {
+        tab.set_network(:offline)
+        tab.click("Save exception")
+        wait(1m)
+        tab.set_network(:ok)
+        wait(1m)
+      }
+
+      tab.click("Save exception")
+      expect tab.has_text(css("dialog"), "A new day has begun.") and listed(ann).is_empty()
+    }
 
     wait(1s)
     tab.click("Save exception")
-    expect listed(ann) == [other_hours("2027-03-02", "09:00-15:30", "School play")]
+    expect listed(ann) == [other_hours("2027-03-0{1 + nights}", "09:00-15:30", "School play")]
   })
 }
 
