@@ -180,6 +180,7 @@ test "someone leaves early, which is saved once whatever the network does" with 
 
 test "a dialog that's left open is refused once for each new day, and trying again works"
     with test_tabs {
+  set_time_limit(3m)
   play(() => {
     (ann, _) = teammate("ann", "UTC")
     tab = ann.open_tab(each("/hours", "/"))

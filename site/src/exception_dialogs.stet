@@ -60,7 +60,12 @@ pub view LeaveEarlyButton(upcoming: Upcoming) {
     <dialog.Dialog aria-label="Leaving early" on.close={@opened_on = none}>
       <form
         on.submit={
-          await Server.exceptions.leave_early(today, form)
+          await Server.exceptions.leave_early(today, form) catch error {
+            // If a new day has begun they've now been told, so their next try is for that one.
+            if error.kind is :invalid and @opened_on == today { @opened_on = upcoming.today }
+            fail error
+          }
+
           if @opened_on == today { @opened_on = none }
         }
       >
