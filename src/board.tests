@@ -1,4 +1,5 @@
 // plans.tests says when Ann and Bo work. Cy, in Kolkata, works from 03:30 to 11:30 on Ann's clock.
+import calls
 import test_tabs { css }
 import server/scenarios { becomes_true, wait }
 import ../share/day_hours { clock }
@@ -157,7 +158,8 @@ test "a double click removes just one row, in every list that doesn't ask first"
 
 test "no screen is wider than a phone" {
   play(() => {
-    (ann, _, bo_id) = ann_and_bo()
+    (ann, bo, bo_id) = ann_and_bo()
+    _ = bo.send(Server.account.rename(calls.Edit.of("bo", "bo.konstantinopoulos@example.com")))
     tab = ann.open_tab("/")
     tab.resize(360, 800)
     for address in [Text("/"), "/hours", "/plan/{bo_id}"] {
