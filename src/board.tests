@@ -156,16 +156,24 @@ test "a double click removes just one row, in every list that doesn't ask first"
   })
 }
 
-test "no screen is wider than a phone" {
+test "no screen is wider than a phone, even with the longest words that can be saved" {
   play(() => {
-    (ann, bo, bo_id) = ann_and_bo()
-    _ = bo.send(Server.account.rename(calls.Edit.of("bo", "bo.konstantinopoulos@example.com")))
+    ((ann, _), (bo, bo_id)) = (invited("ann", :lead), teammate("bo", "America/Los_Angeles"))
+    post_hours(ann, "Europe/London")
+    _ = bo.send(Server.account.rename(calls.Edit.of("bo", "W".repeat(100))))
+    ann.send(Server.exceptions.add(time_off("2027-03-02", reason: "W".repeat(200))))
+    ann.send(watching("W".repeat(80), bo_id, "2027-03-05T12:00:00Z"))
     tab = ann.open_tab("/")
     tab.resize(360, 800)
-    for address in [Text("/"), "/hours", "/plan/{bo_id}"] {
+
+    var too_wide = List<Text>()
+    none_fit: Text = "/plan/{bo_id}?date=2027-03-01"
+    for address in [Text("/"), "/hours", "/plan/{bo_id}", none_fit, "/team", "/people"] {
       tab.visit(address)
-      expect not tab.overflows_horizontally(css("html"))
+      if tab.overflows_horizontally(css("html")) { too_wide.push(address) }
     }
+
+    expect too_wide == []
   })
 }
 
