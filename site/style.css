@@ -15,6 +15,9 @@
 .sign-in-again::backdrop { background: var(--background) }
 fieldset[name=code] { display: contents }
 
+/* A name can be one long word. */
+h1, .alert { overflow-wrap: anywhere }
+
 .controls { display: flex; flex-wrap: wrap; gap: 0.75rem; align-items: end; padding-bottom: 0.75rem }
 .controls > label { flex: 1 1 9rem; max-width: 14rem }
 
