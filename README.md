@@ -28,18 +28,18 @@ Proved for every mutation, and checked again at each one (src/state.stet):
 
 ### From posted hours to working minutes
 Proved:
-- An exception that's added or changed has its hours saved for each of its dates. Adding one changes no other date. Leaving early changes one date, and never cancels a stretch that has begun (src/exceptions.stet).
+- An exception that's added or changed has its hours saved for each of its dates. Adding one changes no other date. Leaving early changes only today, on the person's own clock. It keeps today's hours up to that time, and at least the first minute of any stretch that has begun (src/exceptions.stet).
 - A person's calendar has their week, all of their exceptions, and nobody else's (src/access.stet).
 - For each date in a plan, their working time has the minutes of that date's exception, or of the weekly pattern if it has none. It has no minute that they haven't posted (src/calendar.stet).
 - A posted time that their clock shows twice means its first coming.
 - If their clock doesn't change within two weeks of a plan, a minute in it is worked just when their own clock is within those hours (src/steady_clock.stet).
 
-Nearer to a clock change, that last rule and the meaning of a skipped time are only tested, on drawn hours and exceptions, against a model that watches the clock each minute. Which exceptions are accepted, which dates a change or a removal frees, and that leaving early uses today's hours and the person's own clock are tested against another model (src/checking_in.tests).
+Nearer to a clock change, that last rule and the meaning of a skipped time are only tested, on drawn hours and exceptions, against a model that watches the clock each minute. Which exceptions are accepted, and which dates a change or a removal frees, are tested against another model (src/checking_in.tests).
 
 ### Plans
 Proved of any two people's working minutes:
 - A reply takes exactly the reply time, counting only minutes that its writer works (src/working_time.stet).
-- The chain is one that both people's hours allow, each of its messages is sent from work, and none of its answers is late. No other has more exchanges, or gets an answer sooner (src/chain.stet).
+- The chain is one that both people's hours allow, each of its messages is sent from work, and none of its answers is late. No other has more exchanges, or gets an answer sooner (src/chain.stet). That each question goes as early as it could is only tested.
 - Asking at the latest moment leaves time for the answers that you need, and asking at any later moment of your working hours doesn't. That many exchanges fit until that moment has passed, and no longer.
 - The moment for asking outside your hours is the last that gets an answer in time, and hasn't passed. It's only left out if it would gain you nothing (src/plans.stet).
 - You're warned that you'll have gone just when a question that you can still send from work would be answered in time, but after your last moment at work before the deadline. The warning names that moment.

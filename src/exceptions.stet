@@ -102,6 +102,11 @@ export mutation change(
     if succeeds and result.is_on(day) { saved_hours(db, tx.user_id, day) == some(result.hours) }
   }
 
+  // That exception is the one that they sent.
+  claim if succeeds {
+    result == edited.over(starting_on(old db, user, tx.now, date))
+  }
+
   saved = starting_on(db, user, tx.now, date)
   exception = edited.over(saved)
   clear(edit db, tx, saved.dates())
@@ -127,6 +132,14 @@ export mutation leave_early(
 ) {
   claim every date: Date {
     date == today or saved_hours(db, tx.user_id, date) == saved_hours(old db, tx.user_id, date)
+  }
+
+  // What's saved is the hours that they had today, on their own clock, up to when they leave.
+  claim if succeeds {
+    access.saved_calendar(old db, user.id) is some(before)
+      and today == before.time_zone.to_local(tx.now).date
+      and saved_hours(db, tx.user_id, today) is some(left)
+      and left == day_hours.cut_short(before.hours_on(today), leaving)
   }
 
   own = access.own_calendar(db, user)

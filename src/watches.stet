@@ -45,9 +45,11 @@ spec fn Outlook.is_planned(self, db: State, owner_id: Text, watch: Watch, now: M
 
 spec fn Watched.is_right(self, db: State, user: User, now: Minute) -> Bool {
   watch = access.saved_watch(db, user, @id) else return false
+  own = access.saved_calendar(db, user.id) else return false
   @title == watch.title
     and @colleague_id == watch.colleague_id
     and @due.minute == minute_of(watch.due)
+    and @due.local == own.local(@due.minute)
     and @answers == watch.answers
     and @outlook.is_planned(db, user.id, watch, now)
 }
