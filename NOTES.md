@@ -3,11 +3,15 @@
 ## Open questions
 The brief is silent on these. Each says what the app does today.
 
-- **Have you "heard back" if the answer comes after you've gone home?** Yes. An exchange counts when its answer is sent by the deadline. The plan warns you if you won't be at work again in time to read it. That warning only covers questions that you send from work.
+- **Have you "heard back" if the answer comes after you've gone home?** Yes. An exchange counts when its answer is sent by the deadline. The plan warns you if you won't be at work again in time to read it. That warning only covers questions that you send from work, and the board and watched deadlines don't show it. So "Ask by Mon 5:00 PM" can be for an answer that comes on Monday night, when it's due on Tuesday at 8:00 and you start at 9:00. The alternatives are to warn everywhere, or to count only answers that you'll be at work to read.
+- **If you leave a night shift early, do you still work the next one?** Not its first part. Leaving at 04:00 drops the rest of that date, including 22:00 to midnight, so colleagues see your next shift start at midnight until you change the exception. The alternative is to ask which stretches to drop.
+- **May you leave early at a time that has passed?** Yes, so that you can check in afterward. But if you work from midnight to midnight and enter 03:00 at 22:00, meaning tomorrow, you're shown as off until midnight and as working after 03:00. The alternative is to refuse any time that has passed.
 - **Does a follow-up question take time?** Yes. It's a reply too, so it takes the usual reply time, within the asker's hours. Only the first question takes none.
 - **Is the reply time the team's or each person's?** The team's. It's one hour until a lead sets it.
 - **Does a day off cancel the end of the night shift before it?** Yes. An exception replaces a whole calendar date, from midnight to midnight on its owner's clock.
 - **May members see who hasn't confirmed their hours?** No, only their own standing. Leads see everyone's.
+- **How long may a private reason be kept?** Once its date has passed you can't see or remove it, and it's only deleted when you confirm over a week later. So a disabled member's stay for ever. The alternative is to delete old ones on a schedule.
+- **May two people have the same name?** Yes, and anyone can rename themselves to a colleague's, so you could plan with the wrong one. The alternative is to refuse a name that's taken.
 - **Should you be able to choose a deadline in the second coming of a repeated hour?** You can't. But a watched deadline can land there if you change time zone, and its link then opens a plan for the first coming, which may tell you to ask sooner.
 
 ## Rules that always hold

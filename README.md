@@ -59,10 +59,10 @@ These are only tested, by playing a scene in two worlds and comparing what every
 - That nobody can tell that you've begun to watch a deadline.
 - That members can't tell a colleague's email address, or whether they've confirmed.
 
-Nothing checks how long a reply takes, and whoever runs the server can read the reasons on its disk.
+Nothing checks how long a reply takes, and whoever runs the server can read the reasons on its disk, where a deleted one isn't erased at once.
 
 ### The rest
-Everything else is only tested, including signing in, who counts as confirmed, forgetting old reasons, stale screens, simultaneous saves, lost replies and crashes. Page tests read back the figures, lists and drawings. The limits on a day's stretches, a text's length and the reply time are checked as each request is read.
+Everything else is only tested, including signing in, who counts as confirmed, forgetting old reasons, stale screens, simultaneous saves, lost replies and crashes. Page tests read back the figures, lists and drawings. The limits on a day's stretches, a text's length and the reply time are checked as each request is read. A script times the largest requests (test/big_requests.mjs), but nothing limits how many one member sends.
 
 ## Finding your way
 src/ is the server, site/ is the page, and share/ is used by both. Start at src/state.stet for the data and its rules, and src/access.stet for who sees what. A plan goes from calendar.stet through working_time.stet and chain.stet to plans.stet.

@@ -50,7 +50,7 @@ pub view WeekForm(saved: Pattern?) {
   </form>
 }
 
-// What's typed goes straight into the draft, and the server refuses a zone that it doesn't know.
+// What's typed goes straight into the draft, and the server refuses a zone that it doesn't offer.
 view ZoneField(edit zone_name: Draft<Text>) {
   live typed = words.zone_label(@zone_name.text())
   live found = Server.hours.find_zones(@typed)
