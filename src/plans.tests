@@ -21,7 +21,7 @@ pub fn ann_and_bo() -> (TestClient, TestClient, Text) {
   (teammate("ann", "Europe/London").0, bo, bo_id)
 }
 
-fn figures(tab: BrowserTab) -> List<Text> { tab.texts(css(".stats dt + dd")) }
+pub fn figures(tab: BrowserTab) -> List<Text> { tab.texts(css(".stats dt + dd")) }
 
 test "two people who never overlap fit one exchange a day" with test_tabs {
   play(() => {
