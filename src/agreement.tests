@@ -59,11 +59,18 @@ fn Slow.reply_sent(self, worked: [Int], received: Int) -> Int? {
   if sent <= @due { sent } else { none }
 }
 
+// When a question is answered, if the asker is at work at some moment from then to the deadline.
+fn Slow.answer_heard(self, asked: Int) -> Int? {
+  sent = try @reply_sent(@theirs, asked)
+  next_worked = try @mine.get(@mine.partition_point(it => it + 1 < sent))
+  if next_worked <= @due { sent } else { none }
+}
+
 // When each question and its answer are sent, up to a limit.
 fn Slow.chain(self, first_question: Int?, limit: Int = 9999) -> List<(Int, Int)> {
   var found = List<(Int, Int)>(), question = first_question
   while question is some(asked) and found.size < limit {
-    answered = @reply_sent(@theirs, asked) else break
+    answered = @answer_heard(asked) else break
     found.push((asked, answered))
     question = @reply_sent(@mine, answered)
   }
@@ -82,7 +89,7 @@ fn Slow.last_call(self, answers: Int) -> Int? {
 
 fn Slow.after_hours_call(self) -> Int? {
   moments = List.filled_by(@due - @now + 1, i => @now + i)
-  latest = try moments.last_where(it => @reply_sent(@theirs, it) is not none)
+  latest = try moments.last_where(it => @answer_heard(it) is not none)
   if @at_work().has(latest) { none } else { latest }
 }
 

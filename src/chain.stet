@@ -21,6 +21,12 @@ pub spec fn Pair.allows(self, chain: [Exchange], deadline: Minute) -> Bool {
     })
 }
 
+// Whether their hours allow a chain, and the asker is at work to read each answer by the deadline.
+pub spec fn Pair.hears_back(self, chain: [Exchange], deadline: Minute) -> Bool {
+  @allows(chain, deadline)
+    and (every exchange in chain { @asker.can_read(exchange.answered, deadline) })
+}
+
 spec fn starts_from(chain: [Exchange], now: Minute) -> Bool {
   chain.size == 0 or chain[0].asked >= now
 }
@@ -31,11 +37,11 @@ spec fn Pair.is_sent_from_work(self, exchange: Exchange) -> Bool {
 
 // The chain in which each message is sent as early as it can be.
 pub fn Pair.fastest(self, now: Minute, deadline: Minute) -> List<Exchange> {
-  claim @allows(result, deadline) and starts_from(result, now)
+  claim @hears_back(result, deadline) and starts_from(result, now)
 
-  // No other chain has more exchanges, or gets any of its answers sooner.
+  // No other chain has more answers that are read in time, or gets any of them sooner.
   claim every other: List<Exchange> {
-    if @allows(other, deadline) and starts_from(other, now) {
+    if @hears_back(other, deadline) and starts_from(other, now) {
       other.size <= result.size
         and (every i in 0..other.size { result[i].answered <= other[i].answered })
     }
@@ -99,7 +105,7 @@ proof fn no_answer_is_late(pair: Pair, chain: [Exchange], deadline: Minute, firs
   }
 }
 
-// The latest moment to send the first question and still get `count` answers by the deadline. It
+// The latest moment to send the first question and still read `count` answers by the deadline. It
 // may have passed.
 pub fn Pair.last_call(self, deadline: Minute, count: Size) -> Minute? {
   require count > 0
@@ -107,13 +113,13 @@ pub fn Pair.last_call(self, deadline: Minute, count: Size) -> Minute? {
   // Asking then is early enough.
   claim if result is some(latest) {
     any chain: List<Exchange> {
-      chain.size == count and @allows(chain, deadline) and chain[0].asked == latest
+      chain.size == count and @hears_back(chain, deadline) and chain[0].asked == latest
     }
   }
 
   // Asking any later isn't.
   claim every chain: List<Exchange> {
-    if chain.size == count and @allows(chain, deadline) {
+    if chain.size == count and @hears_back(chain, deadline) {
       result is some(latest) and chain[0].asked <= latest
     }
   }
@@ -133,7 +139,7 @@ pub proof fn fits_until_last_call(pair: Pair, now: Minute, deadline: Minute, cou
   }
 
   if pair.fastest(now, deadline) returns chain {
-    prove if chain.size >= count { pair.allows(chain[..count], deadline) }
+    prove if chain.size >= count { pair.hears_back(chain[..count], deadline) }
   }
 }
 

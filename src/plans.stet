@@ -153,9 +153,12 @@ fn plan_day(own: Calendar, other: Calendar, date: Date) -> PlanDay? {
   }
 }
 
-// Whether a question that's sent then is answered by the deadline.
+// Whether a question that's sent then gets an answer that they're at work to read by the deadline.
 spec fn is_in_time(pair: Pair, asked: Minute, due: Minute) -> Bool {
-  pair.colleague.can_reply(asked, due, pair.reply_minutes)
+  any answered: Minute {
+    pair.colleague.can_reply(asked, answered, pair.reply_minutes)
+      and pair.asker.can_read(answered, due)
+  }
 }
 
 fn after_hours_call(pair: Pair, now: Minute, due: Minute) -> Minute? {

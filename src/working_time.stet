@@ -196,3 +196,8 @@ pub fn WorkingTime.latest_start(self, due: Minute, minutes: Size) -> Minute? {
 pub spec fn WorkingTime.can_reply(self, received: Minute, sent: Minute, minutes: Int) -> Bool {
   @worked_by(sent) - @worked_by(received) >= minutes
 }
+
+// Whether they're at work at some moment from when an answer is sent to the deadline.
+pub spec fn WorkingTime.can_read(self, sent: Minute, deadline: Minute) -> Bool {
+  any moment: Minute { sent <= moment <= deadline and @is_at_work(moment) }
+}
