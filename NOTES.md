@@ -3,7 +3,6 @@
 ## Open questions
 The brief is silent on these. Each says what the app does today.
 
-- **Have you "heard back" if the answer comes after you've gone home?** Yes. An exchange counts when its answer is sent by the deadline. The plan warns you if you won't be at work again in time to read it. That warning only covers questions that you send from work, and the board and watched deadlines don't show it. So "Ask by Mon 5:00 PM" can be for an answer that comes on Monday night, when it's due on Tuesday at 8:00 and you start at 9:00. The alternatives are to warn everywhere, or to count only answers that you'll be at work to read.
 - **If you leave a night shift early, do you still work the next one?** Not its first part. Leaving at 04:00 drops the rest of that date, including 22:00 to midnight, so colleagues see your next shift start at midnight until you change the exception. The alternative is to ask which stretches to drop.
 - **May you leave early at a time that has passed?** Yes, so that you can check in afterward. But if you work from midnight to midnight and enter 03:00 at 22:00, meaning tomorrow, you're shown as off until midnight and as working after 03:00. The alternative is to refuse any time that has passed.
 - **Does a follow-up question take time?** Yes. It's a reply too, so it takes the usual reply time, within the asker's hours. Only the first question takes none.
@@ -27,8 +26,8 @@ The brief is silent on these. Each says what the app does today.
 3. Nobody changes or confirms anyone else's hours or exceptions, not even a lead or an admin.
 4. Nobody else sees the reason for an exception, or can tell whether there is one.
 5. Only a lead or an admin sets the reply time.
-6. No chain fits more exchanges before the deadline than the one that's shown, and none of its answers is late.
-7. If you ask at the latest moment that's shown, you hear back in time. At any later moment of your working hours, you don't.
+6. An answer only counts if you hear back, which means that you're at work at some moment from when it's sent to the deadline, both included. No chain has more such answers than the one that's shown.
+7. If you ask at the latest moment that's shown, you hear back. At any later moment of your working hours, you don't.
 8. A confirmation carries the time at which it was made, so nobody confirms a week ahead.
 9. Nobody else sees or changes the deadlines that you watch.
 
@@ -36,8 +35,8 @@ The brief is silent on these. Each says what the app does today.
 - A server has one team, and people join it only by invitation. Someone who is disabled leaves the board.
 - You post your own hours before you see the board, since every time is shown on your clock.
 - Your time zone has to be a place from the list, or UTC. Names such as GMT and EST are refused, since they have no summer time. If you already have one, it stays until you next save your week.
-- Time is counted in whole minutes. An answer that's sent in the deadline's own minute is in time.
-- The first question goes out while the asker is at work, which includes the minute at which they stop.
+- Time is counted in whole minutes. Being at work includes the minute at which you stop.
+- The first question goes out while the asker is at work.
 - A day has up to six stretches of work, which can't overlap or cross midnight. An end of 00:00 is midnight, so a night shift is one stretch on each of two days.
 - When the clocks change, entering a time that's skipped means the moment of the change, and one that's repeated means its first coming.
 - A deadline, a latest moment or a message at a repeated time says whether it's before or after the clocks go back. Working hours don't, since they're drawn.

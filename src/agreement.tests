@@ -93,18 +93,11 @@ fn Slow.after_hours_call(self) -> Int? {
   if @at_work().has(latest) { none } else { latest }
 }
 
-fn Slow.leaves_first(self) -> Int? {
-  leaving = try @at_work().last()
-  may_miss = @at_work().any(it => @reply_sent(@theirs, it) is some(sent) and sent > leaving)
-  if may_miss { leaving } else { none }
-}
-
 fn check_plan(plan: Plan, slow: Slow, asker: Member, colleague: Member) {
   chain = slow.chain(slow.at_work().first())
   expect plan.rounds.map(it => (Int(it.asked.minute), Int(it.answered.minute))) == chain
   expect plan.last_calls.map(it => it.minute) == [1, 2, 3, 4, 5].filter_map(n => slow.last_call(n))
   expect plan.after_hours_call == slow.after_hours_call().map(it => asker.clock(it))
-  expect plan.leaves_first == slow.leaves_first().map(it => asker.clock(it))
   for stamp in plan.rounds.flat_map(it => [it.asked, it.answered]) + plan.last_calls {
     expect (stamp.mine, stamp.theirs) == (asker.clock(stamp.minute), colleague.clock(stamp.minute))
   }

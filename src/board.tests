@@ -45,10 +45,13 @@ test "the day and the deadline can be changed, and a plan opens with that deadli
     expect tab.is_visible("None fit")
     tab.type("At, on your clock", "18:00")
     tab.press("enter")
+    expect tab.is_visible("None fit")  // Bo's answer would come an hour after Ann has gone.
+    tab.type("Deadline", "2027-03-02")
+    tab.press("enter")
     expect tab.texts(css("a.fit :is(strong, small)")) == ["1 exchange", "Ask by Mon 5:00 PM"]
 
     tab.click(css("a.fit"))
-    expect tab.value("Deadline") == "2027-03-01" and tab.value("At, on your clock") == "18:00"
+    expect tab.value("Deadline") == "2027-03-02" and tab.value("At, on your clock") == "18:00"
     tab.visit("/?day=9999-12-31&date=2020-01-01")
     expect tab.is_visible("Wed, Mar 31") and tab.count(css("a.fit")) == 0
   })

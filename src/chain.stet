@@ -53,30 +53,23 @@ pub fn Pair.fastest(self, now: Minute, deadline: Minute) -> List<Exchange> {
   // Nobody is shown sending a message in their time off.
   claim every exchange in result { @is_sent_from_work(exchange) }
 
-  prove every other: List<Exchange> {
-    if @allows(other, deadline) {
-      every i in 0..other.size { other[i].answered <= deadline }
-    }
-  } by {
-    no_answer_is_late(self, other, deadline, 0)
-  }
-
+  last_read = @asker.last_at_work(deadline) else return []
   var chain = List<Exchange>(), next_question = @asker.first_at_work(now)
   loop {
     invariant @allows(chain, deadline) and starts_from(chain, now)
-    invariant every exchange in chain { now <= exchange.asked < exchange.answered <= deadline }
+    invariant every exchange in chain { now <= exchange.asked < exchange.answered <= last_read }
     invariant every exchange in chain { @is_sent_from_work(exchange) }
     invariant if next_question is some(next) { next >= now and @may_ask(chain, next) }
     invariant if next_question is some(next) { @asker.is_at_work(next) }
     invariant every other: List<Exchange> {
-      if @allows(other, deadline) and starts_from(other, now) {
+      if @hears_back(other, deadline) and starts_from(other, now) {
         is_ahead(chain, next_question, other)
       }
     }
 
     asked = next_question else return chain
     answered = @colleague.finish(asked, @reply_minutes) else return chain
-    if answered > deadline { return chain }
+    if answered > last_read { return chain }
     chain.push(Exchange { asked, answered })
     next_question = @asker.finish(answered, @reply_minutes)
   }
@@ -124,7 +117,9 @@ pub fn Pair.last_call(self, deadline: Minute, count: Size) -> Minute? {
     }
   }
 
-  latest_chain = try @latest(deadline, count)
+  last_read = try @asker.last_at_work(deadline)
+  latest_chain = try @latest(last_read, count)
+  proof no_answer_is_late(self, latest_chain, last_read, 0)
   latest_chain[0].asked
 }
 

@@ -44,6 +44,7 @@ test "the chain matches one that's lived minute by minute" (
   var question: Int? = asker.find(true)
   while question is some(asked) {
     answered = finish_slowly(colleague, asked, pair.reply_minutes) else break
+    if not asker[answered - 1..].has(true) { break }  // They won't be at work to read it.
     expected.push(Exchange { asked, answered })
     question = finish_slowly(asker, answered, pair.reply_minutes)
   }
@@ -52,7 +53,8 @@ test "the chain matches one that's lived minute by minute" (
 }
 
 test "the last call is the end of the asker's day, if the colleague could start later" {
-  expect overlapping_pair().last_call(300, 1) == 240
+  expect overlapping_pair().last_call(210, 1) == 140
+  expect overlapping_pair().last_call(300, 1) == 232  // They aren't back to read a later answer.
   expect overlapping_pair().last_call(240, 1) == 232
   expect overlapping_pair().last_call(300, 2) == 140
   expect overlapping_pair().last_call(300, 4) is none

@@ -35,9 +35,6 @@ pub data Plan {
 
   // A later moment that would do for one answer, if they don't mind asking outside their hours.
   after_hours_call: Reading? = none,
-
-  // When they stop work, if an answer that's in time could come after they've gone.
-  leaves_first: Reading? = none,
 }
 
 const max_last_calls = 5
@@ -72,7 +69,6 @@ spec fn Plan.has_advice_of(self, pair: Pair, own: Calendar) -> Bool {
       pair.last_call(@due.minute, i + 1) is some(latest) and stamp.is_at(latest, own)
     })
     and @after_hours_call == own.reading(after_hours_call(pair, @now.minute, @due.minute))
-    and @leaves_first == own.reading(leaves_first(pair, @now.minute, @due.minute))
 }
 
 export query with_colleague(
@@ -138,7 +134,6 @@ export query with_colleague(
   }
 
   plan.after_hours_call = after_hours_call(pair, start, due.minute).map(it => own.local(it))
-  plan.leaves_first = leaves_first(pair, start, due.minute).map(it => own.local(it))
   plan.days = plan.now.mine.date.through(due.local.date).filter_map(it => plan_day(own, other, it))
   plan
 }
@@ -178,36 +173,7 @@ fn after_hours_call(pair: Pair, now: Minute, due: Minute) -> Minute? {
     }
   }
 
-  latest = try pair.colleague.latest_start(due, pair.reply_minutes)
+  last_read = try pair.asker.last_at_work(due)
+  latest = try pair.colleague.latest_start(last_read, pair.reply_minutes)
   if latest >= now and not pair.asker.is_at_work(latest) { latest } else { none }
-}
-
-// Whether a question that's sent from work then gets an answer that's in time, though the asker
-// isn't at work again to read it by the deadline.
-spec fn goes_unread(pair: Pair, asked: Minute, due: Minute) -> Bool {
-  answered = pair.colleague.finish(asked, pair.reply_minutes) else return false
-  pair.asker.is_at_work(asked)
-    and answered <= due
-    and (every moment: Minute {
-      if answered <= moment <= due { not pair.asker.is_at_work(moment) }
-    })
-}
-
-fn leaves_first(pair: Pair, now: Minute, due: Minute) -> Minute? {
-  // They're warned just when that could happen to a question that they can still send.
-  claim (result is not none) == any asked: Minute { asked >= now and goes_unread(pair, asked, due) }
-
-  // The moment is their last at work before the deadline, and it isn't too late to plan for it.
-  claim if result is some(leaving) {
-    now <= leaving < due
-      and (every moment: Minute {
-        if leaving <= moment <= due { pair.asker.is_at_work(moment) == (moment == leaving) }
-      })
-  }
-
-  // No answer comes later than the one to a question that's sent at the last call.
-  latest = try pair.last_call(due, 1)
-  answered = try pair.colleague.finish(latest, pair.reply_minutes)
-  leaving = try pair.asker.last_at_work(due)
-  if latest >= now and leaving < answered { leaving } else { none }
 }

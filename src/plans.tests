@@ -75,22 +75,20 @@ test "a plan says why nothing fits" with test_tabs {
       expect tab.texts(css(".alert")) == [why]
     }
 
-    tab.visit("/plan/{bo_id}?date=2027-03-02&clock=08:00")
+    tab.visit("/plan/{bo_id}?date=2027-03-02&clock=09:00")
     expect figures(tab) == ["0", "None in time", "None in time"]
     expect tab.texts(css(".alert"))
       == ["To hear back in time, you'd have to ask outside your hours, by Tue 12:00 AM."]
   })
 }
 
-test "someone who would have gone home is offered an earlier deadline" with test_tabs {
+test "choosing another colleague plans with their hours" with test_tabs {
   play(() => {
     ((ann, _, bo_id), _) = (ann_and_bo(), teammate("cy", "America/New_York"))
     ann.send(Server.exceptions.add(other_hours("2027-03-05", "09:00-13:00")))
     tab = ann.open_tab("/plan/{bo_id}")
     tab.type("Colleague", "cy")
-    expect figures(tab)[1] == "Fri 1:00 PM"
-    tab.click("Plan for then instead")
-    expect figures(tab)[1] == "Thu 5:00 PM" and tab.count(css(".alert")) == 0
+    expect figures(tab) == ["8", "Thu 5:00 PM", "Mon 3:00 PM"]
   })
 }
 
@@ -200,6 +198,6 @@ test "an answer that comes just as the asker stops work needs no warning" {
   play(() => {
     ((ann, _), (_, cy_id)) = (teammate("ann", "UTC"), teammate("cy", "UTC"))
     plan = ann.send(Server.plans.with_colleague(cy_id, none, none))
-    expect plan.last_calls[0].mine.time == clock("16:00") and plan.leaves_first is none
+    expect plan.last_calls[0].mine.time == clock("16:00")
   })
 }

@@ -24,16 +24,6 @@ pub view Summary(plan: Plan) {
       }
     </p>
   }
-  if plan.leaves_first is some(leaving) {
-    <p class="alert warning">
-      <span>
-        "You stop work {words.moment(leaving, @today)}, so an answer may come after you've gone. "
-        <a href="/plan/{plan.colleague.id}?date={leaving.date}&clock={leaving.time}">
-          "Plan for then instead"
-        </a>
-      </span>
-    </p>
-  }
 }
 
 view MomentStat(label: Str, stamp: Stamp?, now: Stamp) {
