@@ -37,6 +37,7 @@ The brief is silent on these. Each says what the app does today.
 - Your time zone has to be a place from the list, or UTC. Names such as GMT and EST are refused, since they have no summer time. If you already have one, it stays until you next save your week.
 - Time is counted in whole minutes. Being at work includes the minute at which you stop.
 - The first question goes out while the asker is at work.
+- If you aren't at work at the deadline, the plan, the board and a watch each say until when answers count, or that you won't be at work again by then. The deadline stays as it was chosen, and a watch only passes when that does.
 - A day has up to six stretches of work, which can't overlap or cross midnight. An end of 00:00 is midnight, so a night shift is one stretch on each of two days.
 - When the clocks change, entering a time that's skipped means the moment of the change, and one that's repeated means its first coming.
 - A deadline, a latest moment or a message at a repeated time says whether it's before or after the clocks go back. Working hours don't, since they're drawn.

@@ -1,6 +1,6 @@
 # Replies Before Friday
 
-A working-hours board for a scattered team. It counts how many exchanges you and a colleague can still fit in before a deadline, draws the fastest chain of questions and answers, and shows the latest moment to ask.
+A working-hours board for a scattered team. It counts how many exchanges you and a colleague can still fit in before a deadline, draws the fastest chain of questions and answers, and shows the latest moment to ask. An answer only counts if you'll be at work to read it by the deadline.
 
 - **Board:** everyone's day on your clock, what still fits with each, and the deadlines that you watch. Choose a colleague to see the chain.
 - **My hours:** your usual week, and exceptions such as leaving early, each with a reason that only you see.
@@ -39,10 +39,10 @@ Nearer to a clock change, that last rule and the meaning of a skipped time are o
 ### Plans
 Proved of any two people's working minutes:
 - A reply takes exactly the reply time, counting only minutes that its writer works (src/working_time.stet).
-- The chain is one that both people's hours allow, each of its messages is sent from work, and none of its answers is late. No other has more exchanges, or gets an answer sooner (src/chain.stet). That each question goes as early as it could is only tested.
-- Asking at the latest moment leaves time for the answers that you need, and asking at any later moment of your working hours doesn't. That many exchanges fit until that moment has passed, and no longer.
-- The moment for asking outside your hours is the last that gets an answer in time, and hasn't passed. It's only left out if it would gain you nothing (src/plans.stet).
-- You're warned that you'll have gone just when a question that you can still send from work would be answered in time, but after your last moment at work before the deadline. The warning names that moment.
+- The chain is one that both people's hours allow, each of its messages is sent from work, and you're at work to read each of its answers by the deadline. No other has more such answers, or gets one sooner (src/chain.stet). That each question goes as early as it could is only tested.
+- Asking at the latest moment leaves you time to read the answers that you need, and asking at any later moment of your working hours doesn't. That many exchanges fit until that moment has passed, and no longer.
+- The moment for asking outside your hours is the last that gets an answer which you can read in time, and it hasn't passed. It's only left out if it would gain you nothing (src/plans.stet).
+- If you won't be at work again by the deadline, that's what is sent. Otherwise an earlier limit on answers is sent just when you aren't at work at the deadline, and it's your last moment at work before then (src/deadline.stet).
 - No two minutes are sent as the same time, even when a clock goes back (src/calendar.stet). That the earlier one is called the first is only tested.
 
 It's proved that a plan, each row of the board and each watched deadline send those answers for the same things: your saved hours, that colleague's, the team's reply time, and the time from now until the deadline. The board has every colleague who has posted their hours and hasn't left, and nobody else. A drawn test also compares all three with a slow model, through the real server (src/agreement.tests).

@@ -6,6 +6,7 @@ import server/scenarios { TestClient, wait }
 import ../share/reading { Reading }
 import ./account { signed_in }
 import ./board
+import ./deadline { Cutoff }
 import ./exceptions { Exception }
 import ./hours { Pattern, saved_pattern, teammate }
 import ./lead
@@ -93,6 +94,11 @@ fn Slow.after_hours_call(self) -> Int? {
   if @at_work().has(latest) { none } else { latest }
 }
 
+fn Slow.cutoff(self, asker: Member) -> Cutoff {
+  last = @at_work().last() else return :not_back
+  if last < @due { :earlier(last, asker.clock(last)) } else { :at_deadline }
+}
+
 fn check_plan(plan: Plan, slow: Slow, asker: Member, colleague: Member) {
   chain = slow.chain(slow.at_work().first())
   expect plan.rounds.map(it => (Int(it.asked.minute), Int(it.answered.minute))) == chain
@@ -134,12 +140,14 @@ fn check_all_three(asker: Member, colleague: Member, reply: Int, deadline: Readi
   if due < now {
     expect plan.rounds.is_empty() and plan.last_calls.is_empty() and card.outlook is :passed
     expect row.exchanges == 0 and row.last_call is none
+    expect [plan.cutoff, overview.cutoff, card.cutoff].all(it => it is none)
     return
   }
 
   (mine, theirs) = (asker.minutes(now - 1, due + 1), colleague.minutes(now - 1, due + 1))
   slow = Slow { mine, theirs, reply, now, due }
   check_plan(plan, slow, asker, colleague)
+  expect [plan.cutoff, overview.cutoff, card.cutoff].all(it => it == slow.cutoff(asker))
   expect row.exchanges == plan.rounds.size
   expect row.last_call == slow.last_call(1).map(it => asker.clock(it))
   expect card.outlook == match slow.last_call(answers) {

@@ -6,7 +6,7 @@ import ../share/span { Minute, Span, max_days_ahead }
 import ./access { Teammate }
 import ./calendar { Calendar, minute_of, shift }
 import ./chain { Pair }
-import ./deadline { Deadline }
+import ./deadline { Cutoff, Deadline }
 import ./state { State }
 import ./timeline { Day, Lane }
 
@@ -30,6 +30,7 @@ pub data Board {
   today: Date,
   day: Day,
   due: Deadline,
+  cutoff: Cutoff? = none,
   reply_minutes: Int,
   me: Row,
   colleagues: List<Row>,
@@ -74,6 +75,11 @@ export query overview(
     every row in sent.colleagues { row.is_planned(db, user.id, minute_of(now), sent.due.minute) }
   }
 
+  claim if succeeds and result is some(sent) and sent.due.reach == :ahead {
+    access.saved_calendar(db, user.id) is some(own)
+      and sent.cutoff == sent.due.cutoff(own, minute_of(now))
+  }
+
   viewer = try access.find_teammate(db, user.id)
   (own, start) = (viewer.calendar, minute_of(now))
   day = day_to_show(own, own.today(now), shown)
@@ -87,6 +93,7 @@ export query overview(
     colleagues: [],
   }
 
+  if board.due.reach == :ahead { board.cutoff = board.due.cutoff(own, start) }
   rows = access.colleagues(db, user).map(person => colleague_row(board, own, person))
 
   // Each row was worked out from the two people's saved calendars.

@@ -47,3 +47,26 @@ pub fn Deadline.pair(
     reply_minutes,
   }
 }
+
+// Answers count until the asker's last moment at work by the deadline. They're `not_back` if they
+// won't be at work again by then.
+pub type Cutoff = at_deadline | earlier(minute: Minute, local: Reading) | not_back
+
+// Check `reach` first, as for `pair`.
+pub fn Deadline.cutoff(self, own: Calendar, now: Minute) -> Cutoff {
+  require now <= @minute
+
+  spec hours = own.working_time(now, @minute)
+  claim (result is :at_deadline) == hours.is_at_work(@minute)
+  claim (result is :not_back) == (not hours.can_read(now, @minute))
+  claim if result is :earlier(last, local) {
+    local == own.local(last)
+      and (every sent: Minute { hours.can_read(sent, @minute) == (sent <= last) })
+  }
+
+  match own.working_time(now, @minute).last_at_work(@minute) {
+    some(last) if last == @minute => :at_deadline
+    some(last) if last >= now => :earlier(last, own.local(last))
+    else => :not_back
+  }
+}

@@ -7,7 +7,7 @@ import ../share/span { Minute }
 import ./access
 import ./calendar { Calendar, minute_of }
 import ./chain { Pair }
-import ./deadline { Deadline }
+import ./deadline { Cutoff, Deadline }
 import ./state { State }
 import ./timeline { Day, Lane, Tick }
 
@@ -27,6 +27,7 @@ pub data Plan {
   reply_minutes: Int,
   now: Stamp,
   due: Deadline,
+  cutoff: Cutoff? = none,
   rounds: List<Round> = [],
   days: List<PlanDay> = [],
 
@@ -94,6 +95,7 @@ export query with_colleague(
       and access.saved_pair(db, user.id, id, minute_of(now), result.due.minute) is some(pair)
       and result.has_chain_of(pair, own)
       and result.has_advice_of(pair, own)
+      and result.cutoff == result.due.cutoff(own, minute_of(now))
   }
 
   (own, colleague) = (access.own_calendar(db, user), access.colleague(db, user, id))
@@ -133,6 +135,7 @@ export query with_colleague(
     plan.last_calls.push(Stamp(own, other, latest))
   }
 
+  plan.cutoff = due.cutoff(own, start)
   plan.after_hours_call = after_hours_call(pair, start, due.minute).map(it => own.local(it))
   plan.days = plan.now.mine.date.through(due.local.date).filter_map(it => plan_day(own, other, it))
   plan

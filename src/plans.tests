@@ -62,10 +62,15 @@ test "an open plan follows an exception, the reply time and the clock" with test
 test "a plan says why nothing fits" with test_tabs {
   play(() => {
     (ann, _, bo_id) = ann_and_bo()
+    tab = ann.open_tab("/plan/{bo_id}?date=2027-03-01")
+    expect tab.texts(css(".alert"))
+      == ["bo has too little working time left to answer before this deadline."]
+    tab.hide()
     wait(9h)
-    tab = ann.open_tab("/plan/{bo_id}?clock=18:30")
+    tab.show()
+    tab.visit("/plan/{bo_id}?clock=18:30")
     for (date, why) in [
-      ("2027-03-01", "bo has too little working time left to answer before this deadline."),
+      ("2027-03-01", "Nothing fits, since you won't be at work again by the deadline."),
       ("0001-01-01", "That deadline has already passed. Choose a later one."),
       ("2027-04-01", "Choose a deadline within 30 days."),
       ("9999-12-31", "Choose a deadline within 30 days."),
@@ -198,6 +203,6 @@ test "an answer that comes just as the asker stops work needs no warning" {
   play(() => {
     ((ann, _), (_, cy_id)) = (teammate("ann", "UTC"), teammate("cy", "UTC"))
     plan = ann.send(Server.plans.with_colleague(cy_id, none, none))
-    expect plan.last_calls[0].mine.time == clock("16:00")
+    expect plan.last_calls[0].mine.time == clock("16:00") and plan.cutoff is some(:at_deadline)
   })
 }

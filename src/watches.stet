@@ -8,7 +8,7 @@ import ./access
 import ./account
 import ./calendar { Calendar, minute_of, moment_of }
 import ./chain
-import ./deadline { Deadline }
+import ./deadline { Cutoff, Deadline }
 import ./state { State, Watch }
 
 pub type WatchTitle = state.WatchTitle
@@ -23,6 +23,7 @@ pub data Watched {
   colleague_id: Text,
   colleague_name: Text,
   due: Deadline,
+  cutoff: Cutoff?,  // none once the deadline has passed
   answers: Int,
   outlook: Outlook,
 }
@@ -50,6 +51,7 @@ spec fn Watched.is_right(self, db: State, user: User, now: Minute) -> Bool {
     and @colleague_id == watch.colleague_id
     and @due.minute == minute_of(watch.due)
     and @due.local == own.local(@due.minute)
+    and (if @due.minute < now { @cutoff is none } else { @cutoff == @due.cutoff(own, now) })
     and @answers == watch.answers
     and @outlook.is_planned(db, user.id, watch, now)
 }
@@ -86,6 +88,7 @@ export query mine(user: User, db: State, now: Now) -> List<Watched> {
       colleague_id: watch.colleague_id,
       colleague_name: account.name_of(db, watch.colleague_id),
       due,
+      cutoff: if due.reach == :passed { none } else { due.cutoff(own, start) },
       answers: watch.answers,
       outlook: outlook_of(db, own, watch, start, due),
     })

@@ -7,7 +7,7 @@ import ../../src/exceptions
 import ../../src/hours
 import ../../src/watches
 import ./board_rows { BoardRows }
-import ./deadline_fields { DeadlineFields, DeadlineProblem }
+import ./deadline_fields { CutoffNote, DeadlineFields, DeadlineProblem }
 import ./exception_dialogs { LeaveEarlyButton }
 import ./layout { Shell }
 import ./watch_parts { WatchList }
@@ -49,6 +49,7 @@ view BoardScreen(
         <DeadlineFields date={edit @date} clock={edit @clock} due={overview.due}/>
       </div>
       <DeadlineProblem due={overview.due}/>
+      <CutoffNote cutoff={overview.cutoff} today={overview.today}/>
       <BoardRows overview={overview}/>
     </section>
   } else {

@@ -2,3 +2,4 @@
 .chain small { color: var(--muted-foreground); font-size: 0.75rem }
 .date { display: grid }
 .lanes { position: relative; isolation: isolate; display: grid; gap: 0.5rem; margin-block: 1rem }
+.lanes:global(:has(.cutoff ~ .last_call)) { margin-bottom: 1.9rem }

@@ -97,6 +97,9 @@ view Marks(plan: Plan, day: Day) {
   }
   <Mark kind={:now} minute={plan.now.minute} day={@shown} label="Now"/>
   <Mark kind={:deadline} minute={plan.due.minute} day={@shown} label="Deadline"/>
+  if plan.cutoff is some(:earlier(last, _)) {
+    <Mark kind={:cutoff} minute={last} day={@shown} label="You stop"/>
+  }
   if plan.last_calls.first() is some(latest) {
     <Mark kind={:last_call} minute={latest.minute} day={@shown} label="Ask by"/>
   }

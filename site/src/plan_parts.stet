@@ -1,6 +1,7 @@
 // A plan in figures and words.
 import extra/data_table
 import ../../src/plans { Plan, Stamp }
+import ./deadline_fields { CutoffNote }
 import ./words
 
 pub view Summary(plan: Plan) {
@@ -15,10 +16,13 @@ pub view Summary(plan: Plan) {
     <MomentStat label="Latest moment to ask" stamp={plan.last_calls.first()} now={plan.now}/>
     <MomentStat label="Earliest answer" stamp={plan.rounds.first()?.answered} now={plan.now}/>
   </dl>
-  if plan.rounds.is_empty() {
+  <CutoffNote cutoff={plan.cutoff} today={@today}/>
+  if plan.rounds.is_empty() and plan.cutoff is not some(:not_back) {
     <p class="alert danger">
       if plan.after_hours_call is some(latest) {
         "To hear back in time, you'd have to ask outside your hours, by {words.moment(latest, @today)}."
+      } else if plan.cutoff is some(:earlier(..)) {
+        "{plan.colleague.name} has too little working time left to answer before you stop."
       } else {
         "{plan.colleague.name} has too little working time left to answer before this deadline."
       }

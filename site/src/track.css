@@ -20,11 +20,13 @@
 .now { color: var(--foreground) }
 .last_call { color: var(--last-call) }
 .deadline { color: var(--deadline) }
+.cutoff { color: var(--deadline); background: repeating-linear-gradient(currentColor 0 4px, transparent 4px 7px) }
 
-/* The three labels have a corner each, so that they can be read when their marks are close. */
+/* The labels have a corner or a line each, so that they can be read when their marks are close. */
 .mark span { position: absolute; bottom: 100%; left: 0; white-space: nowrap; font-size: 0.6875rem; font-weight: 700; line-height: 1.3 }
 .now:not(.early) span, .late span { left: auto; right: 0 }
-.last_call span { top: 100%; bottom: auto }
+.last_call span, .cutoff span { top: 100%; bottom: auto; background: var(--background) }
+.cutoff:has(~ .last_call) { bottom: -0.9rem }
 
 /* A message is an arrow from one lane to the other. */
 .question { inset-block: 30% 44%; color: var(--mine) }

@@ -5,7 +5,7 @@ import ../../src/timeline { Day, Lane, Tick }
 import ./words
 
 pub type BarKind = work | exception | shared | replying | waiting | gone
-pub type MarkKind = tick | now | last_call | deadline | question | answer
+pub type MarkKind = tick | now | last_call | cutoff | deadline | question | answer
 
 fn percent(minutes: Int, day: Span) -> F64 {
   (10_000.0 * F64(minutes) / F64(day.minutes())).round() / 100.0

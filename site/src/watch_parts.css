@@ -2,3 +2,4 @@
 .watches li { display: grid; grid-template-columns: 1fr auto; align-items: start; padding: 0.75rem 0.5rem 0.75rem 1rem; overflow-wrap: anywhere }
 .verdict { margin-block: 0.125rem }
 .verdict strong { font-size: 1.125rem }
+.watches :global(.cutoff-note) { grid-column: 1 / -1; margin: 0.5rem 0.5rem 0 0; font-size: 0.8125rem }

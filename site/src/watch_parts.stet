@@ -6,6 +6,7 @@ import widgets/dialog
 import ../../share/span { Minute }
 import ../../src/plans { Plan }
 import ../../src/watches { Outlook, Watched }
+import ./deadline_fields { CutoffNote }
 import ./layout { Field }
 import ./words
 
@@ -69,6 +70,7 @@ view WatchCard(watch: Watched, today: Date) {
     >
       <Icon name={icons.x}/>
     </button>
+    if watch.outlook is not :colleague_left { <CutoffNote cutoff={watch.cutoff} today={today}/> }
   </li>
 }
 
