@@ -178,6 +178,26 @@ test "someone leaves early, which is saved once whatever the network does" with 
   })
 }
 
+const next_shift = "10:00 PM – 12:00 AM"
+
+// It's 03:00 on her clock.
+fn nia_on_nights() -> TestClient {
+  teammate("nia", "America/Chicago", "00:00-06:00 22:00-00:00").0
+}
+
+test "someone who leaves a night shift early keeps the next one if they tick it" with test_tabs {
+  play(() => {
+    nia = nia_on_nights()
+    tab = nia.open_tab("/")
+    tab.click("Leave early today")
+    tab.type("I'm leaving at", "04:00")
+    (is_ticked, hours) = each((true, "00:00-04:00 22:00-00:00"), (false, "00:00-04:00"))
+    if is_ticked { tab.click(next_shift) }
+    tab.click("Save exception")
+    expect listed(nia) == [other_hours("2027-03-01", hours)]
+  })
+}
+
 test "a dialog that's left open is refused once for each new day, and trying again works"
     with test_tabs {
   set_time_limit(3m)
