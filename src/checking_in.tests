@@ -18,6 +18,10 @@ data Person { client: TestClient, zone_name: Text, days: Map<Date, (DayHours, Re
 fn Person.now(self) -> LocalTime { model.zone_named(@zone_name).to_local(Clock.now()) }
 fn Person.in_days(self, days: Int) -> Date { @now().date.plus_days(days) else never }
 
+fn Person.today(self) -> (DayHours, Reason) {
+  @days.get(@now().date) else (weekdays(usual)[@now().date.weekday() - 1], Reason(""))
+}
+
 fn Person.listed(self) -> List<Exception> {
   @client.send(Server.exceptions.upcoming())?.exceptions else never
 }
@@ -49,9 +53,9 @@ fn Person.check_in(edit self, wanted: Exception, replacing: [Date]) -> Bool {
   true
 }
 
-fn Person.leave_early(edit self, leaving: TimeOfDay, reason: Reason) -> Bool {
-  now = @now()
-  (planned, kept) = @days.get(now.date) else (weekdays(usual)[now.date.weekday() - 1], Reason(""))
+fn Person.leave_early(edit self, leaving: TimeOfDay, reason: Reason, ticked: [Stretch]) -> Bool {
+  (now, (planned, kept)) = (@now(), @today())
+  if ticked.any(it => not planned.has(it)) { return false }
   var left = List<Stretch>()
   for stretch in planned {
     if stretch.start < leaving {
@@ -59,10 +63,12 @@ fn Person.leave_early(edit self, leaving: TimeOfDay, reason: Reason) -> Bool {
       left.push(Stretch { start: stretch.start, end: if runs_on { leaving } else { stretch.end } })
     } else if stretch.start <= now.time {
       return false
+    } else if ticked.has(stretch) {
+      left.push(stretch)
     }
   }
 
-  if left.is_empty() or left == planned { return false }
+  if planned.all(it => it.start >= leaving) or left == planned { return false }
   @days[now.date] = (DayHours(left), if reason == "" { kept } else { reason })
   true
 }
@@ -89,8 +95,11 @@ fn Person.take_step(edit self, edit rng: Rng) {
     }
     7 | 8 => {
       (leaving, reason) = (clock_at(rng.below(24) * 60), drawn_reason(edit rng))
-      reply = @client.post_call(Server.exceptions.leave_early(@now().date, leaving, reason))
-      expect reply.status() == status_for(@leave_early(leaving, reason))
+      on_screen = if rng.below(5) == 0 { model.drawn_hours(edit rng) } else { @today().0 }
+      ticked = DayHours(on_screen.filter(it => it.start >= leaving and rng.below(2) == 0))
+      reply =
+        @client.post_call(Server.exceptions.leave_early(@now().date, leaving, reason, kept: ticked))
+      expect reply.status() == status_for(@leave_early(leaving, reason, ticked))
     }
     9 => {
       @zone_name = odd_zones[rng.below(odd_zones.size)]

@@ -122,6 +122,7 @@ export mutation remove(user: User, edit db: State, edit tx: Tx, seen: Seen<Excep
 }
 
 // `today` is the date that the page showed, so a screen from last night can't shorten a new day.
+// `kept` has the stretches that they'll still work.
 export mutation leave_early(
   user: User,
   edit db: State,
@@ -129,17 +130,32 @@ export mutation leave_early(
   today: Date,
   leaving: TimeOfDay,
   reason: Reason,
+  kept: DayHours = [],
 ) {
   claim every date: Date {
     date == today or saved_hours(db, tx.user_id, date) == saved_hours(old db, tx.user_id, date)
   }
 
-  // What's saved is the hours that they had today, on their own clock, up to when they leave.
+  // What's saved is the hours that they had today, on their own clock, up to when they leave, and
+  // those that they keep.
   claim if succeeds {
     access.saved_calendar(old db, user.id) is some(before)
       and today == before.time_zone.to_local(tx.now).date
       and saved_hours(db, tx.user_id, today) is some(left)
-      and left == day_hours.cut_short(before.hours_on(today), leaving)
+      and (every minute in 0..day_hours.minutes_per_day {
+        is_before = covers(before.hours_on(today), minute) and minute < minute_of_day(leaving)
+        covers(left, minute) == (is_before or covers(kept, minute))
+      })
+  }
+
+  // Whatever a screen sends, no working minute is added, and no stretch that they keep is lost.
+  claim if succeeds {
+    access.saved_calendar(old db, user.id) is some(before)
+      and saved_hours(db, tx.user_id, today) is some(left)
+      and (every minute in 0..day_hours.minutes_per_day {
+        if covers(left, minute) { covers(before.hours_on(today), minute) }
+      })
+      and (every stretch in kept { left.has(stretch) })
   }
 
   own = access.own_calendar(db, user)
@@ -148,8 +164,8 @@ export mutation leave_early(
   }
 
   hours = shortened(own.hours_on(today), leaving, own.time_zone.to_local(tx.now).time)
-  kept = if reason.is_blank() { access.own_reason(db, user, today) else "" } else { reason }
-  put(edit db, tx, Exception { date: today, hours, reason: kept })
+  why = if reason.is_blank() { access.own_reason(db, user, today) else "" } else { reason }
+  put(edit db, tx, Exception { date: today, hours, reason: why })
 }
 
 fn shortened(planned: DayHours, leaving: TimeOfDay, clock: TimeOfDay) -> DayHours {
