@@ -3,7 +3,6 @@
 ## Open questions
 The brief is silent on these. Each says what the app does today.
 
-- **If you leave a night shift early, do you still work the next one?** Not its first part. Leaving at 04:00 drops the rest of that date, including 22:00 to midnight, so colleagues see your next shift start at midnight until you change the exception. The alternative is to ask which stretches to drop.
 - **May you leave early at a time that has passed?** Yes, so that you can check in afterward. But if you work from midnight to midnight and enter 03:00 at 22:00, meaning tomorrow, you're shown as off until midnight and as working after 03:00. The alternative is to refuse any time that has passed.
 - **Does a follow-up question take time?** Yes. It's a reply too, so it takes the usual reply time, within the asker's hours. Only the first question takes none.
 - **Is the reply time the team's or each person's?** The team's. It's one hour until a lead sets it.
@@ -30,6 +29,7 @@ The brief is silent on these. Each says what the app does today.
 7. If you ask at the latest moment that's shown, you hear back. At any later moment of your working hours, you don't.
 8. A confirmation carries the time at which it was made, so nobody confirms a week ahead.
 9. Nobody else sees or changes the deadlines that you watch.
+10. Leaving early never adds a working minute, and keeps every stretch that you ticked.
 
 ## Other rules that you'd notice
 - A server has one team, and people join it only by invitation. Someone who is disabled leaves the board.
@@ -44,6 +44,8 @@ The brief is silent on these. Each says what the app does today.
 - An exception is for today or a date within a year, on its owner's clock. Time off can cover a range of dates, and different hours cover one.
 - A date has one exception. Adding a second is refused, except that leaving early shortens whatever today has.
 - Leaving early changes only today, and can't cancel a stretch that has already begun, so you leave at least a minute after its start.
+- Leaving early drops today's later stretches, apart from those that you tick. It's refused if it would change no hours, or if you wouldn't have started by then.
+- If a stretch that you ticked has since changed, the save is refused and your ticks are cleared.
 - Exceptions keep their dates and clock times if their owner changes time zone.
 - A week starts on Monday, on each person's own clock. Saving your weekly hours confirms them too.
 - Confirming deletes your exceptions that are over a week old, with their reasons.

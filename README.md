@@ -28,7 +28,7 @@ Proved for every mutation, and checked again at each one (src/state.stet):
 
 ### From posted hours to working minutes
 Proved:
-- An exception that's added or changed has its hours saved for each of its dates. Adding one changes no other date. Leaving early changes only today, on the person's own clock. It keeps today's hours up to that time, and at least the first minute of any stretch that has begun (src/exceptions.stet).
+- An exception that's added or changed has its hours saved for each of its dates. Adding one changes no other date. Leaving early changes only today, on the person's own clock. What's left is today's hours up to that time and the stretches that they ticked, and it never adds a minute. It keeps at least the first minute of any stretch that has begun (src/exceptions.stet).
 - A person's calendar has their week, all of their exceptions, and nobody else's (src/access.stet).
 - For each date in a plan, their working time has the minutes of that date's exception, or of the weekly pattern if it has none. It has no minute that they haven't posted (src/calendar.stet).
 - A posted time that their clock shows twice means its first coming.

@@ -47,16 +47,34 @@ pub spec fn covers(stretches: [Stretch], minute: Int) -> Bool {
   any stretch in stretches { stretch.start_minute() <= minute < stretch.end_minute() }
 }
 
-// What's left of a day for someone who leaves at that time.
-pub fn cut_short(stretches: [Stretch], leaving: TimeOfDay) -> List<Stretch> {
-  // Leaving early takes away every minute from then on, and never adds one.
+// The stretches that leaving at that time would drop whole.
+pub fn not_begun(stretches: [Stretch], leaving: TimeOfDay) -> List<Stretch> {
+  stretches.filter(it => it.start_minute() >= minute_of_day(leaving))
+}
+
+// What's left of a day for someone who leaves at that time, but still works those that are `kept`.
+pub fn cut_short(stretches: [Stretch], leaving: TimeOfDay, kept: [Stretch]) -> List<Stretch> {
+  // Leaving early takes away every minute from then on that isn't kept, and never adds one.
   claim every minute in 0..minutes_per_day {
-    covers(result, minute) == (covers(stretches, minute) and minute < minute_of_day(leaving))
+    is_kept = any it in stretches {
+      kept.has(it) and it.start_minute() <= minute < it.end_minute()
+    }
+
+    covers(result, minute)
+      == (covers(stretches, minute) and (minute < minute_of_day(leaving) or is_kept))
   }
 
-  begun = stretches.filter(it => it.start_minute() < minute_of_day(leaving))
-  begun.map(it => Stretch {
+  claim every stretch in kept {
+    if stretches.has(stretch) { result.has(stretch) }
+  }
+
+  worked = stretches.filter(it => it.start_minute() < minute_of_day(leaving) or kept.has(it))
+  worked.map(it => Stretch {
     start: it.start,
-    end: if it.end_minute() > minute_of_day(leaving) { leaving } else { it.end },
+    end: if it.end_minute() > minute_of_day(leaving) and not kept.has(it) {
+      leaving
+    } else {
+      it.end
+    },
   })
 }

@@ -29,7 +29,7 @@ test "a day's stretches can't be empty, run backward, overlap or be too many" {
 
 test "leaving early cuts the stretch that's under way, and drops later ones" {
   usual = stretches("09:00-12:00 13:00-00:00")
-  expect cut_short(usual, clock("15:30")) == stretches("09:00-12:00 13:00-15:30")
-  expect cut_short(usual, clock(each("12:00", "12:30", "13:00"))) == stretches("09:00-12:00")
-  expect cut_short(usual, clock("09:00")).is_empty()
+  expect cut_short(usual, clock("15:30"), []) == stretches("09:00-12:00 13:00-15:30")
+  expect cut_short(usual, clock(each("12:00", "12:30", "13:00")), []) == stretches("09:00-12:00")
+  expect cut_short(usual, clock("09:00"), []).is_empty()
 }

@@ -163,12 +163,12 @@ export mutation leave_early(
     fail calls.invalid("A new day has begun. Check it, and try again.")
   }
 
-  hours = shortened(own.hours_on(today), leaving, own.time_zone.to_local(tx.now).time)
+  hours = shortened(own.hours_on(today), leaving, kept, own.time_zone.to_local(tx.now).time)
   why = if reason.is_blank() { access.own_reason(db, user, today) else "" } else { reason }
   put(edit db, tx, Exception { date: today, hours, reason: why })
 }
 
-fn shortened(planned: DayHours, leaving: TimeOfDay, clock: TimeOfDay) -> DayHours {
+fn shortened(planned: DayHours, leaving: TimeOfDay, kept: DayHours, clock: TimeOfDay) -> DayHours {
   // No stretch that has begun is canceled.
   claim every stretch in planned {
     if succeeds and stretch.start_minute() <= minute_of_day(clock) {
@@ -182,12 +182,18 @@ fn shortened(planned: DayHours, leaving: TimeOfDay, clock: TimeOfDay) -> DayHour
     fail calls.invalid(why, field: "leaving")
   }
 
-  hours = DayHours(day_hours.cut_short(planned, leaving))
-  if hours == planned {
+  if kept.any(it => not planned.has(it)) {
+    why = "Your hours today have changed. Tick any that you'll still work, and try again."
+    fail calls.invalid(why).with_code("stale_tick")
+  }
+
+  hours = DayHours(day_hours.cut_short(planned, leaving, kept))
+  if hours == planned and kept.is_empty() {
     fail calls.invalid("You've already finished by then.", field: "leaving")
   }
 
-  if hours.is_empty() {
+  if hours == planned { fail calls.invalid("That wouldn't change your hours.") }
+  if day_hours.not_begun(planned, leaving) == planned {
     fail calls.invalid("You haven't started by then. Add time off instead.", field: "leaving")
   }
 

@@ -1,6 +1,6 @@
 // A scene starts on Monday 2027-03-01, just after 09:00 UTC.
 import tasks
-import test_tabs { css }
+import test_tabs { BrowserTab, css }
 import server/saved_state
 import server/scenarios { TestClient, kill, start, wait }
 import ../share/day_hours { clock, stretches }
@@ -115,6 +115,23 @@ test "leaving in the minute that a stretch began doesn't cancel it, and a minute
   })
 }
 
+test "keeping the afternoon is refused if nothing changes, or if they leave before they start" {
+  play(() => {
+    ((cy, _), today) = (teammate("cy", "UTC", "09:00-12:00 13:00-17:00"), day("2027-03-01"))
+    afternoon = DayHours(stretches("13:00-17:00"))
+    expect cy.send(
+      Server.exceptions.leave_early(today, clock("12:00"), "", kept: afternoon)
+    ) fails e and e.message == "That wouldn't change your hours."
+    expect listed(cy).is_empty()
+    cy.send(Server.exceptions.leave_early(today, clock("11:00"), "", kept: afternoon))
+    expect listed(cy) == [other_hours("2027-03-01", "09:00-11:00 13:00-17:00")]
+
+    wait(23h)
+    too_soon = Server.exceptions.leave_early(day("2027-03-02"), clock("08:30"), "", kept: afternoon)
+    expect cy.send(too_soon) fails e and e.message.starts_with("You haven't started by then.")
+  })
+}
+
 test "a change frees the old dates, and a screen from before it is refused" {
   play(() => {
     (ann, _) = teammate("ann", "UTC")
@@ -193,6 +210,62 @@ test "someone who leaves a night shift early keeps the next one if they tick it"
     tab.type("I'm leaving at", "04:00")
     (is_ticked, hours) = each((true, "00:00-04:00 22:00-00:00"), (false, "00:00-04:00"))
     if is_ticked { tab.click(next_shift) }
+    tab.click("Save exception")
+    expect listed(nia) == [other_hours("2027-03-01", hours)]
+  })
+}
+
+fn offered(tab: BrowserTab) -> List<Text> { tab.texts(css("dialog fieldset label")) }
+fn preview(tab: BrowserTab) -> List<Text> { tab.texts(css("dialog [role=status] strong")) }
+
+test "the dialog offers what leaving would drop whole, and shows what will be saved"
+    with test_tabs {
+  play(() => {
+    nia = nia_on_nights()
+    tab = nia.open_tab("/hours")
+    for is_reopened in [false, true] {
+      tab.click("Leave early today")
+      expect offered(tab) == [] and preview(tab) == []
+      tab.type("I'm leaving at", "04:00")
+      expect offered(tab) == [next_shift] and not tab.is_checked(next_shift)
+      expect preview(tab) == ["12:00 AM – 4:00 AM"]
+      tab.click(next_shift)
+      expect preview(tab) == ["12:00 AM – 4:00 AM, 10:00 PM – 12:00 AM"]
+      if not is_reopened { tab.click("Cancel") }
+    }
+
+    tab.type("I'm leaving at", "23:00")
+    expect offered(tab) == [] and preview(tab) == ["12:00 AM – 6:00 AM, 10:00 PM – 11:00 PM"]
+    tab.click("Save exception")
+    expect listed(nia) == [other_hours("2027-03-01", "00:00-06:00 22:00-23:00")]
+  })
+}
+
+test "a tick is refused if its stretch has changed elsewhere, and trying again works"
+    with test_tabs {
+  play(() => {
+    (nia, moved) = (nia_on_nights(), other_hours("2027-03-01", "00:00-06:00 23:00-00:00"))
+    tab = nia.open_tab("/hours")
+    tab.click("Leave early today")
+    tab.type("I'm leaving at", "04:00")
+    tab.click(next_shift)
+
+    // The change comes before she presses Save, or while that's on its way.
+    if each(true, false) {
+      nia.send(Server.exceptions.add(moved))
+      wait(5s)
+      tab.click("Save exception")
+    } else {
+      tab.set_network(:late_request(5s))
+      tab.click("Save exception")
+      nia.send(Server.exceptions.add(moved))
+      tab.set_network(:ok)
+    }
+
+    wait(45s)
+    expect tab.has_text(css("dialog"), "Your hours today have changed.") and listed(nia) == [moved]
+    (is_ticked, hours) = each((true, "00:00-04:00 23:00-00:00"), (false, "00:00-04:00"))
+    if is_ticked { tab.click("11:00 PM – 12:00 AM") }
     tab.click("Save exception")
     expect listed(nia) == [other_hours("2027-03-01", hours)]
   })

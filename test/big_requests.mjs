@@ -29,6 +29,7 @@ const requests = [
   ["exceptions/change", { date, edited: { was: dayOff, now: { ...dayOff, reason: huge } } }, "Keep the"],
   ["exceptions/remove", { seen: { date, hours: stretches } }, "six stretches"],
   ["exceptions/leave_early", { today: date, leaving: "12:00", reason: huge }, "Keep the reason"],
+  ["exceptions/leave_early", { today: date, leaving: "12:00", reason: "", kept: stretches }, "six stretches"],
   ["plans/with_colleague", { id: huge, date: null, clock: null }, "isn't on the board"],
   ["watches/add", { colleague_id: huge, due: 0, title: "Report", answers: 1 }, "isn't on the board"],
   ["watches/remove", { id: huge }, "null"],
