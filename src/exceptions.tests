@@ -104,6 +104,18 @@ test "leaving a night shift at 03:00 doesn't cancel the evening before" with tes
   })
 }
 
+test "a leaving time that's over an hour past is refused, since it may be meant for tomorrow" {
+  play(() => {
+    (al, _) = teammate("al", "Pacific/Auckland", "00:00-00:00")  // It's 22:00 there.
+    (today, too_long_ago) = (day("2027-03-01"), clock(each("03:00", "20:59")))
+    expect al.send(Server.exceptions.leave_early(today, too_long_ago, "")) fails e
+      and e.message.ends_with("add different hours for tomorrow.")
+    expect listed(al).is_empty()
+    al.send(Server.exceptions.leave_early(today, clock("21:00"), ""))
+    expect listed(al) == [other_hours("2027-03-01", "00:00-21:00")]
+  })
+}
+
 test "leaving in the minute that a stretch began doesn't cancel it, and a minute later is saved" {
   play(() => {
     ((ann, _), today) = (teammate("ann", "UTC", "05:00-07:00 08:00-17:00"), day("2027-03-01"))
