@@ -37,6 +37,14 @@ fn Person.drawn_exception(self, edit rng: Rng) -> Exception {
   }
 }
 
+fn minutes_into_day(clock: TimeOfDay) -> Int { clock.hour * 60 + clock.minute }
+
+// Some are within a minute of an hour ago.
+fn Person.drawn_leaving(self, edit rng: Rng) -> TimeOfDay {
+  hour_ago = minutes_into_day(@now().time) + 23 * 60
+  clock_at(if rng.below(3) == 0 { hour_ago - 1 + rng.below(3) } else { rng.below(24) * 60 })
+}
+
 fn drawn_reason(edit rng: Rng) -> Reason {
   if rng.below(2) == 0 { "" } else { "Flu" }
 }
@@ -55,6 +63,7 @@ fn Person.check_in(edit self, wanted: Exception, replacing: [Date]) -> Bool {
 
 fn Person.leave_early(edit self, leaving: TimeOfDay, reason: Reason, ticked: [Stretch]) -> Bool {
   (now, (planned, kept)) = (@now(), @today())
+  if minutes_into_day(leaving) + 60 < minutes_into_day(now.time) { return false }
   if ticked.any(it => not planned.has(it)) { return false }
   var left = List<Stretch>()
   for stretch in planned {
@@ -94,7 +103,7 @@ fn Person.take_step(edit self, edit rng: Rng) {
       @days.retain((date, _) => not dates_of(saved).has(date))
     }
     7 | 8 => {
-      (leaving, reason) = (clock_at(rng.below(24) * 60), drawn_reason(edit rng))
+      (leaving, reason) = (@drawn_leaving(edit rng), drawn_reason(edit rng))
       on_screen = if rng.below(5) == 0 { model.drawn_hours(edit rng) } else { @today().0 }
       ticked = DayHours(on_screen.filter(it => it.start >= leaving and rng.below(2) == 0))
       reply =

@@ -158,6 +158,12 @@ export mutation leave_early(
       and (every stretch in kept { left.has(stretch) })
   }
 
+  // The time is at most an hour past on their own clock, so no work from before then is taken back.
+  claim if succeeds {
+    access.saved_calendar(old db, user.id) is some(before)
+      and minute_of_day(leaving) >= minute_of_day(before.time_zone.to_local(tx.now).time) - 60
+  }
+
   own = access.own_calendar(db, user)
   if today != own.today(tx.now) {
     fail calls.invalid("A new day has begun. Check it, and try again.")
