@@ -3,7 +3,6 @@
 ## Open questions
 The brief is silent on these. Each says what the app does today.
 
-- **May you leave early at a time that has passed?** Yes, so that you can check in afterward. But if you work from midnight to midnight and enter 03:00 at 22:00, meaning tomorrow, you're shown as off until midnight and as working after 03:00. The alternative is to refuse any time that has passed.
 - **Does a follow-up question take time?** Yes. It's a reply too, so it takes the usual reply time, within the asker's hours. Only the first question takes none.
 - **Is the reply time the team's or each person's?** The team's. It's one hour until a lead sets it.
 - **Does a day off cancel the end of the night shift before it?** Yes. An exception replaces a whole calendar date, from midnight to midnight on its owner's clock.
@@ -44,6 +43,7 @@ The brief is silent on these. Each says what the app does today.
 - An exception is for today or a date within a year, on its owner's clock. Time off can cover a range of dates, and different hours cover one.
 - A date has one exception. Adding a second is refused, except that leaving early shortens whatever today has.
 - Leaving early changes only today, and can't cancel a stretch that has already begun, so you leave at least a minute after its start.
+- How long ago you left is read off your clock, so when the clocks change, the hour that's allowed can be more or less than 60 real minutes.
 - Leaving early drops today's later stretches, apart from those that you tick. It's refused if it would change no hours, or if you wouldn't have started by then.
 - If a stretch that you ticked has since changed, the save is refused and your ticks are cleared.
 - Exceptions keep their dates and clock times if their owner changes time zone.

@@ -3,7 +3,7 @@
 A working-hours board for a scattered team. It counts how many exchanges you and a colleague can still fit in before a deadline, draws the fastest chain of questions and answers, and shows the latest moment to ask. An answer only counts if you'll be at work to read it by the deadline.
 
 - **Board:** everyone's day on your clock, what still fits with each, and the deadlines that you watch. Choose a colleague to see the chain.
-- **My hours:** your usual week, and exceptions such as leaving early, each with a reason that only you see.
+- **My hours:** your usual week, and exceptions such as leaving early, each with a reason that only you see. A leaving time can be at most an hour past, on your own clock.
 - **Team** and **People,** for leads: the reply time, whose hours aren't confirmed this week, and invitations.
 
 NOTES.md has the rules, and the questions that the brief left open.
@@ -28,7 +28,7 @@ Proved for every mutation, and checked again at each one (src/state.stet):
 
 ### From posted hours to working minutes
 Proved:
-- An exception that's added or changed has its hours saved for each of its dates. Adding one changes no other date. Leaving early changes only today, on the person's own clock. What's left is today's hours up to that time and the stretches that they ticked, and it never adds a minute. It keeps at least the first minute of any stretch that has begun (src/exceptions.stet).
+- An exception that's added or changed has its hours saved for each of its dates. Adding one changes no other date. Leaving early changes only today, on the person's own clock, and only for a time that's at most an hour past. What's left is today's hours up to that time and the stretches that they ticked, and it never adds a minute. It keeps at least the first minute of any stretch that has begun (src/exceptions.stet).
 - A person's calendar has their week, all of their exceptions, and nobody else's (src/access.stet).
 - For each date in a plan, their working time has the minutes of that date's exception, or of the weekly pattern if it has none. It has no minute that they haven't posted (src/calendar.stet).
 - A posted time that their clock shows twice means its first coming.

@@ -18,6 +18,7 @@ pub data Upcoming { today: Date, hours_today: DayHours, exceptions: List<Excepti
 
 const max_days_of_notice = 366
 const days_kept = 7
+const max_minutes_since_leaving = 60
 
 fn Exception.last_date(self) -> Date { @until else @date }
 fn Exception.dates(self) -> List<Date> { @date.through(@last_date()) }
@@ -183,7 +184,10 @@ fn shortened(planned: DayHours, leaving: TimeOfDay, kept: DayHours, clock: TimeO
   }
 
   // On a night shift, 03:00 means tomorrow. Taking it as today would cancel the work under way.
-  if planned.any(it => minute_of_day(leaving) <= it.start_minute() <= minute_of_day(clock)) {
+  is_long_past = minute_of_day(clock) - minute_of_day(leaving) > max_minutes_since_leaving
+  drops_begun =
+    planned.any(it => minute_of_day(leaving) <= it.start_minute() <= minute_of_day(clock))
+  if is_long_past or drops_begun {
     why = "That time has passed. If you mean after midnight, add different hours for tomorrow."
     fail calls.invalid(why, field: "leaving")
   }

@@ -86,8 +86,10 @@ test "leaving early shortens today's exception and keeps its reason, but never a
     ann.send(Server.exceptions.leave_early(today, clock("14:00"), ""))
     expect ann.send(Server.exceptions.leave_early(today, clock("15:00"), "")) fails e
       and e.message == "You've already finished by then."
-    expect ann.send(Server.exceptions.leave_early(today, clock("03:00"), "")) fails e
+    expect ann.send(Server.exceptions.leave_early(today, clock("10:00"), "")) fails e
       and e.message.starts_with("You haven't started by then.")
+    expect ann.send(Server.exceptions.leave_early(today, clock("03:00"), "")) fails e
+      and e.message.starts_with("That time has passed.")
     expect listed(ann) == [other_hours("2027-03-01", "11:00-14:00", "Dentist")]
   })
 }
