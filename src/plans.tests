@@ -206,3 +206,21 @@ test "an answer that comes just as the asker stops work needs no warning" {
     expect plan.last_calls[0].mine.time == clock("16:00") and plan.cutoff is some(:at_deadline)
   })
 }
+
+// Ann leaves at 14:00 on Thursday, and Bo takes his Wednesday off.
+fn plan_with_exceptions() -> BrowserTab {
+  (ann, bo, bo_id) = ann_and_bo()
+  ann.send(Server.exceptions.add(other_hours("2027-03-04", "09:00-14:00")))
+  bo.send(Server.exceptions.add(time_off("2027-03-03")))
+  ann.open_tab("/plan/{bo_id}")
+}
+
+test "on a phone, every time in the table of steps is on the screen" with test_tabs {
+  play(() => {
+    tab = plan_with_exceptions()
+    tab.resize(390, 800)
+    times = tab.bounding_boxes(css("tbody :is(div:has(+ small), small)"))
+    expect times.size == 12
+    expect times.count(it => it.x + it.width > 390.0) == 0
+  })
+}
