@@ -159,7 +159,7 @@ test "a double click removes just one row, in every list that doesn't ask first"
   })
 }
 
-test "no screen is wider than a phone, even with the longest words that can be saved" {
+test "no screen or table is wider than a phone, even with the longest words that can be saved" {
   play(() => {
     ((ann, _), (bo, bo_id)) = (invited("ann", :lead), teammate("bo", "America/Los_Angeles"))
     post_hours(ann, "Europe/London")
@@ -171,9 +171,18 @@ test "no screen is wider than a phone, even with the longest words that can be s
 
     var too_wide = List<Text>()
     none_fit: Text = "/plan/{bo_id}?date=2027-03-01"
-    for address in [Text("/"), "/hours", "/plan/{bo_id}", none_fit, "/team", "/people"] {
+    with_dates: Text = "/plan/{bo_id}?date=2027-03-24"
+    for address in [
+      Text("/"),
+      "/hours",
+      "/plan/{bo_id}",
+      none_fit,
+      with_dates,
+      "/team",
+      "/people",
+    ] {
       tab.visit(address)
-      if tab.overflows_horizontally(css("html")) { too_wide.push(address) }
+      if tab.overflows_horizontally(css("html, .data-table, th, td")) { too_wide.push(address) }
     }
 
     expect too_wide == []
