@@ -50,7 +50,7 @@ pub view RoundTable(plan: Plan) {
   ]
   live table = data_table.table(plan.rounds, round => "{round.number}", @columns)
 
-  <data_table.Table table={@table} label="Exchanges" cards={false}>
+  <data_table.Table table={@table} label="Exchanges" cards={false} class="steps">
     view cell(round, field) {
       match field {
         "question" => <BothClocks stamp={round.asked} now={plan.now}/>
