@@ -224,3 +224,12 @@ test "on a phone, every time in the table of steps is on the screen" with test_t
     expect times.count(it => it.x + it.width > 390.0) == 0
   })
 }
+
+test "the drawing names both lanes on each day, and labels the first question" with test_tabs {
+  play(() => {
+    tab = plan_with_exceptions()
+    expect tab.texts(css(".lane-names")) == List.filled(5, Text("You bo"))
+    expect tab.texts(css("[data-date='2027-03-01'] .question span")) == ["Q1"]
+    expect place(tab, "[data-date='2027-03-01'] .question") == "left: 37.5%;"
+  })
+}
