@@ -233,3 +233,29 @@ test "the drawing names both lanes on each day, and labels the first question" w
     expect place(tab, "[data-date='2027-03-01'] .question") == "left: 37.5%;"
   })
 }
+
+test "every lane has a name beside it, and every message in the table is labeled in the drawing"
+    with test_tabs {
+  set_time_limit(2m)
+  play(() => {
+    // The first question goes now, late tonight, or at the start of tomorrow.
+    (ann, _) = teammate("ann", "UTC", each("09:00-17:00", "23:00-00:00", "00:00-08:00"))
+    (_, bo_id) = teammate("bo", "America/New_York")
+    tab = ann.open_tab("/plan/{bo_id}")
+    messages = tab.texts(css("tbody td:first-child")).flat_map(it => [Text("Q{it}"), "A{it}"])
+    labels = tab.texts(css(".chain :is(.question, .replying) span"))
+    expect messages.size >= 6 and labels.sorted() == messages.sorted()
+
+    for width in [1280, 390] {
+      tab.resize(width, 800)
+      (names, lanes) =
+        (tab.bounding_boxes(css(".lane-names > *")), tab.bounding_boxes(css(".chain .track")))
+      expect names.size == lanes.size and tab.is_visible("Q1")
+      for i, lane in lanes {
+        expect lane.y < names[i].y + names[i].height / 2.0 < lane.y + lane.height
+        expect not names[i].overlaps(lane)
+          and not names[i].overlaps(tab.bounding_box(css(".question span")))
+      }
+    }
+  })
+}
