@@ -46,15 +46,16 @@ pub view ChainDrawing(plan: Plan) {
   <div class="chain" role="img" aria-label="The exchanges, drawn over both people's hours">
     for i, row in plan.days key row.day.date {
       if i == 0 or axis_layout(row) != axis_layout(plan.days[i - 1]) {
-        <small>"You"</small>
+        <small>"Your clock"</small>
         <Axis ticks={row.day.ticks} day={row.day.span}/>
-        <small>"Them"</small>
+        <small>"Their clock"</small>
         <Axis ticks={row.their_ticks} day={row.day.span}/>
       }
       <div class="date">
         <strong>{locale.date(row.day.date, :short_weekday)}</strong>
         <small>{locale.date(row.day.date, :month_and_day)}</small>
       </div>
+      <div class="lane-names"><small>"You"</small><small>{plan.colleague.name}</small></div>
       <div class="lanes" data-date="{row.day.date}">
         <TurnTrack day={row.day} lane={row.mine} turns={@my_turns} is_mine={true}/>
         <TurnTrack day={row.day} lane={row.theirs} turns={@their_turns} is_mine={false}/>
@@ -104,7 +105,9 @@ view Marks(plan: Plan, day: Day) {
     <Mark kind={:last_call} minute={latest.minute} day={@shown} label="Ask by"/>
   }
   for round in plan.rounds if @shown.has(round.asked.minute) or @shown.has(round.answered.minute) {
-    <Mark kind={:question} minute={round.asked.minute} day={@shown}/>
+    // The first question takes no time, so it has no bar to carry its label.
+    label = if round.number == 1 { "Q1" } else { "" }
+    <Mark kind={:question} minute={round.asked.minute} day={@shown} label={label}/>
     <Mark kind={:answer} minute={round.answered.minute} day={@shown}/>
   }
 }

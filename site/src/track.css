@@ -35,6 +35,10 @@
 .question::after { top: 100%; border-top: 6px solid currentColor }
 .answer::after { bottom: 100%; border-bottom: 6px solid currentColor }
 
+/* A question's label looks like a follow-up's bar, which also ends where it's sent. */
+.question span { z-index: 2; inset: -0.95rem 0 auto auto; padding-inline: 0.25rem; border-radius: 4px; line-height: 1.25rem; color: var(--background); background: var(--mine) }
+.question.early span { inset-inline: 0 auto }
+
 .axis { position: relative; height: 1.125rem; font-size: 0.75rem; color: var(--muted-foreground) }
 .axis span { position: absolute; white-space: nowrap }
 
