@@ -259,3 +259,24 @@ test "every lane has a name beside it, and every message in the table is labeled
     }
   })
 }
+
+test "the plan and the board hatch only the usual hours that an exception takes away"
+    with test_tabs {
+  play(() => {
+    tab = plan_with_exceptions()
+    (ann_from_two, bo_until_one) = ("left: 58.33%; width: 12.5%;", "left: 0%; width: 4.17%;")
+    expect place(tab, "[data-date='2027-03-04'] .mine .exception") == ann_from_two
+    expect place(tab, "[data-date='2027-03-03'] .track:not(.mine) .exception")
+      == "left: 70.83%; width: 29.17%;"
+    expect place(tab, "[data-date='2027-03-04'] .track:not(.mine) .exception") == bo_until_one
+    expect tab.count(css(".chain .exception")) == 3
+
+    tab.visit("/?day=2027-03-04")
+    expect place(tab, ".board .mine .exception") == ann_from_two
+    expect place(tab, ".board .track:not(.mine) .exception") == bo_until_one
+    expect tab.texts(css(".hours small")) == [
+      "9:00 AM – 2:00 PM · Exception on Thu, Mar 4",
+      "5:00 PM – 12:00 AM · Exception on Wed, Mar 3",
+    ]
+  })
+}
