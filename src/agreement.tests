@@ -52,6 +52,17 @@ fn Member.minutes(self, first: Int, last: Int) -> List<Int> {
   found
 }
 
+// Those that they'd work if they had no exceptions, and don't.
+fn Member.minutes_taken_off(self, first: Int, last: Int) -> List<Int> {
+  worked = @posted.lived(first, last)
+  var found = List<Int>()
+  for i, is_usual in (Posted { ..@posted, exceptions: Map() }).lived(first, last) {
+    if is_usual and not worked[i] { found.push(first + i) }
+  }
+
+  found
+}
+
 // `mine` and `theirs` list each minute that's worked, from just before now until the deadline.
 data Slow { mine: List<Int>, theirs: List<Int>, reply: Int, now: Int, due: Int }
 
@@ -114,6 +125,10 @@ fn check_plan(plan: Plan, slow: Slow, asker: Member, colleague: Member) {
   expect plan.days.flat_map(it => minutes_in(it.mine)) == asker.minutes(first, last)
   expect plan.days.flat_map(it => minutes_in(it.theirs)) == colleague.minutes(first, last)
 
+  // It hatches just the usual hours that exceptions take away.
+  expect plan.days.flat_map(it => hatched_in(it.mine)) == asker.minutes_taken_off(first, last)
+  expect plan.days.flat_map(it => hatched_in(it.theirs)) == colleague.minutes_taken_off(first, last)
+
   // Each day marks the exceptions that fall in it, on the colleague's own dates.
   for shown in plan.days {
     span = shown.day.span
@@ -127,6 +142,11 @@ fn minutes_in(lane: timeline.Lane) -> List<Int> {
   lane.work.flat_map(it => List.filled_by(it.span.minutes(), i => it.span.start + i))
 }
 
+fn hatched_in(lane: timeline.Lane) -> List<Int> {
+  spans = lane.exceptions.map(it => it.span)
+  spans.flat_map(it => List.filled_by(it.minutes(), i => it.start + i)).sorted()
+}
+
 fn check_all_three(asker: Member, colleague: Member, reply: Int, deadline: Reading, answers: Int) {
   plan = asker.client.send(Server.plans.with_colleague(colleague.id, deadline.date, deadline.time))
   overview = asker.client.send(Server.board.overview(none, deadline.date, deadline.time)) else never
@@ -134,7 +154,9 @@ fn check_all_three(asker: Member, colleague: Member, reply: Int, deadline: Readi
   cards = asker.client.send(Server.watches.mine())
   card = cards.first_where(it => it.colleague_id == colleague.id) else never
   expect overview.due == plan.due and card.due == plan.due
-  expect minutes_in(row.lane) == colleague.minutes(overview.day.span.start, overview.day.span.end)
+  shown = overview.day.span
+  expect minutes_in(row.lane) == colleague.minutes(shown.start, shown.end)
+  expect hatched_in(row.lane) == colleague.minutes_taken_off(shown.start, shown.end)
 
   (now, due) = (this_minute(), plan.due.minute)
   if due < now {
