@@ -46,6 +46,7 @@ The brief is silent on these. Each says what the app does today.
 - How long ago you left is read off your clock, so when the clocks change, the hour that's allowed can be more or less than 60 real minutes.
 - Leaving early drops today's later stretches, apart from those that you tick. It's refused if it would change no hours, or if you wouldn't have started by then.
 - If a stretch that you ticked has since changed, the save is refused and your ticks are cleared.
+- The board and a plan hatch only the usual hours that an exception takes away. So one that only adds hours isn't hatched, though the board still names it.
 - Exceptions keep their dates and clock times if their owner changes time zone.
 - A week starts on Monday, on each person's own clock. Saving your weekly hours confirms them too.
 - Confirming deletes your exceptions that are over a week old, with their reasons.

@@ -14,5 +14,16 @@ pub fn Span.between(self, first: Minute, last: Minute) -> Span? {
   if start < end { Span { start, end } } else { none }
 }
 
+// The parts of this span that none of the others covers.
+pub fn Span.without(self, others: [Span]) -> List<Span> {
+  var parts: List<Span> = [self]
+  for other in others {
+    parts = parts.filter_map(it => it.between(@start, other.start))
+      + parts.filter_map(it => it.between(other.end, @end))
+  }
+
+  parts
+}
+
 pub fn Span.has(self, minute: Minute) -> Bool { @start <= minute < @end }
 pub fn Span.minutes(self) -> Int { @end - @start }

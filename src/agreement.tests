@@ -143,7 +143,7 @@ fn minutes_in(lane: timeline.Lane) -> List<Int> {
 }
 
 fn hatched_in(lane: timeline.Lane) -> List<Int> {
-  spans = lane.exceptions.map(it => it.span)
+  spans = lane.exceptions.flat_map(it => it.taken)
   spans.flat_map(it => List.filled_by(it.minutes(), i => it.start + i)).sorted()
 }
 

@@ -106,6 +106,11 @@ fn Calendar.span_of(self, date: Date, stretch: Stretch) -> Span? {
   if start < end { Span { start, end } } else { none }
 }
 
+// What they'd work on that date if it had no exception.
+pub fn Calendar.usual_spans(self, date: Date) -> List<Span> {
+  @week[date.weekday() - 1].filter_map(stretch => @span_of(date, stretch))
+}
+
 // Has all of their work between two moments, and some on either side.
 pub fn Calendar.working_time(self, first: Minute, last: Minute) -> WorkingTime {
   // It has every minute that's posted for these dates, and no other.

@@ -165,7 +165,7 @@ test "the drawing puts each reply inside its writer's hours, even across midnigh
       ("01", ".mine .work", "left: 37.5%; width: 33.33%;"),
       ("01", ".waiting", "left: 37.5%; width: 62.5%;"),
       ("01", ".track:not(.mine) .replying", "left: 87.5%; width: 12.5%;"),
-      ("02", ".exception", "left: 0%; width: 33.33%;"),
+      ("01", ".exception", "left: 70.83%; width: 16.67%;"),
       ("02", ".mine .waiting", "left: 12.5%; width: 50%;"),
       ("02", ".mine .replying", "left: 37.5%; width: 25%;"),
       ("02", ".question ~ .answer", "left: 95.83%;"),
@@ -270,10 +270,12 @@ test "the plan and the board hatch only the usual hours that an exception takes 
       == "left: 70.83%; width: 29.17%;"
     expect place(tab, "[data-date='2027-03-04'] .track:not(.mine) .exception") == bo_until_one
     expect tab.count(css(".chain .exception")) == 3
+    expect tab.is_visible("Usual hours taken away by an exception")
 
     tab.visit("/?day=2027-03-04")
     expect place(tab, ".board .mine .exception") == ann_from_two
     expect place(tab, ".board .track:not(.mine) .exception") == bo_until_one
+    expect tab.is_visible("Usual hours taken away by an exception")
     expect tab.texts(css(".hours small")) == [
       "9:00 AM – 2:00 PM · Exception on Thu, Mar 4",
       "5:00 PM – 12:00 AM · Exception on Wed, Mar 3",

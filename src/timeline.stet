@@ -12,8 +12,9 @@ pub data Day { date: Date, span: Span, ticks: List<Tick> }
 // `stretch` is on the viewer's clock.
 pub data Work { span: Span, stretch: Stretch }
 
-// The date and the hours are on their owner's clock, and `span` is where that date falls.
-pub data ExceptionDate { span: Span, date: Date, hours: DayHours }
+// The date and the hours are on their owner's clock. `taken` is the usual hours that it takes away
+// from the day that's shown, which may be none.
+pub data ExceptionDate { date: Date, hours: DayHours, taken: List<Span> }
 
 pub data Lane { work: List<Work> = [], exceptions: List<ExceptionDate> = [] }
 
@@ -40,7 +41,10 @@ pub fn lane_of(viewer: Calendar, person: Calendar, shown: Span) -> Lane {
   for date in person.local(shown.start).date.through(person.local(shown.end).date) {
     hours = person.exceptions.get(date) else continue
     part = shown.between(person.start_of(date), person.start_of(shift(date, 1))) else continue
-    lane.exceptions.push(ExceptionDate { span: part, date, hours })
+    usual = person.usual_spans(date).filter_map(it => it.between(part.start, part.end))
+    worked = lane.work.map(it => it.span)
+    taken = usual.flat_map(it => it.without(worked))
+    lane.exceptions.push(ExceptionDate { date, hours, taken })
   }
 
   lane

@@ -34,7 +34,7 @@ pub view BoardRows(overview: Board) {
     <Key kind={:work} is_mine={true} label="Your hours"/>
     <Key kind={:work} label="Their hours"/>
     <Key kind={:shared} label="You both work"/>
-    <Key kind={:exception} label="Exception"/>
+    <Key kind={:exception} label="Usual hours taken away by an exception"/>
   </ul>
 }
 

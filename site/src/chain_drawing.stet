@@ -69,7 +69,7 @@ pub view ChainDrawing(plan: Plan) {
     <Key kind={:work} label="Their hours"/>
     <Key kind={:replying} label="They answer"/>
     <Key kind={:waiting} label="Waiting"/>
-    <Key kind={:exception} label="Exception"/>
+    <Key kind={:exception} label="Usual hours taken away by an exception"/>
   </ul>
 }
 

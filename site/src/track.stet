@@ -46,7 +46,9 @@ pub view Track(day: Day, lane: Lane, is_mine: Bool, children: view()) {
     }
     for dated in lane.exceptions key dated.date {
       tip = "Exception on {words.day(dated.date)}, local time: {words.hours(dated.hours)}"
-      <Bar kind={:exception} part={dated.span} day={day.span} tip={tip}/>
+      for part in dated.taken key part.start {
+        <Bar kind={:exception} part={part} day={day.span} tip={tip}/>
+      }
     }
     for work in lane.work key work.span.start {
       <Bar kind={:work} part={work.span} day={day.span} tip={words.hours([work.stretch])}/>
