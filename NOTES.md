@@ -3,13 +3,8 @@
 ## Open questions
 The brief is silent on these. Each says what the app does today.
 
-- **Does a follow-up question take time?** Yes. It's a reply too, so it takes the usual reply time, within the asker's hours. Only the first question takes none.
-- **Is the reply time the team's or each person's?** The team's. It's one hour until a lead sets it.
-- **Does a day off cancel the end of the night shift before it?** Yes. An exception replaces a whole calendar date, from midnight to midnight on its owner's clock.
-- **May members see who hasn't confirmed their hours?** No, only their own standing. Leads see everyone's.
-- **How long may a private reason be kept?** Once its date has passed you can't see or remove it, and it's only deleted when you confirm over a week later. So a disabled member's stay for ever. The alternative is to delete old ones on a schedule.
-- **May two people have the same name?** Yes, and anyone can rename themselves to a colleague's, so you could plan with the wrong one. The alternative is to refuse a name that's taken.
-- **Should you be able to choose a deadline in the second coming of a repeated hour?** You can't. But a watched deadline can land there if you change time zone, and its link then opens a plan for the first coming, which may tell you to ask sooner.
+- **Should a tick lift the other refusals for leaving early?** It doesn't. You're still refused if you'd leave before your first stretch, or before one that has begun, and have to add different hours instead. The alternative is to accept those when you keep a later stretch, or the one that has begun.
+- **Should leaving early be refused from a screen that hasn't yet shown a new stretch?** It isn't, so a later stretch that was just added on another device is dropped without being offered. The alternative is to refuse whenever today's hours aren't the ones that were shown.
 
 ## Rules that always hold
 | Who | May see | May do |
@@ -32,15 +27,17 @@ The brief is silent on these. Each says what the app does today.
 
 ## Other rules that you'd notice
 - A server has one team, and people join it only by invitation. Someone who is disabled leaves the board.
+- Two people may have the same name, and anyone can rename themselves to a colleague's.
 - You post your own hours before you see the board, since every time is shown on your clock.
 - Your time zone has to be a place from the list, or UTC. Names such as GMT and EST are refused, since they have no summer time. If you already have one, it stays until you next save your week.
 - Time is counted in whole minutes. Being at work includes the minute at which you stop.
-- The first question goes out while the asker is at work.
+- The first question goes out while the asker is at work, and takes no time. A follow-up is a reply too, so it takes the reply time, within the asker's hours.
 - If you aren't at work at the deadline, the plan, the board and a watch each say until when answers count, or that you won't be at work again by then. The deadline stays as it was chosen, and a watch only passes when that does.
 - A day has up to six stretches of work, which can't overlap or cross midnight. An end of 00:00 is midnight, so a night shift is one stretch on each of two days.
 - When the clocks change, entering a time that's skipped means the moment of the change, and one that's repeated means its first coming.
 - A deadline, a latest moment or a message at a repeated time says whether it's before or after the clocks go back. Working hours don't, since they're drawn.
 - An exception is for today or a date within a year, on its owner's clock. Time off can cover a range of dates, and different hours cover one.
+- An exception replaces a whole date, from midnight to midnight on its owner's clock. So a day off cancels the end of the night shift before it.
 - A date has one exception. Adding a second is refused, except that leaving early shortens whatever today has.
 - Leaving early changes only today, and can't cancel a stretch that has already begun, so you leave at least a minute after its start.
 - How long ago you left is read off your clock, so when the clocks change, the hour that's allowed can be more or less than 60 real minutes.
@@ -49,7 +46,9 @@ The brief is silent on these. Each says what the app does today.
 - The board and a plan hatch only the usual hours that an exception takes away. So one that only adds hours isn't hatched, though the board still names it.
 - Exceptions keep their dates and clock times if their owner changes time zone.
 - A week starts on Monday, on each person's own clock. Saving your weekly hours confirms them too.
-- Confirming deletes your exceptions that are over a week old, with their reasons.
-- The reply time is from 5 minutes to 24 working hours.
+- Members see only whether they themselves have confirmed. Leads see that for everyone.
+- Once a reason's date has passed, you can't see or remove it. Confirming deletes your exceptions that are over a week old, with their reasons. Nothing else does, so a disabled member's stay for ever.
+- The reply time is the whole team's. It's from 5 minutes to 24 working hours, and is one hour until a lead sets it.
 - A deadline is at most 30 days ahead. Until you choose one, it's the coming Friday at 17:00 on your clock. Changing its date or its time keeps the other as it was shown.
+- You can't choose a deadline in the second coming of a repeated hour. A watched one can land there if you change time zone, and its link then opens a plan for the first coming, which may tell you to ask sooner.
 - You can watch up to 20 deadlines. One that has passed stays until you remove it.

@@ -34,7 +34,7 @@ Proved:
 - A posted time that their clock shows twice means its first coming.
 - If their clock doesn't change within two weeks of a plan, a minute in it is worked just when their own clock is within those hours (src/steady_clock.stet).
 
-Nearer to a clock change, that last rule and the meaning of a skipped time are only tested, on drawn hours and exceptions, against a model that watches the clock each minute. Which exceptions are accepted, and which dates a change or a removal frees, are tested against another model (src/checking_in.tests).
+Nearer to a clock change, that last rule and the meaning of a skipped time are only tested, on drawn hours and exceptions, against a model that watches the clock each minute. Which exceptions and leaving times are accepted, and which dates a change or a removal frees, are tested against another model (src/checking_in.tests).
 
 ### Plans
 Proved of any two people's working minutes:
@@ -47,7 +47,7 @@ Proved of any two people's working minutes:
 
 It's proved that a plan, each row of the board and each watched deadline send those answers for the same things: your saved hours, that colleague's, the team's reply time, and the time from now until the deadline. The board has every colleague who has posted their hours and hasn't left, and nobody else. A drawn test also compares all three with a slow model, through the real server (src/agreement.tests).
 
-The coming Friday's deadline, times on the colleague's clock, the hours that are drawn, and who is shown as working or away are only tested.
+The coming Friday's deadline, times on the colleague's clock, the hours that are drawn or hatched, and who is shown as working or away are only tested.
 
 ### What's private
 Reasons and watched deadlines are private rows. The compiler checks that only one function opens those, and it's proved to do so only for the row's owner.
