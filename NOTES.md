@@ -1,16 +1,16 @@
 # Notes
 
 ## Open questions
-The brief is silent on these. Each says what the app does today.
+The brief and the tickets are silent on these. Each says what the app does today.
 
-- **Should a tick lift the other refusals for leaving early?** It doesn't. You're still refused if you'd leave before your first stretch, or before one that has begun, and have to add different hours instead. The alternative is to accept those when you keep a later stretch, or the one that has begun.
-- **Should leaving early be refused from a screen that hasn't yet shown a new stretch?** It isn't, so a later stretch that was just added on another device is dropped without being offered. The alternative is to refuse whenever today's hours aren't the ones that were shown.
+- **Should "Stop watching" ask first, now that it deletes steps too?** It doesn't, and it isn't refused from a screen whose steps are out of date. The alternative is to ask whenever a watch has steps.
+- **Can you record a step after the colleague has left the team?** You can, since steps are facts, and their last answer still makes the watch done. The alternative is to allow only undoing.
 
 ## Rules that always hold
 | Who | May see | May do |
 |-|-|-|
 | A visitor | The sign-in form | Accept an invitation, or reset their password |
-| A member | Everyone's name, time zone, hours and exceptions. Their own reasons and watched deadlines | Post and confirm their own hours, check in their own exceptions, plan with any colleague, and watch deadlines |
+| A member | Everyone's name, time zone, hours and exceptions. Their own reasons, watched deadlines and steps | Post and confirm their own hours, check in their own exceptions, plan with any colleague, watch deadlines, and record their own steps |
 | A lead | Also whose hours aren't confirmed this week, and email addresses | Also set the reply time, and invite or disable members |
 | An admin | What a lead sees | Also give roles, and disable leads and other admins |
 
@@ -19,11 +19,14 @@ The brief is silent on these. Each says what the app does today.
 3. Nobody changes or confirms anyone else's hours or exceptions, not even a lead or an admin.
 4. Nobody else sees the reason for an exception, or can tell whether there is one.
 5. Only a lead or an admin sets the reply time.
-6. An answer only counts if you hear back, which means that you're at work at some moment from when it's sent to the deadline, both included. No chain has more such answers than the one that's shown.
+6. A planned answer only counts if you hear back, which means that you're at work at some moment from when it's sent to the deadline, both included. No chain has more such answers than the one that's shown, though a watch's stops at those that you need. A recorded answer counts as heard.
 7. If you ask at the latest moment that's shown, you hear back. At any later moment of your working hours, you don't.
 8. A confirmation carries the time at which it was made, so nobody confirms a week ahead.
-9. Nobody else sees or changes the deadlines that you watch.
+9. Nobody else sees or changes the deadlines that you watch or their steps, or can tell that there are any.
 10. Leaving early never adds a working minute, and keeps every stretch that you ticked.
+11. Until its deadline, a card says that all your answers fit just when some chain that goes on from your steps, with nothing planned in the past, gets them in time for you to read.
+12. If the next message is sent at the last moment that a card shows, they all still fit. At any later moment of its writer's working hours, they don't.
+13. Confirming hours never changes a card.
 
 ## Other rules that you'd notice
 - A server has one team, and people join it only by invitation. Someone who is disabled leaves the board.
@@ -42,13 +45,24 @@ The brief is silent on these. Each says what the app does today.
 - Leaving early changes only today, and can't cancel a stretch that has already begun, so you leave at least a minute after its start.
 - How long ago you left is read off your clock, so when the clocks change, the hour that's allowed can be more or less than 60 real minutes.
 - Leaving early drops today's later stretches, apart from those that you tick. It's refused if it would change no hours, or if you wouldn't have started by then.
+- A tick lifts no refusal. To leave before your first stretch, or before one that has begun, you add different hours instead.
+- Leaving early isn't refused from a screen that hasn't yet shown a new stretch, so a later one that was just added on another device is dropped without being offered.
 - If a stretch that you ticked has since changed, the save is refused and your ticks are cleared.
 - The board and a plan hatch only the usual hours that an exception takes away. So one that only adds hours isn't hatched, though the board still names it.
 - Exceptions keep their dates and clock times if their owner changes time zone.
 - A week starts on Monday, on each person's own clock. Saving your weekly hours confirms them too.
 - Members see only whether they themselves have confirmed. Leads see that for everyone.
-- Once a reason's date has passed, you can't see or remove it. Confirming deletes your exceptions that are over a week old, with their reasons. Nothing else does, so a disabled member's stay for ever.
+- Once a reason's date has passed, you can't see or remove it. Confirming deletes your reasons that are over a week old, and your exceptions that are over six weeks old, which no card still counts from. Nothing else does, so a disabled member's stay for ever.
 - The reply time is the whole team's. It's from 5 minutes to 24 working hours, and is one hour until a lead sets it.
 - A deadline is at most 30 days ahead. Until you choose one, it's the coming Friday at 17:00 on your clock. Changing its date or its time keeps the other as it was shown.
-- You can't choose a deadline in the second coming of a repeated hour. A watched one can land there if you change time zone, and its link then opens a plan for the first coming, which may tell you to ask sooner.
-- You can watch up to 20 deadlines. One that has passed stays until you remove it.
+- You can't choose a deadline in the second coming of a repeated hour. A watched one can land there if you change time zone, and its own plan is for that exact moment.
+- You can watch up to 20 deadlines. One that has passed or is done stays, and counts, until you remove it. Done cards come last, and otherwise the nearest deadline comes first.
+- A watch's steps are "I asked" and "They answered", in turn. They may be outside anyone's hours, or quicker than the reply time. Once every answer is recorded, another question is refused until you need more.
+- A step's time is now, unless you change it. It can't be in the future, over seven days (168 real hours) past, before the previous step or after the deadline. So after the deadline you can still record what happened by then.
+- You can undo the last step, even after the deadline. Recording or undoing is refused if the steps have changed since the screen showed them, or since its dialog opened.
+- You can change how many answers you need, from 1 to 5, but not to fewer than the questions recorded.
+- The next message takes the reply time, in its writer's working hours since the last step. If that moment has passed, it's planned for their next moment at work, and an answer is overdue.
+- A card gives the answers so far. While you wait, it says when the answer is expected, and when it's needed, on both clocks. On your turn, it says when to follow up by. If they no longer all fit, it says how many you can get in all, in place of that last moment.
+- A card with every answer recorded is done, even if the last came after it was needed, the deadline has passed or the colleague has left.
+- A watch's plan lists the recorded steps, and then the fastest chain for the answers still needed, as far as they fit. It draws both from today on. Once the colleague has left, it only lists the steps, on your clock.
+- The board's rows and ordinary plans take no notice of steps.
