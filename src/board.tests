@@ -196,3 +196,17 @@ test "no screen panics or hangs under random use" {
     ann.open_tab(each(Text("/"), "/hours", "/plan/{bo_id}")).run_random_steps(40)
   })
 }
+
+test "the label for now doesn't overprint the lines about you, at any hour or width" {
+  set_time_limit(2m)
+  play(() => {
+    (ann, _, _) = ann_and_bo()
+    wait(each(0h, 8h, 16h))
+    tab = ann.open_tab("/")
+    for width in [360, 390, 800, 1280] {
+      tab.resize(width, 800)
+      label = tab.bounding_box(css(".now span"))
+      expect not tab.bounding_boxes(css(".person small, .axis span")).any(it => it.overlaps(label))
+    }
+  })
+}

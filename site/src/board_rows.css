@@ -15,6 +15,7 @@ a.fit:hover { border-color: var(--primary); background: var(--track) }
 
 @media (max-width: 52rem) {
   .board li { grid-template: "person fit" "hours hours" / 1fr auto }
+  .board li:first-child .hours { margin-top: 0.625rem } /* This is room for the "Now" label. */
   .heading { grid-template: "hours" / 1fr }
   .heading .fit, .person :global(.avatar) { display: none }
 }
