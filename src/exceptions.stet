@@ -17,8 +17,13 @@ pub data Exception { key date: Date, until: Date? = none, hours: DayHours, reaso
 pub data Upcoming { today: Date, hours_today: DayHours, exceptions: List<Exception> }
 
 const max_days_of_notice = 366
-const days_kept = 7
+const days_reasons_are_kept = 7
 const max_minutes_since_leaving = 60
+
+// A card counts working time from its last step. That can be a week older than the watch, whose
+// deadline can be 31 days after that, and the rest allows for time zones. It's the same for
+// everyone, since keeping more for someone who is watched would give that away.
+const days_hours_are_kept = 42
 
 fn Exception.last_date(self) -> Date { @until else @date }
 fn Exception.dates(self) -> List<Date> { @date.through(@last_date()) }
@@ -232,7 +237,7 @@ fn check_new(db: State, user: User, now: Moment, exception: Exception) {
   }
 }
 
-// What the rules' proofs need to know about the two loops below.
+// What the rules' proofs need to know about the loops below.
 spec fn changes_only_own(before: State, after: State, owner: Str) -> Bool {
   every key: (Text, Date) {
     (key.0 == owner or identical(after.exceptions.row(key), before.exceptions.row(key)))
@@ -271,9 +276,14 @@ fn clear(edit db: State, tx: Tx, dates: [Date]) {
   }
 }
 
-// No screen looks this far back, and a private reason shouldn't be kept for ever.
+// A private reason shouldn't be kept for ever, so it goes long before its hours do.
 pub fn forget_old(edit db: State, tx: Tx) {
-  oldest_kept = shift(time.date(tx.now), -days_kept)
+  today = time.date(tx.now)
   dates = db.exceptions.all().under(tx.user_id).keys().map(key => key.1)
-  clear(edit db, tx, dates.filter(date => date < oldest_kept))
+  clear(edit db, tx, dates.filter(date => date < shift(today, -days_hours_are_kept)))
+  for date in dates.filter(date => date < shift(today, -days_reasons_are_kept)) {
+    invariant changes_only_own(old db, db, tx.user_id)
+
+    db.reasons.remove((tx.user_id, date))
+  }
 }

@@ -183,13 +183,17 @@ test "an exception is saved whole and once, even if the server crashes or its di
   })
 }
 
-test "exceptions that are over a week old are forgotten, with their reasons" {
+test "reasons are forgotten when they're over a week old, and their hours after six weeks" {
   var db = State {}
   tx = saved_state.fake_tx("ann", day("2027-03-10").start_of_day())
   put(edit db, tx, time_off("2027-03-01", "2027-03-04", "Flu"))
   forget_old(edit db, tx)
+  expect db.reasons.all().keys().map(key => key.1) == [day("2027-03-03"), day("2027-03-04")]
+  expect db.exceptions.size() == 4
+
+  forget_old(edit db, saved_state.fake_tx("ann", day("2027-04-14").start_of_day()))
   expect db.exceptions.all().keys().map(key => key.1) == [day("2027-03-03"), day("2027-03-04")]
-  expect db.reasons.all().keys() == db.exceptions.all().keys()
+  expect db.reasons.size() == 0
 }
 
 // ## Through the page
