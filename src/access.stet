@@ -99,6 +99,18 @@ pub spec fn saved_watch(db: State, user: User, id: Text) -> Watch? {
   read_own(user, try db.watches.row((user.id, id)))
 }
 
+// Someone else's watch is refused just like one that doesn't exist.
+pub fn own_watch(db: State, user: User, id: Str) -> Watch {
+  claim succeeds == (saved_watch(db, user, id) is not none)
+  claim if succeeds { saved_watch(db, user, id) == result }
+
+  if db.watches.get((user.id, id)) is some(stored) and read_own(user, stored) is some(watch) {
+    return watch
+  }
+
+  fail calls.not_found("You aren't watching that deadline.")
+}
+
 // By id.
 pub fn own_watches(db: State, user: User) -> Map<Text, Watch> {
   claim every id: Text { result.get(id) == saved_watch(db, user, id) }

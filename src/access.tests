@@ -10,6 +10,7 @@ import ./hours { post_hours, saved_pattern, teammate }
 import ./main { play }
 import ./people { invited }
 import ./plans
+import ./steps { entered, seen_on }
 import ./watches { watching }
 
 // This fails if a user can see or change what's another's, or use what's only for leads. It finds
@@ -130,6 +131,21 @@ test "nobody can tell whether a watched deadline is about them" with scenarios {
   })
 }
 
+test "nobody else can tell that a watch has steps" with scenarios {
+  set_time_limit(10m)
+  two_worlds.run(play, worlds => {
+    ((ann, ann_id), (bo, bo_id)) = (teammate("ann", "UTC"), teammate("bo", "UTC"))
+    admin = signed_in("admin")
+    ann.send(watching("Budget", bo_id, "2027-03-05T17:00:00Z", answers: 3))
+    asking = Server.steps.record(seen_on(first_card(ann)), none)
+    _ = worlds.secretly(owner: ann, outsiders: [copy bo, copy admin], () => ann.post_call(asking))
+
+    fill_in(bo, "bo", ann_id)
+    fill_in(admin, "admin", ann_id)
+    ask_for_plans([bo, admin], [ann_id, bo_id])
+  })
+}
+
 test "a member can't tell whether a colleague has confirmed their hours" with scenarios {
   set_time_limit(10m)
   two_worlds.run(play, worlds => {
@@ -232,4 +248,12 @@ fn fill_in(user: TestClient, name: Str, colleague_id: Str) {
 
   _ = user.send(Server.plans.with_colleague(colleague_id, day("2027-03-04"), clock("12:00")))
   user.send(watching("{name}'s report", colleague_id, "2027-03-04T12:00:00Z"))
+  id = first_card(user).id
+  _ = user.send(Server.steps.set_answers(id, calls.Edit.of(1, 3)))
+  asking = Server.steps.record(seen_on(first_card(user)), entered("03-01 09:00"))
+  user.send(asking)
+  user.send(Server.steps.undo(seen_on(first_card(user))))
+  user.send(asking)
 }
+
+fn first_card(user: TestClient) -> watches.Watched { user.send(Server.watches.mine())[0] }

@@ -11,6 +11,7 @@ import ./people
 import ./plans
 import ./reset
 import ./state { database }
+import ./steps
 import ./watches
 
 // To keep one user from filling the server, add `calls_per_tenant` (`stet doc OVERLOAD`).
@@ -30,6 +31,7 @@ pub fn add(edit router: backend.Router) {
   people.add_routes(edit router)
   plans.add_routes(edit router)
   reset.add_routes(edit router)
+  steps.add_routes(edit router)
   watches.add_routes(edit router)
   backend.add_sign_out(edit router, database)
   router.background(() => account_mail.send_codes(database))

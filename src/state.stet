@@ -8,6 +8,7 @@ import server/private_rows { Private }
 import server/saved_state
 import server/store
 import ../share/day_hours { DayHours, Week }
+import ../share/span { Minute }
 import ./roles { Role }
 
 // A form shows the message that follows each `where`.
@@ -30,7 +31,13 @@ pub data Schedule { zone_name: Text, week: Week, confirmed_at: Moment }
 pub data DatedHours { hours: DayHours }
 
 // A deadline that someone keeps an eye on, and how many answers they need before it.
-pub data Watch { title: WatchTitle, colleague_id: Text, due: Moment, answers: AnswerCount }
+pub data Watch {
+  title: WatchTitle,
+  colleague_id: Text,
+  due: Moment,
+  answers: AnswerCount,
+  steps: List<Minute> = [],  // when they asked, when they were answered, and so on in turn
+}
 
 pub type State {
   // How much of their working time anyone usually needs for a reply.
@@ -131,6 +138,9 @@ pub State is saved_state.Stored {
     proved require kept_are_zones_known
   }
 }
+
+pub fn Watch.answers_so_far(self) -> Size { @steps.size / 2 }
+pub fn Watch.is_done(self) -> Bool { @answers_so_far() >= @answers }
 
 pub fn Schedule.time_zone(self) -> Zone {
   tzdata.load(@zone_name) else panic("State.invariants says that the zone exists")

@@ -14,6 +14,7 @@ import ./state { State, Watch }
 pub type WatchTitle = state.WatchTitle
 pub type AnswerCount = state.AnswerCount
 
+pub data Step { minute: Minute, local: Reading }
 pub data LastCall { local: Reading, minutes_left: Int }
 pub type Outlook = ask_by(LastCall) | too_few(fitting: Int) | passed | colleague_left
 
@@ -25,6 +26,7 @@ pub data Watched {
   due: Deadline,
   cutoff: Cutoff?,  // none once the deadline has passed
   answers: Int,
+  steps: List<Step>,
   outlook: Outlook,
 }
 
@@ -90,6 +92,7 @@ export query mine(user: User, db: State, now: Now) -> List<Watched> {
       due,
       cutoff: if due.reach == :passed { none } else { due.cutoff(own, start) },
       answers: watch.answers,
+      steps: watch.steps.map(minute => Step { minute, local: own.local(minute) }),
       outlook: outlook_of(db, own, watch, start, due),
     })
   }
@@ -141,7 +144,7 @@ export mutation add(
   db.watches.insert((tx.user_id, id), Private(tx.user_id, watch))
 }
 
-// A watch is never edited, so its id is all that the person has to have seen.
+// Its steps go with it, whichever of them the screen showed.
 export mutation remove(edit db: State, edit tx: Tx, id: Text) {
   db.watches.remove((tx.user_id, id))
 }

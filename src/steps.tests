@@ -1,0 +1,182 @@
+// plans.tests says when Ann and Bo work. Maria, in New York, works from 14:00 to 22:00 on Ann's
+// clock.
+import tasks
+import server/scenarios { TestClient, kill, start, wait }
+import ../share/day_hours { clock }
+import ./account { signed_in }
+import ./calendar { day }
+import ./hours { teammate }
+import ./main { play }
+import ./people { invited }
+import ./watches { Watched, watching }
+
+with scenarios
+
+// Ann, in London, and her watch. Its colleague's id is in `card()`.
+pub data Watcher { ann: TestClient, colleague: TestClient, id: Text }
+
+fn watcher(name: Str, zone_name: Str, answers: Int, due: Str) -> Watcher {
+  ((ann, _), (colleague, id)) = (teammate("ann", "Europe/London"), teammate(name, zone_name))
+  ann.send(watching("Budget", id, due, answers))
+  Watcher { ann, colleague, id: ann.send(Server.watches.mine())[0].id }
+}
+
+pub fn needing_from_maria(answers: Int) -> Watcher {
+  watcher("maria", "America/New_York", answers, "2027-03-05T17:00:00Z")
+}
+
+pub fn needing_from_bo(answers: Int, due: Str = "2027-03-05T17:00:00Z") -> Watcher {
+  watcher("bo", "America/Los_Angeles", answers, due)
+}
+
+// Times are written as "03-01 09:00", in 2027 and on Ann's clock, which is UTC until March 28.
+pub fn entered(at: Str) -> Entered {
+  Entered { date: day("2027-{at[..5]}"), clock: clock(at[6..]) }
+}
+
+pub fn wait_until(at: Str) {
+  target = entered(at)
+  wait(target.date.at(target.clock) + 1s - Clock.now())
+}
+
+pub fn seen_on(card: Watched) -> Seen<Progress> {
+  Seen.of(Progress { id: card.id, steps: card.steps.map(it => it.minute) })
+}
+
+pub fn Watcher.card(self) -> Watched {
+  @ann.send(Server.watches.mine()).first_where(it => it.id == @id) else panic("it isn't listed")
+}
+
+pub fn Watcher.record(self, at: Str? = none) {
+  @ann.send(Server.steps.record(seen_on(@card()), at.map(it => entered(it))))
+}
+
+pub fn Watcher.undo(self) { @ann.send(Server.steps.undo(seen_on(@card()))) }
+
+pub fn Watcher.need(self, answers: AnswerCount) {
+  _ = @ann.send(Server.steps.set_answers(@id, Edit.of(AnswerCount(@card().answers), answers)))
+}
+
+fn Watcher.times(self) -> List<Entered> {
+  @card().steps.map(it => Entered { date: it.local.date, clock: it.local.time })
+}
+
+test "a step is in the last seven days, in order, and outlasts a restart" {
+  play(() => {
+    watch = needing_from_maria(2)
+    wait_until("03-01 10:00")
+    expect watch.record("03-01 10:01") fails e and e.message == "That time is in the future."
+    expect watch.record("02-22 09:59") fails e and e.message == "That time is over seven days ago."
+    watch.record("02-22 10:00")
+    expect watch.times() == [entered("02-22 10:00")]
+    watch.undo()
+    expect watch.undo() fails e and e.message == "There's no step to undo."
+
+    watch.record("03-01 09:00")
+    expect watch.record("03-01 08:59") fails e
+      and e.message == "That time is before the previous step."
+    watch.record("03-01 09:20")  // Maria is off.
+    watch.record("03-01 09:20")
+    watch.record()
+    expect watch.record() fails e and e.message == "You have all the answers that you need."
+    kill()
+    start([])
+    expect watch.times() == ["09:00", "09:20", "09:20", "10:00"].map(it => entered("03-01 {it}"))
+  })
+}
+
+test "a step's time is on the owner's clock, and the calendar's ends are refused" {
+  play(() => {
+    ((ann, _), (_, bo_id)) = (teammate("ann", "Asia/Tokyo"), teammate("bo", "UTC"))
+    ann.send(watching("Budget", bo_id, "2027-03-05T17:00:00Z"))
+    seen = seen_on(ann.send(Server.watches.mine())[0])
+    for (date, hour) in [("0001-01-01", "00:00"), ("9999-12-31", "23:59")] {
+      far = Entered { date: day(date), clock: clock(hour) }
+      expect ann.send(Server.steps.record(seen, far)) fails e and e.kind is :invalid
+    }
+
+    ann.send(Server.steps.record(seen, entered("03-01 17:30")))
+    expect ann.send(Server.watches.mine())[0].steps[0].minute == minute_of(Clock.now()) - 30
+  })
+}
+
+test "after the deadline, steps up to it can still be recorded and undone" {
+  play(() => {
+    watch = needing_from_maria(1)
+    wait_until("03-06 12:00")
+    watch.record("03-05 14:00")
+    expect watch.record("03-05 17:01") fails e and e.message == "That time is after the deadline."
+    expect watch.record() fails e and e.message == "That time is after the deadline."
+    watch.record("03-05 17:00")
+    watch.undo()
+    expect watch.times() == [entered("03-05 14:00")]
+  })
+}
+
+test "you can't need fewer answers than the questions that you've recorded" {
+  play(() => {
+    watch = needing_from_maria(3)
+    for _ in 0..each(3, 4) { watch.record() }
+    expect watch.need(1) fails e
+      and e.message == "You've recorded 2 questions, so you need at least 2 answers."
+    watch.need(2)
+    expect watch.card().answers == 2
+    expect watch.ann.send(Server.steps.set_answers(watch.id, Edit.of(3, 5))) fails e
+      and e.code == "changed_elsewhere"
+  })
+}
+
+test "out-of-date steps are refused, even if there are still as many" {
+  play(() => {
+    watch = needing_from_maria(2)
+    watch.record("03-01 08:00")
+    stale = seen_on(watch.card())
+    if each(false, true) { watch.undo() }
+    watch.record("03-01 08:30")
+    before = watch.times()
+    for call in [Server.steps.record(stale, none), Server.steps.undo(stale)] {
+      expect watch.ann.send(call) fails e and e.code == "changed_elsewhere"
+    }
+
+    expect watch.times() == before
+  })
+}
+
+test "of several screens that record or undo at once, only one succeeds" {
+  play(() => {
+    watch = needing_from_maria(3)
+    watch.record()
+    watch.record()
+    seen = seen_on(watch.card())
+    replies = tasks.map_index(6, i => {
+      call = if i % 2 == 0 { Server.steps.record(seen, none) } else { Server.steps.undo(seen) }
+      watch.ann.post_call(call).status()
+    })
+
+    expect replies.count(it => it == 200) == 1
+    expect watch.times().size == if (replies.find(200) else never) % 2 == 0 { 3 } else { 1 }
+  })
+}
+
+test "to anyone else, a watch's steps are like those of one that doesn't exist" {
+  play(() => {
+    watch = needing_from_bo(3)
+    watch.record()
+    before = watch.card()
+    for other in [watch.colleague, invited("lee", :lead).0, signed_in("admin")] {
+      for id in [watch.id, "none"] {
+        seen = Seen.of(Progress { ..seen_on(before).value, id })
+        missing = calls.not_found("You aren't watching that deadline.")
+        for reply in [
+          other.post_call(Server.steps.record(seen, none)),
+          other.post_call(Server.steps.undo(seen)),
+          other.post_call(Server.steps.set_answers(id, Edit.of(3, 4))),
+        ] {
+          expect reply.status() == 404 and reply.contains(missing.message)
+        }
+      }
+    }
+
+    expect watch.card() == before
+  })
+}
