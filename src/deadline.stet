@@ -33,17 +33,17 @@ pub fn choose(own: Calendar, now: Minute, date: Date?, clock: TimeOfDay?) -> Dea
   Deadline(own, now, own.minute_at(date else coming_friday, hour))
 }
 
-// Two people's work from now until the deadline. Check `reach` first, since this visits each day.
+// Two people's work from a moment until the deadline. Check `reach` first, as this visits each day.
 pub fn Deadline.pair(
   self,
   asker: Calendar,
   colleague: Calendar,
-  now: Minute,
+  since: Minute,
   reply_minutes: Size,
 ) -> Pair {
   Pair {
-    asker: asker.working_time(now, @minute),
-    colleague: colleague.working_time(now, @minute),
+    asker: asker.working_time(since, @minute),
+    colleague: colleague.working_time(since, @minute),
     reply_minutes,
   }
 }

@@ -7,7 +7,7 @@ import ../share/span { Minute }
 import ./access
 import ./account
 import ./calendar { Calendar, minute_of, moment_of }
-import ./chain
+import ./conversation { Conversation, Turn }
 import ./deadline { Cutoff, Deadline }
 import ./state { State, Watch }
 
@@ -16,7 +16,18 @@ pub type AnswerCount = state.AnswerCount
 
 pub data Step { minute: Minute, local: Reading }
 pub data LastCall { local: Reading, minutes_left: Int }
-pub type Outlook = ask_by(LastCall) | too_few(fitting: Int) | passed | colleague_left
+
+// `fitting` includes the answers so far.
+pub type Outlook =
+  | ask_by(LastCall)
+  | needed_by(LastCall, theirs: Reading)
+  | follow_up_by(LastCall)
+  | too_few(fitting: Int)
+  | done
+  | passed
+  | colleague_left
+
+pub type Expected = at(Reading) | overdue(since: Reading) | after_deadline
 
 pub data Watched {
   key id: Text,
@@ -24,9 +35,11 @@ pub data Watched {
   colleague_id: Text,
   colleague_name: Text,
   due: Deadline,
-  cutoff: Cutoff?,  // none once the deadline has passed
+  cutoff: Cutoff? = none,  // none once it's done, or the deadline has passed
   answers: Int,
+  answers_so_far: Int,
   steps: List<Step>,
+  expected: Expected? = none,  // none unless an answer is awaited
   outlook: Outlook,
 }
 
@@ -58,7 +71,7 @@ spec fn Watched.is_right(self, db: State, user: User, now: Minute) -> Bool {
     and @outlook.is_planned(db, user.id, watch, now)
 }
 
-// The nearest deadline comes first.
+// The nearest deadline comes first, and those that are done come last.
 export query mine(user: User, db: State, now: Now) -> List<Watched> {
   claim succeeds and every card in result { card.is_right(db, user, minute_of(now)) }
 
@@ -83,39 +96,69 @@ export query mine(user: User, db: State, now: Now) -> List<Watched> {
       }
     }
 
-    due = Deadline(own, start, minute_of(watch.due))
-    found.push(Watched {
-      id,
-      title: watch.title,
-      colleague_id: watch.colleague_id,
-      colleague_name: account.name_of(db, watch.colleague_id),
-      due,
-      cutoff: if due.reach == :passed { none } else { due.cutoff(own, start) },
-      answers: watch.answers,
-      steps: watch.steps.map(minute => Step { minute, local: own.local(minute) }),
-      outlook: outlook_of(db, own, watch, start, due),
-    })
+    found.push(card_of(db, own, id, watch, start))
   }
 
-  found.sorted_by(it => it.due.minute)
+  found.sorted_by(it => (it.outlook is :done, it.due.minute))
 }
 
-fn outlook_of(db: State, own: Calendar, watch: Watch, now: Minute, due: Deadline) -> Outlook {
-  proved require due == Deadline(own, now, minute_of(watch.due))
-  claim every owner_id: Text {
-    if identical(access.saved_calendar(db, owner_id), some(own)) {
-      result.is_planned(db, owner_id, watch, now)
-    }
+pub fn card_of(db: State, own: Calendar, id: Str, watch: Watch, now: Minute) -> Watched {
+  var card = Watched {
+    id,
+    title: watch.title,
+    colleague_id: watch.colleague_id,
+    colleague_name: account.name_of(db, watch.colleague_id),
+    due: Deadline(own, now, minute_of(watch.due)),
+    answers: watch.answers,
+    answers_so_far: watch.answers_so_far(),
+    steps: watch.steps.map(minute => Step { minute, local: own.local(minute) }),
+    outlook: :done,
   }
 
-  if due.reach == :passed { return :passed }
-  colleague = access.find_teammate(db, watch.colleague_id) else return :colleague_left
-  pair = due.pair(own, colleague.calendar, now, db.reply_minutes)
-  proof chain.fits_until_last_call(pair, now, due.minute, watch.answers)
-  if pair.last_call(due.minute, watch.answers) is some(latest) and latest >= now {
-    :ask_by(LastCall { local: own.local(latest), minutes_left: latest - now })
-  } else {
-    :too_few(pair.fastest(now, due.minute).size)
+  if watch.is_done() { return card }
+  if card.due.reach == :passed { return Watched { ..card, outlook: :passed } }
+
+  card.cutoff = card.due.cutoff(own, now)
+  colleague = access.find_teammate(db, watch.colleague_id)
+    else return Watched { ..card, outlook: :colleague_left }
+  rest = conversation_of(db, own, colleague.calendar, watch, now)
+  card.expected = expected_in(rest, own)
+  card.outlook = outlook_of(rest, own, colleague.calendar, watch)
+  card
+}
+
+// Its hours go back to the last step, since the work that's been done since then counts.
+pub fn conversation_of(
+  db: State,
+  own: Calendar,
+  other: Calendar,
+  watch: Watch,
+  now: Minute,
+) -> Conversation {
+  (due, since) = (Deadline(own, now, minute_of(watch.due)), min(watch.steps.last() else now, now))
+  pair = due.pair(own, other, since, db.reply_minutes)
+  Conversation { pair, turn: Turn.after(watch.steps), now, due: due.minute }
+}
+
+fn expected_in(rest: Conversation, own: Calendar) -> Expected? {
+  if rest.turn is not :awaiting(_) { return none }
+  match rest.ready() {
+    some(ready) if ready < rest.now => :overdue(own.local(ready))
+    some(ready) if ready <= rest.due => :at(own.local(ready))
+    else => :after_deadline
+  }
+}
+
+fn outlook_of(rest: Conversation, own: Calendar, other: Calendar, watch: Watch) -> Outlook {
+  require not watch.is_done()
+
+  latest = rest.last_call(watch.answers - watch.answers_so_far())
+    else return :too_few(watch.answers_so_far() + rest.fastest().size)
+  call = LastCall { local: own.local(latest), minutes_left: latest - rest.now }
+  match rest.turn {
+    :to_ask => :ask_by(call)
+    :awaiting(_) => :needed_by(call, other.local(latest))
+    :to_follow_up(_) => :follow_up_by(call)
   }
 }
 

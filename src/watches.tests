@@ -27,7 +27,7 @@ test "a watched deadline follows the colleague's hours, until it's removed" with
     tab.click("Watch")
     wait(45s)
     expect tab.texts(css(".watches :is(a, strong, .badge, small)"))
-      == ["Budget", "Ask by Wed 5:00 PM", "in 2d 8h", "2 answers from bo by Fri 5:00 PM"]
+      == ["Budget", "0 of 2", "Ask by Wed 5:00 PM", "in 2d 8h", "2 answers from bo by Fri 5:00 PM"]
 
     for (exception, verdict) in [
       (time_off("2027-03-04"), "Ask by Tue 5:00 PM"),

@@ -5,7 +5,7 @@ import time { Date }
 import widgets/dialog
 import ../../share/span { Minute }
 import ../../src/plans { Plan }
-import ../../src/watches { Outlook, Watched }
+import ../../src/watches { Expected, LastCall, Watched }
 import ./deadline_fields { CutoffNote }
 import ./layout { Field }
 import ./words
@@ -56,7 +56,9 @@ view WatchCard(watch: Watched, today: Date) {
   <li class="card">
     <div>
       <a href="/plan/{watch.colleague_id}?date={@due.date}&clock={@due.time}">{watch.title}</a>
-      <Verdict outlook={watch.outlook} today={today}/>
+      <span class="badge so-far">"{watch.answers_so_far} of {watch.answers}"</span>
+      if watch.expected is some(expected) { <Expectation expected={expected} today={today}/> }
+      <Verdict watch={watch} today={today}/>
       <small class="muted">
         "{watch.answers.with_noun("answer", "answers")} from {watch.colleague_name} "
         "by {words.moment(@due, today)}"
@@ -74,19 +76,45 @@ view WatchCard(watch: Watched, today: Date) {
   </li>
 }
 
-view Verdict(outlook: Outlook, today: Date) {
+view Expectation(expected: Expected, today: Date) {
+  <p class="expected" class.warning={expected is not :at(_)}>
+    match expected {
+      :at(local) => "Answer expected {words.moment(local, today)}"
+      :overdue(since) => "Answer overdue since {words.moment(since, today)}"
+      :after_deadline => "Answer not expected by the deadline"
+    }
+  </p>
+}
+
+view Verdict(watch: Watched, today: Date) {
   <p class="row verdict">
-    match outlook {
-      :ask_by(latest) => {
-        <strong>"Ask by {words.moment(latest.local, today)}"</strong>
-        <span class="badge" class.warning={latest.minutes_left <= urgent_minutes}>
-          {words.time_left(latest.minutes_left)}
-        </span>
+    match watch.outlook {
+      :ask_by(latest) => <Countdown label="Ask by" latest={latest} today={today}/>
+      :follow_up_by(latest) => <Countdown label="Follow up by" latest={latest} today={today}/>
+      :needed_by(latest, theirs) => {
+        <Countdown label="Needed by" latest={latest} today={today}/>
+        <span class="their-clock">"That's {words.moment(theirs, today)} for them"</span>
       }
-      :too_few(0) => <strong class="danger">"No exchange fits now"</strong>
-      :too_few(fitting) => <strong class="danger">"There's only time for {fitting} now"</strong>
+      :too_few(fitting) => <strong class="danger">{shortfall(watch, fitting)}</strong>
+      :done => <strong class="success">"Done"</strong>
       :passed => <strong class="muted">"The deadline has passed"</strong>
       :colleague_left => <strong class="muted">"They've left the team"</strong>
     }
   </p>
+}
+
+view Countdown(label: Str, latest: LastCall, today: Date) {
+  <strong>"{label} {words.moment(latest.local, today)}"</strong>
+  <span class="badge" class.warning={latest.minutes_left <= urgent_minutes}>
+    {words.time_left(latest.minutes_left)}
+  </span>
+}
+
+fn shortfall(watch: Watched, fitting: Int) -> Text {
+  match (watch.steps.is_empty(), fitting) {
+    (true, 0) => "No exchange fits now"
+    (true, _) => "There's only time for {fitting} now"
+    (false, 0) => "No answer fits now"
+    (false, _) => "You can only get {fitting} of the {watch.answers}"
+  }
 }
