@@ -73,7 +73,7 @@ export mutation set_answers(
 
 fn unchanged_watch(db: State, user: User, seen: Seen<Progress>) -> Watch {
   watch = access.own_watch(db, user, seen.value.id)
-  why = "These steps were changed on another screen. Go back and check them."
+  why = "These steps were changed on another screen. Check them, and try again."
   seen.check_unchanged(Progress { id: seen.value.id, steps: watch.steps }, why)
   watch
 }

@@ -1,6 +1,7 @@
 // plans.tests says when Ann and Bo work. Maria, in New York, works from 14:00 to 22:00 on Ann's
 // clock.
 import tasks
+import test_tabs { css }
 import server/scenarios { TestClient, kill, start, wait }
 import ../share/day_hours { clock }
 import ./account { signed_in }
@@ -54,7 +55,7 @@ pub fn Watcher.record(self, at: Str? = none) {
 pub fn Watcher.undo(self) { @ann.send(Server.steps.undo(seen_on(@card()))) }
 
 pub fn Watcher.need(self, answers: AnswerCount) {
-  _ = @ann.send(Server.steps.set_answers(@id, Edit.of(AnswerCount(@card().answers), answers)))
+  _ = @ann.send(Server.steps.set_answers(@id, Edit.of(@card().answers, answers)))
 }
 
 fn Watcher.times(self) -> List<Entered> {
@@ -178,5 +179,87 @@ test "to anyone else, a watch's steps are like those of one that doesn't exist" 
     }
 
     expect watch.card() == before
+  })
+}
+
+// ## Through the page
+
+test "steps are recorded and undone from the card, once each whatever the network does"
+    with test_tabs {
+  play(() => {
+    watch = needing_from_bo(1)
+    tab = watch.ann.open_tab("/")
+    expect tab.texts(css(".step-buttons button")) == ["I asked", "Answers needed"]
+    tab.click("I asked: Budget")
+    expect (tab.value("Date"), tab.value("Time, on your clock")) == ("2027-03-01", "09:00")
+    wait(150s)
+    expect tab.value("Time, on your clock") == "09:02"
+    tab.set_network(each(:ok, :lost_reply(1), :repeat(5s)))
+    tab.click("Record")
+    wait(45s)
+    tab.set_network(:ok)
+    expect watch.times() == [entered("03-01 09:02")]
+
+    tab.click("They answered: Budget")
+    tab.type("Time, on your clock", "09:30")
+    tab.click("Record")
+    expect tab.has_text(css("dialog"), "That time is in the future.")
+    wait(30m)  // What was typed stays, even as the clock goes past it.
+    tab.click("Record")
+    expect watch.times() == [entered("03-01 09:02"), entered("03-01 09:30")]
+    expect tab.texts(css(".step-buttons button")) == ["Undo", "Answers needed"]
+
+    tab.click("Undo: Budget")
+    expect tab.is_visible("They answered, Mon 9:30 AM")
+    tab.click(css("dialog button", text: "Undo"))
+    expect watch.times() == [entered("03-01 09:02")] and tab.is_visible("0 of 1")
+  })
+}
+
+test "the answers needed are changed from the card" with test_tabs {
+  play(() => {
+    watch = needing_from_maria(3)
+    for _ in 0..4 { watch.record() }
+    tab = watch.ann.open_tab("/")
+    tab.click("Answers needed: Budget")
+    for (typed, why) in [("1", "at least 2 answers."), ("6", "Choose from 1 to 5 answers.")] {
+      tab.type("Answers you need", typed)
+      tab.click("Save")
+      expect tab.has_text(css("dialog"), why)
+    }
+
+    tab.type("Answers you need", "2")
+    tab.click("Save")
+    expect tab.is_visible("2 of 2") and tab.is_visible("Done") and tab.count(css("dialog")) == 0
+  })
+}
+
+test "a dialog that was opened before another screen's step can neither record nor undo"
+    with test_tabs {
+  play(() => {
+    watch = needing_from_maria(2)
+    watch.record("03-01 08:00")
+    tab = watch.ann.open_tab("/")
+    (opener, accept) = each(("They answered: Budget", "Record"), ("Undo: Budget", "Undo"))
+    tab.click(opener)
+    watch.record("03-01 08:20")
+    wait(5s)
+    tab.click(css("dialog button", text: accept))
+    expect tab.screen().contains("These steps were changed on another screen.")
+    expect tab.count(css("dialog")) == 0 and tab.is_visible("1 of 2")
+    expect watch.times() == [entered("03-01 08:00"), entered("03-01 08:20")]
+  })
+}
+
+test "in the second coming of a repeated hour, a step that's left at now isn't put an hour back"
+    with test_tabs {
+  set_time_limit(2m)
+  play(() => {
+    wait_until("10-31 01:30")  // This is UTC. London's clocks went back half an hour ago.
+    watch = needing_from_bo(1, due: "2027-11-05T17:00:00Z")
+    tab = watch.ann.open_tab("/")
+    tab.click("I asked: Budget")
+    tab.click("Record")
+    expect watch.card().steps[0].local.coming == :again(60)
   })
 }

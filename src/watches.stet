@@ -36,7 +36,7 @@ pub data Watched {
   colleague_name: Text,
   due: Deadline,
   cutoff: Cutoff? = none,  // none once it's done, or the deadline has passed
-  answers: Int,
+  answers: AnswerCount,
   answers_so_far: Int,
   steps: List<Step>,
   expected: Expected? = none,  // none unless an answer is awaited

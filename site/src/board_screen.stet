@@ -42,7 +42,7 @@ view BoardScreen(
         </span>
       </p>
     }
-    <WatchList watched={@watched} today={overview.today}/>
+    <WatchList watched={@watched} now={overview.me.their_time}/>
     <section class="stack">
       <div class="controls">
         <DayPicker overview={overview} on.pick={@day = value}/>

@@ -6,3 +6,4 @@
 .their-clock { flex-basis: 100%; font-size: 0.875rem }
 .verdict strong { font-size: 1.125rem }
 .watches :global(.cutoff-note) { grid-column: 1 / -1; margin: 0.5rem 0.5rem 0 0; font-size: 0.8125rem }
+.watches :global(.step-buttons) { --gap: 0.25rem; grid-column: 1 / -1; align-self: end; margin-top: 0.625rem }

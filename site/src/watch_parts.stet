@@ -3,11 +3,13 @@ import icons { Icon }
 import router
 import time { Date }
 import widgets/dialog
+import ../../share/reading { Reading }
 import ../../share/span { Minute }
 import ../../src/plans { Plan }
 import ../../src/watches { Expected, LastCall, Watched }
 import ./deadline_fields { CutoffNote }
 import ./layout { Field }
+import ./step_buttons { StepButtons }
 import ./words
 
 const urgent_minutes = 4 * 60
@@ -42,26 +44,27 @@ pub view WatchButton(plan: Plan) {
   }
 }
 
-pub view WatchList(watched: List<Watched>, today: Date) {
+pub view WatchList(watched: List<Watched>, now: Reading) {
   if not watched.is_empty() {
     <ul class="watches" aria-label="Deadlines that you watch">
-      for watch in watched { <WatchCard watch={watch} today={today}/> }
+      for watch in watched { <WatchCard watch={watch} now={now}/> }
     </ul>
   }
 }
 
-view WatchCard(watch: Watched, today: Date) {
+view WatchCard(watch: Watched, now: Reading) {
   live due = watch.due.local
+  live today = now.date
 
   <li class="card">
     <div>
       <a href="/plan/{watch.colleague_id}?date={@due.date}&clock={@due.time}">{watch.title}</a>
       <span class="badge so-far">"{watch.answers_so_far} of {watch.answers}"</span>
-      if watch.expected is some(expected) { <Expectation expected={expected} today={today}/> }
-      <Verdict watch={watch} today={today}/>
+      if watch.expected is some(expected) { <Expectation expected={expected} today={@today}/> }
+      <Verdict watch={watch} today={@today}/>
       <small class="muted">
         "{watch.answers.with_noun("answer", "answers")} from {watch.colleague_name} "
-        "by {words.moment(@due, today)}"
+        "by {words.moment(@due, @today)}"
       </small>
     </div>
     <button
@@ -72,7 +75,8 @@ view WatchCard(watch: Watched, today: Date) {
     >
       <Icon name={icons.x}/>
     </button>
-    if watch.outlook is not :colleague_left { <CutoffNote cutoff={watch.cutoff} today={today}/> }
+    if watch.outlook is not :colleague_left { <CutoffNote cutoff={watch.cutoff} today={@today}/> }
+    <StepButtons watch={watch} now={now}/>
   </li>
 }
 
