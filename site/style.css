@@ -36,3 +36,13 @@ h1, .alert { overflow-wrap: anywhere }
 @media (max-width: 40rem) {
   .stats dt + dd { font-size: 1.375rem }
 }
+
+/* A data table keeps each cell to one line, which would push the answers off a phone's screen. */
+.steps table { min-width: 0 }
+.steps td { white-space: normal }
+
+@media (max-width: 40rem) {
+  .steps :is(th, td) { padding-inline: 0 0.625rem; vertical-align: baseline }
+  .steps :is(th, td):first-child { width: 4.5rem; min-width: 0; text-align: start }
+  .steps :is(th, td):last-child { padding-inline-end: 0 }
+}

@@ -10,6 +10,7 @@ import ./hours { post_hours, teammate }
 import ./main { play }
 import ./people { invited }
 import ./plans { ann_and_bo, place }
+import ./steps { entered, seen_on }
 import ./watches { watching }
 
 with scenarios, test_tabs
@@ -166,6 +167,8 @@ test "no screen or table is wider than a phone, even with the longest words that
     _ = bo.send(Server.account.rename(calls.Edit.of("bo", "W".repeat(100))))
     ann.send(Server.exceptions.add(time_off("2027-03-02", reason: "W".repeat(200))))
     ann.send(watching("W".repeat(80), bo_id, "2027-03-05T12:00:00Z"))
+    card = ann.send(Server.watches.mine())[0]
+    ann.send(Server.steps.record(seen_on(card), entered("02-25 10:00")))
     tab = ann.open_tab("/")
     tab.resize(360, 800)
 
@@ -178,6 +181,7 @@ test "no screen or table is wider than a phone, even with the longest words that
       "/plan/{bo_id}",
       none_fit,
       with_dates,
+      "/watch/{card.id}",
       "/team",
       "/people",
     ] {

@@ -15,7 +15,7 @@ import ./plans
 
 with scenarios, test_tabs
 
-pub const card_lines = ".watches :is(.so-far, .expected, strong, .their-clock, .alert)"
+pub const card_lines = ".watch :is(.so-far, .expected, strong, .their-clock, .alert)"
 
 fn Watcher.says(self) -> List<Text> {
   tab = @ann.open_tab("/")

@@ -28,7 +28,7 @@ test "someone who leaves before the deadline is told to ask in time to read the 
     expect tab.texts(css("a.fit :is(strong, small)")) == ["8 exchanges", "Ask by Thu 5:00 PM"]
     expect tab.texts(css(".verdict strong")) == ["Ask by Thu 5:00 PM"]
 
-    tab.click("Budget")
+    tab.click(css("a.fit"))
     expect figures(tab) == ["8", "Thu 5:00 PM", "Mon 3:00 PM"]
     expect tab.texts(css(".last-calls strong"))[..2] == ["Thu 5:00 PM", "Thu 3:00 PM"]
     expect tab.is_visible("Outside your hours, one question could wait until Thu 9:00 PM.")
@@ -45,7 +45,7 @@ test "a watch, the board and a plan say until when answers count, and follow you
     tab = ann.open_tab("/")
     expect tab.texts(css(".watches .alert")) == [remark]
     expect tab.texts(css("section .alert")) == [remark]
-    tab.click("Budget")
+    tab.click(css("a.fit"))
     expect tab.texts(css(".alert")) == [remark] and tab.value("At, on your clock") == "17:00"
     expect place(tab, "[data-date='2027-03-05'] .cutoff") == "left: 54.17%;"
     expect place(tab, "[data-date='2027-03-05'] .deadline") == "left: 70.83%;"
@@ -68,7 +68,7 @@ test "once you've gone, that's why nothing fits, but a watch only passes with it
     expect tab.texts(css(".watches :is(strong, small, .alert)"))
       == ["No exchange fits now", "1 answer from maria by Fri 5:00 PM", why]
     expect tab.texts(css("section .alert, a.fit strong")) == [why, "None fit"]
-    tab.click("Budget")
+    tab.click(css("a.fit"))
     expect figures(tab) == ["0", "None in time", "None in time"]
     expect tab.texts(css(".alert")) == [why]
     tab.close()

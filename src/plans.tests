@@ -123,7 +123,7 @@ test "a latest moment in the hour that's repeated says which coming it is" with 
     latest: Text = "Sun 1:30 AM ({side} the clocks go back)"
     tab = ann.open_tab("/?date=2027-11-07&clock=02:30")
     expect tab.texts(css(".verdict strong, a.fit small")) == ["Ask by {latest}", "Ask by {latest}"]
-    tab.click("Launch")
+    tab.click(css("a.fit"))
     expect figures(tab)[1] == latest and tab.texts(css(".last-calls strong"))[0] == latest
   })
 }

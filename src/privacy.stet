@@ -12,6 +12,7 @@ import ./hours
 import ./lead
 import ./plans
 import ./state { Reason, State, Watch }
+import ./watch_plan
 import ./watches
 
 // A private row is set, or else removed.
@@ -37,6 +38,7 @@ pub type Query =
   | colleagues
   | plan(id: Text, date: Date?, clock: TimeOfDay?)
   | my_watches
+  | watch_plan(id: Text)
 
 type Reply =
   | text(Text)
@@ -48,6 +50,7 @@ type Reply =
   | colleagues(List<plans.Colleague>)
   | plan(plans.Plan)
   | my_watches(List<watches.Watched>)
+  | watch_plan(watch_plan.WatchPlan)
   | refused(CallError)
   | failed(error.Error)
 
@@ -62,6 +65,7 @@ fn reply_to(db: State, user: User, staff: Staff, now: Now, query: Query) -> Repl
     :colleagues => :colleagues(plans.colleagues(user, db))
     :plan(id, date, clock) => :plan(plans.with_colleague(user, db, now, id, date, clock))
     :my_watches => :my_watches(watches.mine(user, db, now))
+    :watch_plan(id) => :watch_plan(watch_plan.by_id(user, db, now, id))
   }
 }
 

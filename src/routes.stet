@@ -12,6 +12,7 @@ import ./plans
 import ./reset
 import ./state { database }
 import ./steps
+import ./watch_plan
 import ./watches
 
 // To keep one user from filling the server, add `calls_per_tenant` (`stet doc OVERLOAD`).
@@ -32,6 +33,7 @@ pub fn add(edit router: backend.Router) {
   plans.add_routes(edit router)
   reset.add_routes(edit router)
   steps.add_routes(edit router)
+  watch_plan.add_routes(edit router)
   watches.add_routes(edit router)
   backend.add_sign_out(edit router, database)
   router.background(() => account_mail.send_codes(database))

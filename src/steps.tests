@@ -10,6 +10,7 @@ import ./hours { teammate }
 import ./main { play }
 import ./people { invited }
 import ./watches { Watched, watching }
+import ./watch_plan
 
 with scenarios
 
@@ -159,7 +160,7 @@ test "of several screens that record or undo at once, only one succeeds" {
   })
 }
 
-test "to anyone else, a watch's steps are like those of one that doesn't exist" {
+test "to anyone else, a watch's plan and steps are like those of one that doesn't exist" {
   play(() => {
     watch = needing_from_bo(3)
     watch.record()
@@ -169,6 +170,7 @@ test "to anyone else, a watch's steps are like those of one that doesn't exist" 
         seen = Seen.of(Progress { ..seen_on(before).value, id })
         missing = calls.not_found("You aren't watching that deadline.")
         for reply in [
+          other.post_call(Server.watch_plan.by_id(id)),
           other.post_call(Server.steps.record(seen, none)),
           other.post_call(Server.steps.undo(seen)),
           other.post_call(Server.steps.set_answers(id, Edit.of(3, 4))),

@@ -33,6 +33,7 @@ const requests = [
   ["plans/with_colleague", { id: huge, date: null, clock: null }, "isn't on the board"],
   ["watches/add", { colleague_id: huge, due: 0, title: "Report", answers: 1 }, "isn't on the board"],
   ["watches/remove", { id: huge }, "null"],
+  ["watch_plan/by_id", { id: huge }, "aren't watching"],
   ["steps/record", { seen: { id: huge, steps: [] }, at: null }, "aren't watching"],
   ["steps/undo", { seen: { id: "1", steps: Array(950_000).fill(0) } }, "aren't watching"],
   ["steps/set_answers", { id: huge, change: { was: 1, now: 2 } }, "aren't watching"],

@@ -47,18 +47,25 @@ pub view WatchButton(plan: Plan) {
 pub view WatchList(watched: List<Watched>, now: Reading) {
   if not watched.is_empty() {
     <ul class="watches" aria-label="Deadlines that you watch">
-      for watch in watched { <WatchCard watch={watch} now={now}/> }
+      for watch in watched {
+        <li>
+          <WatchCard watch={watch} now={now}>
+            <a href="/watch/{watch.id}">{watch.title}</a>
+          </WatchCard>
+        </li>
+      }
     </ul>
   }
 }
 
-view WatchCard(watch: Watched, now: Reading) {
+// `children` is its heading.
+pub view WatchCard(watch: Watched, now: Reading, children: view(), on.remove) {
   live due = watch.due.local
   live today = now.date
 
-  <li class="card">
+  <div class="card watch">
     <div>
-      <a href="/plan/{watch.colleague_id}?date={@due.date}&clock={@due.time}">{watch.title}</a>
+      children()
       <span class="badge so-far">"{watch.answers_so_far} of {watch.answers}"</span>
       if watch.expected is some(expected) { <Expectation expected={expected} today={@today}/> }
       <Verdict watch={watch} today={@today}/>
@@ -71,13 +78,16 @@ view WatchCard(watch: Watched, now: Reading) {
       class="ghost icon small"
       aria-label="Stop watching {watch.title}"
       data-tip="Stop watching"
-      on.click={await Server.watches.remove(watch.id)}
+      on.click={
+        await Server.watches.remove(watch.id)
+        await on.remove()
+      }
     >
       <Icon name={icons.x}/>
     </button>
     if watch.outlook is not :colleague_left { <CutoffNote cutoff={watch.cutoff} today={@today}/> }
     <StepButtons watch={watch} now={now}/>
-  </li>
+  </div>
 }
 
 view Expectation(expected: Expected, today: Date) {

@@ -47,3 +47,6 @@ pub fn moment(local: Reading, today: Date) -> Text {
 pub fn time_left(minutes: Int) -> Text {
   if minutes <= 0 { "right now" } else { "in {locale.duration(1m * minutes)}" }
 }
+
+// A conversation's messages are Q1, A1, Q2 and so on, from index 0.
+pub fn message(index: Int) -> Text { "{if index % 2 == 0 { "Q" } else { "A" }}{index / 2 + 1}" }

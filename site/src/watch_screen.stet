@@ -1,0 +1,57 @@
+// A watched deadline's own plan.
+import extra/data_table
+import router
+import time { Date }
+import ../../src/watch_plan { Message }
+import ./layout { Shell }
+import ./watch_parts { WatchCard }
+import ./words
+
+view WatchScreen(id: Text) at "/watch/{id}" in Shell {
+  live plan = await Server.watch_plan.by_id(id)
+
+  <title>{@plan.card.title}</title>
+  <header>
+    <hgroup>
+      <h1>{@plan.card.title}</h1>
+      <p>"Times are on your clock. Only you see this."</p>
+    </hgroup>
+  </header>
+  <WatchCard watch={@plan.card} now={@plan.local_now} on.remove={router.push("/")}>
+    "Answers so far"
+  </WatchCard>
+  if not @plan.messages.is_empty() {
+    <section>
+      <h2>"Step by step"</h2>
+      <MessageTable messages={@plan.messages} today={@plan.local_now.date}/>
+    </section>
+  }
+}
+
+view MessageTable(messages: List<Message>, today: Date) {
+  live columns = [
+    data_table.column("index", "Step", sortable: false, width: 96),
+    data_table.column("when", "When", sortable: false, has_data: false),
+    data_table.column("state", "Status", sortable: false, has_data: false),
+  ]
+  live table = data_table.table(messages, message => "{message.index}", @columns)
+
+  <data_table.Table table={@table} label="Steps" cards={false} class="steps">
+    view cell(message, field) {
+      match field {
+        "when" => {
+          <div>{words.moment(message.mine, today)}</div>
+          if message.theirs is some(theirs) {
+            <small class="muted">"{words.moment(theirs, today)} for them"</small>
+          }
+        }
+        "state" => if message.status == :recorded {
+          <span class="badge success">"Recorded"</span>
+        } else {
+          <span class="muted">"Planned"</span>
+        }
+        else => <strong>{words.message(message.index)}</strong>
+      }
+    }
+  </data_table.Table>
+}

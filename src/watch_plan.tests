@@ -1,0 +1,151 @@
+// steps.tests has the helpers and the people.
+import test_tabs { BrowserTab, css }
+import server/scenarios { becomes_true }
+import ./account { signed_in }
+import ./exceptions { other_hours }
+import ./following { card_lines }
+import ./hours { post_hours }
+import ./main { play }
+import ./people
+import ./steps { Watcher, needing_from_bo, needing_from_maria, wait_until }
+
+with scenarios, test_tabs
+
+fn Watcher.open_plan(self) -> BrowserTab { @ann.open_tab("/watch/{@id}") }
+
+// Each row of the table, without the colleague's clock.
+fn rows(tab: BrowserTab) -> List<Text> {
+  tab.texts(css("tbody :is(strong, td > div, span)")).chunks(3).map(cells => cells.join(" "))
+}
+
+fn Watcher.listed(self) -> List<Text> {
+  tab = @open_plan()
+  found = rows(tab)
+  tab.close()
+  found
+}
+
+test "a watch's link lists its steps, and then just the answers that are still needed" {
+  play(() => {
+    watch = needing_from_bo(3)
+    expect watch.listed().size == 6 and watch.listed()[0] == "Q1 Mon 9:00 AM Planned"
+    watch.record()
+    wait_until("03-02 09:00")
+    watch.record("03-01 18:00")
+    tab = watch.ann.open_tab("/")
+    tab.click("Budget")
+    expect tab.texts(css(card_lines)) == ["1 of 3", "Follow up by Wed 5:00 PM"]
+    expect rows(tab) == [
+      "Q1 Mon, Mar 1, 9:00 AM Recorded", "A1 Mon, Mar 1, 6:00 PM Recorded",
+      "Q2 Tue 10:00 AM Planned", "A2 Tue 6:00 PM Planned",
+      "Q3 Wed 10:00 AM Planned", "A3 Wed 6:00 PM Planned",
+    ]
+    expect tab.texts(css("tbody small"))[1..3]
+      == ["Mon, Mar 1, 10:00 AM for them", "Tue 2:00 AM for them"]
+    tab.close()
+
+    wait_until("03-02 17:01")
+    expect watch.listed()[2] == "Q2 Wed 9:00 AM Planned"
+    wait_until("03-03 17:01")
+    expect watch.listed()[2..] == ["Q2 Thu 9:00 AM Planned", "A2 Thu 6:00 PM Planned"]
+  })
+}
+
+test "an overdue answer is planned for the colleague's next moment at work" {
+  play(() => {
+    watch = needing_from_bo(3)
+    watch.record()
+    wait_until("03-02 09:00")
+    expect watch.listed()[1..] == [
+      "A1 Tue 5:00 PM Planned", "Q2 Wed 10:00 AM Planned", "A2 Wed 6:00 PM Planned",
+      "Q3 Thu 10:00 AM Planned", "A3 Thu 6:00 PM Planned",
+    ]
+  })
+}
+
+test "a follow-up is planned from an answer that came outside the colleague's hours" {
+  play(() => {
+    watch = needing_from_maria(2)
+    wait_until("03-01 10:00")
+    watch.record("03-01 09:00")
+    watch.record("03-01 09:20")
+    tab = watch.open_plan()
+    expect rows(tab)[2..] == ["Q2 Mon 10:20 AM Planned", "A2 Mon 3:00 PM Planned"]
+    expect tab.is_visible("Follow up by Fri 4:00 PM")
+  })
+}
+
+test "an answer that you won't be at work to read isn't planned" {
+  play(() => {
+    watch = needing_from_maria(1)
+    wait_until("03-05 09:00")
+    watch.record("03-04 21:30")
+    tab = watch.open_plan()
+    expect rows(tab) == ["Q1 Thu, Mar 4, 9:30 PM Recorded", "A1 Fri 2:30 PM Planned"]
+    watch.ann.send(Server.exceptions.add(other_hours("2027-03-05", "09:00-13:00")))
+    expect becomes_true(5s, () => rows(tab).size == 1)
+    expect tab.has_text(css(".alert"), "Answers count until Fri 1:00 PM")
+  })
+}
+
+test "a watch's plan offers what its card does" {
+  play(() => {
+    tab = needing_from_maria(1).open_plan()
+    tab.click("I asked: Budget")
+    tab.click("Record")
+    tab.click("Answers needed: Budget")
+    tab.type("Answers you need", "2")
+    tab.click("Save")
+    expect rows(tab).size == 4 and rows(tab)[0] == "Q1 Mon 9:00 AM Recorded"
+    tab.click("Undo: Budget")
+    tab.click(css("dialog button", text: "Undo"))
+    expect rows(tab)[0] == "Q1 Mon 9:00 AM Planned"
+    tab.click("Stop watching Budget")
+    expect tab.address() == "/" and tab.count(css(".watch")) == 0
+  })
+}
+
+test "a plan still lists its steps once the deadline has passed, or the colleague has left" {
+  play(() => {
+    watch = needing_from_maria(2)
+    watch.record()
+    signed_in("admin").send(Server.people.set_disabled(watch.card().colleague_id, true))
+    tab = watch.open_plan()
+    expect rows(tab) == ["Q1 Mon 9:00 AM Recorded"] and tab.count(css("tbody small")) == 0
+    expect tab.texts(css(card_lines)) == ["0 of 2", "They've left the team"]
+    tab.close()
+
+    signed_in("admin").send(Server.people.set_disabled(watch.card().colleague_id, false))
+    wait_until("03-06 12:00")
+    later = watch.open_plan()
+    expect rows(later) == ["Q1 Mon, Mar 1, 9:00 AM Recorded"]
+    expect later.texts(css(card_lines)) == ["0 of 2", "The deadline has passed"]
+  })
+}
+
+test "a plan is for its exact deadline, even in the second coming of a repeated hour" {
+  set_time_limit(2m)
+  play(() => {
+    // On Sunday, November 7, New York's clocks show 01:30 at 05:30 UTC, and again at 06:30.
+    wait_until("11-06 12:00")
+    watch = needing_from_bo(1, due: "2027-11-07T06:30:00Z")
+    post_hours(watch.ann, "America/New_York")
+    post_hours(watch.colleague, "UTC")
+    watch.ann.send(Server.exceptions.add(other_hours("2027-11-07", "00:00-04:00")))
+    watch.colleague.send(Server.exceptions.add(other_hours("2027-11-07", "05:00-13:00")))
+    tab = watch.ann.open_tab("/")
+    tab.click("Budget")
+    expect rows(tab)
+      == ["Q1 Sun 12:00 AM Planned", "A1 Sun 1:00 AM (after the clocks go back) Planned"]
+    expect tab.is_visible("Ask by Sun 1:30 AM (before the clocks go back)")
+  })
+}
+
+test "someone else's link is like one to a watch that doesn't exist" {
+  play(() => {
+    watch = needing_from_bo(3)
+    watch.record()
+    tab = watch.colleague.open_tab("/watch/{each(watch.id, "none")}")
+    expect tab.texts(css("main h1")) == ["You aren't watching that deadline."]
+  })
+}
