@@ -40,6 +40,7 @@ h1, .alert { overflow-wrap: anywhere }
 /* A data table keeps each cell to one line, which would push the answers off a phone's screen. */
 .steps table { min-width: 0 }
 .steps td { white-space: normal }
+.steps .badge { margin-inline: 0 }
 
 @media (max-width: 40rem) {
   .steps :is(th, td) { padding-inline: 0 0.625rem; vertical-align: baseline }

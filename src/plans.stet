@@ -137,8 +137,13 @@ export query with_colleague(
 
   plan.cutoff = due.cutoff(own, start)
   plan.after_hours_call = after_hours_call(pair, start, due.minute).map(it => own.local(it))
-  plan.days = plan.now.mine.date.through(due.local.date).filter_map(it => plan_day(own, other, it))
+  plan.days = days_until(own, other, start, due)
   plan
+}
+
+// Each of the user's days, from today to the deadline's.
+pub fn days_until(own: Calendar, other: Calendar, now: Minute, due: Deadline) -> List<PlanDay> {
+  own.local(now).date.through(due.local.date).filter_map(it => plan_day(own, other, it))
 }
 
 fn plan_day(own: Calendar, other: Calendar, date: Date) -> PlanDay? {

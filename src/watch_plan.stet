@@ -6,18 +6,25 @@ import ../share/span { Minute }
 import ./access
 import ./calendar { Calendar, minute_of }
 import ./conversation { Conversation }
+import ./plans { PlanDay }
 import ./state { State, Watch }
 import ./watches { Watched }
 
-// A message is `late` if it's planned for after its writer has had the reply time.
-pub type Status = recorded | planned | late
+// A message is `delayed` if it's planned for after its writer has had the reply time.
+pub type Status = recorded | planned | delayed
 
 // Questions have the even indexes. `theirs` is none once the colleague has left.
 pub data Message { key index: Int, minute: Minute, mine: Reading, theirs: Reading?, status: Status }
 
 pub Message is fields.Fields
 
-pub data WatchPlan { card: Watched, now: Minute, local_now: Reading, messages: List<Message> }
+pub data WatchPlan {
+  card: Watched,
+  now: Minute,
+  local_now: Reading,
+  messages: List<Message>,
+  days: List<PlanDay>,
+}
 
 export query by_id(user: User, db: State, now: Now, id: Text) -> WatchPlan {
   watch = access.own_watch(db, user, id)
@@ -34,7 +41,8 @@ export query by_id(user: User, db: State, now: Now, id: Text) -> WatchPlan {
     Message { index, minute, mine: own.local(minute), theirs: other?.local(minute), status }
   })
 
-  WatchPlan { card, now: start, local_now: own.local(start), messages }
+  days = other.map(colleague => plans.days_until(own, colleague, start, card.due)) else []
+  WatchPlan { card, now: start, local_now: own.local(start), messages, days }
 }
 
 // The fastest chain's messages, for just the answers that are still needed.
@@ -47,7 +55,7 @@ fn still_to_come(rest: Conversation, watch: Watch) -> List<(Minute, Status)> {
   }
 
   if not found.is_empty() and rest.ready() is some(ready) and ready < rest.now {
-    found[0].1 = :late
+    found[0].1 = :delayed
   }
 
   found

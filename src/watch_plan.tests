@@ -7,6 +7,7 @@ import ./following { card_lines }
 import ./hours { post_hours }
 import ./main { play }
 import ./people
+import ./plans { place }
 import ./steps { Watcher, needing_from_bo, needing_from_maria, wait_until }
 
 with scenarios, test_tabs
@@ -113,6 +114,7 @@ test "a plan still lists its steps once the deadline has passed, or the colleagu
     tab = watch.open_plan()
     expect rows(tab) == ["Q1 Mon 9:00 AM Recorded"] and tab.count(css("tbody small")) == 0
     expect tab.texts(css(card_lines)) == ["0 of 2", "They've left the team"]
+    expect tab.count(css(".chain")) == 0
     tab.close()
 
     signed_in("admin").send(Server.people.set_disabled(watch.card().colleague_id, false))
@@ -147,5 +149,58 @@ test "someone else's link is like one to a watch that doesn't exist" {
     watch.record()
     tab = watch.colleague.open_tab("/watch/{each(watch.id, "none")}")
     expect tab.texts(css("main h1")) == ["You aren't watching that deadline."]
+  })
+}
+
+// ## The drawing
+
+test "the drawing has today's steps as recorded, and goes on from the last of them" {
+  play(() => {
+    watch = needing_from_bo(3)
+    watch.record()
+    wait_until("03-02 09:00")
+    watch.record("03-02 00:30")
+    tab = watch.open_plan()
+    expect tab.texts(css(".chain .date strong")) == ["Tue", "Wed", "Thu", "Fri"]
+    expect tab.texts(css(".chain .recorded")) == ["A1"]
+    expect tab.texts(css(".chain .replying")) == ["Q2", "A2", "Q3", "A3"]
+    expect tab.texts(css(".legend li"))[0] == "Recorded"
+    for (date, piece, style) in [
+      ("02", ".answer.recorded", "left: 2.08%;"),
+      ("02", ".mine .work + .waiting", "left: 2.08%; width: 39.58%;"),
+      ("02", ".mine .replying", "left: 37.5%; width: 4.17%;"),
+      ("03", ".last_call", "left: 70.83%;"),
+      ("05", ".deadline", "left: 70.83%;"),
+    ] {
+      expect place(tab, "[data-date='2027-03-{date}'] {piece}") == style
+    }
+  })
+}
+
+test "an overdue answer is drawn where it's planned, and not as work in the past" {
+  play(() => {
+    watch = needing_from_bo(3)
+    watch.record()
+    wait_until("03-02 09:00")
+    tab = watch.open_plan()
+    expect tab.count(css("[data-date='2027-03-02'] .replying")) == 0
+    expect tab.texts(css(".chain .answer span, .last_call span")) == ["A1", "Needed by"]
+    expect place(tab, "[data-date='2027-03-02'] .answer") == "left: 70.83%;"
+    expect place(tab, "[data-date='2027-03-03'] .last_call") == "left: 4.17%;"
+  })
+}
+
+test "on a phone, steps that are close together share a label, and no two labels overlap" {
+  play(() => {
+    watch = needing_from_maria(5)
+    wait_until("03-01 16:00")
+    for at in ["09:00", "09:20", "10:00", "10:30", "14:10", "14:30"] { watch.record("03-01 {at}") }
+
+    tab = watch.open_plan()
+    tab.resize(390, 800)
+    expect tab.texts(css(".chain .mark:is(.question, .answer) span"))
+      == ["Q1–2", "A1–2", "Q3", "A3", "Q4"]
+    labels = tab.bounding_boxes(css(".chain .mark span"))
+    expect labels.all(label => labels.count(it => it.overlaps(label)) == 1)
   })
 }

@@ -1,37 +1,111 @@
 // Draws a chain as a relay between two lanes, with a row for each of the viewer's days.
 import locale
-import time { TimeOfDay }
-import ../../share/span { Minute }
-import ../../src/plans { Plan, PlanDay, Round }
+import time { Date, TimeOfDay }
+import ../../share/span { Minute, Span }
+import ../../src/deadline { Cutoff }
+import ../../src/plans { Plan, PlanDay, Stamp }
 import ../../src/timeline { Day, Lane }
+import ../../src/watch_plan { Message, WatchPlan }
 import ./track { Axis, Bar, Key, Mark, Track }
 import ./words
 
-// The time from when someone gets a message until they reply to it.
-data Turn { key label: Text, received: Minute, sent: Minute, tip: Text }
-
-fn answering(plan: Plan) -> List<Turn> {
-  plan.rounds.map(round => Turn {
-    label: "A{round.number}",
-    received: round.asked.minute,
-    sent: round.answered.minute,
-    tip: "Answer {round.number} comes {words.moment(round.answered.mine, plan.now.mine.date)}",
-  })
+// What's drawn of an ordinary plan, or of a watch's.
+pub data Drawing {
+  days: List<PlanDay>,
+  colleague_name: Text,
+  now: Minute,
+  today: Date,
+  due: Minute,
+  cutoff: Cutoff?,
+  last_call: Minute?,
+  last_call_label: Text = "Ask by",
+  messages: List<Message>,
 }
 
-fn following_up(plan: Plan) -> List<Turn> {
+pub fn Drawing.of_plan(plan: Plan) -> Drawing {
+  Drawing {
+    days: plan.days,
+    colleague_name: plan.colleague.name,
+    now: plan.now.minute,
+    today: plan.now.mine.date,
+    due: plan.due.minute,
+    cutoff: plan.cutoff,
+    last_call: plan.last_calls.first()?.minute,
+    messages: plan.rounds.flat_map(round => [
+      planned(2 * round.number - 2, round.asked),
+      planned(2 * round.number - 1, round.answered),
+    ]),
+  }
+}
+
+fn planned(index: Int, stamp: Stamp) -> Message {
+  Message { index, minute: stamp.minute, mine: stamp.mine, theirs: stamp.theirs, status: :planned }
+}
+
+pub fn Drawing.of_watch(plan: WatchPlan) -> Drawing {
+  Drawing {
+    days: plan.days,
+    colleague_name: plan.card.colleague_name,
+    now: plan.now,
+    today: plan.local_now.date,
+    due: plan.card.due.minute,
+    cutoff: plan.card.cutoff,
+    last_call: match plan.card.outlook {
+      :ask_by(call) | :follow_up_by(call) | :needed_by(call, _) => plan.now + call.minutes_left
+      else => none
+    },
+    last_call_label: if plan.card.outlook is :needed_by(..) { "Needed by" } else { "Ask by" },
+    messages: plan.messages,
+  }
+}
+
+fn is_question(message: Message) -> Bool { message.index % 2 == 0 }
+
+// The time from when someone gets a message until they're planned to reply to it.
+data Turn { key label: Text, received: Minute, sent: Minute, is_delayed: Bool, tip: Text }
+
+fn turns_of(drawing: Drawing, is_mine: Bool) -> List<Turn> {
   var turns = List<Turn>()
-  for i in 1..plan.rounds.size {
-    round = plan.rounds[i]
+  for i in 1..drawing.messages.size {
+    message = drawing.messages[i]
+    if message.status == :recorded or is_question(message) != is_mine { continue }
+    what: Text = if is_mine { "Question {i / 2 + 1} goes" } else { "Answer {i / 2 + 1} comes" }
     turns.push(Turn {
-      label: "Q{round.number}",
-      received: plan.rounds[i - 1].answered.minute,
-      sent: round.asked.minute,
-      tip: "Question {round.number} goes {words.moment(round.asked.mine, plan.now.mine.date)}",
+      label: words.message(i),
+      received: drawing.messages[i - 1].minute,
+      sent: message.minute,
+      is_delayed: message.status == :delayed,
+      tip: "{what} {words.moment(message.mine, drawing.today)}",
     })
   }
 
   turns
+}
+
+// On a phone, a label is about as wide as this much of a day.
+const label_minutes = 210
+
+// A message that has no bar carries its own label. Recorded ones that are too close in a lane share
+// one, such as "Q1–3", at the last of them.
+fn mark_label(messages: [Message], index: Int, day: Span) -> Text {
+  is_shared = messages.get(index + 2)?.status == :recorded and is_close(messages, index + 2, day)
+  match messages[index].status {
+    :planned if index > 0 => ""
+    :planned | :delayed => words.message(index)
+    :recorded if is_shared => ""
+    :recorded => {
+      var first = index
+      while is_close(messages, first, day) { first -= 2 }
+      if first == index { words.message(index) } else { "{words.message(first)}–{index / 2 + 1}" }
+    }
+  }
+}
+
+// Whether a message comes soon after the one before it in its lane, on the same day.
+fn is_close(messages: [Message], index: Int, day: Span) -> Bool {
+  if index < 2 { return false }
+  (earlier, later) = (messages[index - 2].minute, messages[index].minute)
+  day.has(earlier) and day.has(later) and later - earlier < label_minutes
 }
 
 // The axes are drawn again whenever this changes, which is when either person's clocks do.
@@ -39,13 +113,13 @@ fn axis_layout(row: PlanDay) -> List<(Int, TimeOfDay)> {
   row.their_ticks.map(tick => (row.day.span.end - tick.minute, tick.clock))
 }
 
-pub view ChainDrawing(plan: Plan) {
-  live my_turns = following_up(plan)
-  live their_turns = answering(plan)
+pub view ChainDrawing(drawing: Drawing) {
+  live my_turns = turns_of(drawing, true)
+  live their_turns = turns_of(drawing, false)
 
   <div class="chain" role="img" aria-label="The exchanges, drawn over both people's hours">
-    for i, row in plan.days key row.day.date {
-      if i == 0 or axis_layout(row) != axis_layout(plan.days[i - 1]) {
+    for i, row in drawing.days key row.day.date {
+      if i == 0 or axis_layout(row) != axis_layout(drawing.days[i - 1]) {
         <small>"Your clock"</small>
         <Axis ticks={row.day.ticks} day={row.day.span}/>
         <small>"Their clock"</small>
@@ -55,15 +129,16 @@ pub view ChainDrawing(plan: Plan) {
         <strong>{locale.date(row.day.date, :short_weekday)}</strong>
         <small>{locale.date(row.day.date, :month_and_day)}</small>
       </div>
-      <div class="lane-names"><small>"You"</small><small>{plan.colleague.name}</small></div>
+      <div class="lane-names"><small>"You"</small><small>{drawing.colleague_name}</small></div>
       <div class="lanes" data-date="{row.day.date}">
         <TurnTrack day={row.day} lane={row.mine} turns={@my_turns} is_mine={true}/>
         <TurnTrack day={row.day} lane={row.theirs} turns={@their_turns} is_mine={false}/>
-        <Marks plan={plan} day={row.day}/>
+        <Marks drawing={drawing} day={row.day}/>
       </div>
     }
   </div>
   <ul class="legend">
+    if drawing.messages.first()?.status == :recorded { <Key kind={:recorded} label="Recorded"/> }
     <Key kind={:work} is_mine={true} label="Your hours"/>
     <Key kind={:replying} is_mine={true} label="You follow up"/>
     <Key kind={:work} label="Their hours"/>
@@ -73,13 +148,14 @@ pub view ChainDrawing(plan: Plan) {
   </ul>
 }
 
-// A turn is a dotted line, which is solid wherever that person is at work.
+// A turn is a dotted line, which is solid wherever that person is at work. A delayed one is all
+// dotted, since the reply time is already used up.
 view TurnTrack(day: Day, lane: Lane, turns: List<Turn>, is_mine: Bool) {
   <Track day={day} lane={lane} is_mine={is_mine}>
     for turn in turns if day.span.between(turn.received, turn.sent) is some(held) {
       <Bar kind={:waiting} part={held} day={day.span}/>
       for work in lane.work key work.span.start {
-        if work.span.between(held.start, held.end) is some(part) {
+        if not turn.is_delayed and work.span.between(held.start, held.end) is some(part) {
           <Bar kind={:replying} part={part} day={day.span} label={turn.label} tip={turn.tip}/>
         }
       }
@@ -87,27 +163,32 @@ view TurnTrack(day: Day, lane: Lane, turns: List<Turn>, is_mine: Bool) {
   </Track>
 }
 
-view Marks(plan: Plan, day: Day) {
+view Marks(drawing: Drawing, day: Day) {
   live shown = day.span
 
-  if @shown.between(@shown.start, plan.now.minute) is some(past) {
+  if @shown.between(@shown.start, drawing.now) is some(past) {
     <Bar kind={:gone} part={past} day={@shown}/>
   }
-  if @shown.between(plan.due.minute, @shown.end) is some(too_late) {
+  if @shown.between(max(drawing.due, drawing.now), @shown.end) is some(too_late) {
     <Bar kind={:gone} part={too_late} day={@shown}/>
   }
-  <Mark kind={:now} minute={plan.now.minute} day={@shown} label="Now"/>
-  <Mark kind={:deadline} minute={plan.due.minute} day={@shown} label="Deadline"/>
-  if plan.cutoff is some(:earlier(last, _)) {
+  <Mark kind={:now} minute={drawing.now} day={@shown} label="Now"/>
+  <Mark kind={:deadline} minute={drawing.due} day={@shown} label="Deadline"/>
+  if drawing.cutoff is some(:earlier(last, _)) {
     <Mark kind={:cutoff} minute={last} day={@shown} label="You stop"/>
   }
-  if plan.last_calls.first() is some(latest) {
-    <Mark kind={:last_call} minute={latest.minute} day={@shown} label="Ask by"/>
+  if drawing.last_call is some(latest) {
+    <Mark kind={:last_call} minute={latest} day={@shown} label={drawing.last_call_label}/>
   }
-  for round in plan.rounds if @shown.has(round.asked.minute) or @shown.has(round.answered.minute) {
-    // The first question takes no time, so it has no bar to carry its label.
-    label = if round.number == 1 { "Q1" } else { "" }
-    <Mark kind={:question} minute={round.asked.minute} day={@shown} label={label}/>
-    <Mark kind={:answer} minute={round.answered.minute} day={@shown}/>
+  for message in drawing.messages if @shown.has(message.minute) {
+    is_crowded = is_close(drawing.messages, message.index, @shown)
+    <Mark
+      kind={if is_question(message) { :question } else { :answer }}
+      minute={message.minute}
+      day={@shown}
+      label={mark_label(drawing.messages, message.index, @shown)}
+      is_recorded={message.status == :recorded}
+      is_hemmed_in={message.status == :delayed and is_crowded}
+    />
   }
 }

@@ -2,7 +2,7 @@
 import router
 import time { Date, TimeOfDay }
 import ../../src/plans
-import ./chain_drawing { ChainDrawing }
+import ./chain_drawing { ChainDrawing, Drawing }
 import ./deadline_fields { DeadlineFields, DeadlineProblem }
 import ./layout { Shell }
 import ./plan_parts { LastCalls, RoundTable, Summary }
@@ -42,7 +42,7 @@ view PlanScreen(
   <DeadlineProblem due={@plan.due}/>
   if @plan.due.reach == :ahead {
     <Summary plan={@plan}/>
-    <section><h2>"The fastest chain"</h2><ChainDrawing plan={@plan}/></section>
+    <section><h2>"The fastest chain"</h2><ChainDrawing drawing={Drawing.of_plan(@plan)}/></section>
   }
   if not @plan.rounds.is_empty() {
     <div class="columns">

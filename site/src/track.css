@@ -35,9 +35,15 @@
 .question::after { top: 100%; border-top: 6px solid currentColor }
 .answer::after { bottom: 100%; border-bottom: 6px solid currentColor }
 
-/* A question's label looks like a follow-up's bar, which also ends where it's sent. */
-.question span { z-index: 2; inset: -0.95rem 0 auto auto; padding-inline: 0.25rem; border-radius: 4px; line-height: 1.25rem; color: var(--background); background: var(--mine) }
-.question.early span { inset-inline: 0 auto }
+/* A message's label looks like a reply's bar, which also ends where it's sent. */
+.question span, .answer span { z-index: 2; padding-inline: 0.25rem; border-radius: 4px; line-height: 1.25rem; color: var(--background) }
+.question span { inset: -0.95rem 0 auto auto; background: var(--mine) }
+.answer span { inset: auto 0 -0.95rem auto; background: var(--theirs) }
+.question.early span, .answer.early span { inset-inline: 0 auto }
+
+/* What has happened is outlined in the text's color, where what's planned is filled with its lane's. */
+.mark.recorded { color: var(--foreground) }
+.mark.recorded span, .bar.recorded { z-index: 3; border-radius: 1rem; box-shadow: inset 0 0 0 1.5px var(--foreground); color: var(--foreground); background: var(--background) }
 
 .axis { position: relative; height: 1.125rem; font-size: 0.75rem; color: var(--muted-foreground) }
 .axis span { position: absolute; white-space: nowrap }

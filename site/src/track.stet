@@ -4,7 +4,7 @@ import ../../share/span { Minute, Span }
 import ../../src/timeline { Day, Lane, Tick }
 import ./words
 
-pub type BarKind = work | exception | shared | replying | waiting | gone
+pub type BarKind = work | exception | shared | replying | waiting | recorded | gone
 pub type MarkKind = tick | now | last_call | cutoff | deadline | question | answer
 
 fn percent(minutes: Int, day: Span) -> F64 {
@@ -22,14 +22,22 @@ pub view Bar(kind: BarKind, part: Span, day: Span, label: Str = "", tip: Text? =
   </div>
 }
 
-// Draws nothing if the minute is on another day.
-pub view Mark(kind: MarkKind, minute: Minute, day: Span, label: Str = "") {
+// Draws nothing if the minute is on another day. If it's hemmed in, its label goes after it.
+pub view Mark(
+  kind: MarkKind,
+  minute: Minute,
+  day: Span,
+  label: Str = "",
+  is_recorded: Bool = false,
+  is_hemmed_in: Bool = false,
+) {
   live left = percent(minute - day.start, day)
 
   if day.has(minute) {
     <div
       class="mark {kind.name}"
-      class.early={@left < 15.0}
+      class.recorded={is_recorded}
+      class.early={@left < 15.0 or (is_hemmed_in and @left < 93.0)}
       class.late={@left > 80.0}
       style.left="{@left}%"
     >

@@ -3,6 +3,7 @@ import extra/data_table
 import router
 import time { Date }
 import ../../src/watch_plan { Message }
+import ./chain_drawing { ChainDrawing, Drawing }
 import ./layout { Shell }
 import ./watch_parts { WatchCard }
 import ./words
@@ -25,6 +26,9 @@ view WatchScreen(id: Text) at "/watch/{id}" in Shell {
       <h2>"Step by step"</h2>
       <MessageTable messages={@plan.messages} today={@plan.local_now.date}/>
     </section>
+  }
+  if not @plan.days.is_empty() {
+    <section><h2>"From today on"</h2><ChainDrawing drawing={Drawing.of_watch(@plan)}/></section>
   }
 }
 
