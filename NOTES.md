@@ -3,7 +3,7 @@
 ## Open questions
 The brief and the tickets are silent on these. Each says what the app does today.
 
-- **Should "Stop watching" ask first, now that it deletes steps too?** It doesn't, and it isn't refused from a screen whose steps are out of date. The alternative is to ask whenever a watch has steps.
+- **Should "Stop watching" be refused from a screen whose steps are out of date?** It isn't. It asks first if the screen shows any steps, and then deletes the watch with whatever steps it has by then.
 - **Can you record a step after the colleague has left the team?** You can, since steps are facts, and their last answer still makes the watch done. The alternative is to allow only undoing.
 
 ## Rules that always hold

@@ -265,3 +265,17 @@ test "in the second coming of a repeated hour, a step that's left at now isn't p
     expect watch.card().steps[0].local.coming == :again(60)
   })
 }
+
+test "a watch that has steps isn't removed without asking" with test_tabs {
+  play(() => {
+    watch = needing_from_maria(2)
+    watch.record()
+    tab = watch.ann.open_tab(each(Text("/"), "/watch/{watch.id}"))
+    tab.click("Stop watching Budget")
+    tab.click("Cancel")
+    expect watch.times().size == 1
+    tab.click("Stop watching Budget")
+    tab.click("Stop watching")
+    expect watch.ann.send(Server.watches.mine()).is_empty() and tab.address() == "/"
+  })
+}

@@ -63,6 +63,18 @@ pub view WatchCard(watch: Watched, now: Reading, children: view(), on.remove) {
   live due = watch.due.local
   live today = now.date
 
+  fn remove() {
+    if not watch.steps.is_empty() {
+      detail = "Its recorded steps will be deleted."
+      if not await dialog.confirm("Stop watching?", detail: detail, accept: "Stop watching") {
+        return
+      }
+    }
+
+    await Server.watches.remove(watch.id)
+    await on.remove()
+  }
+
   <div class="card watch">
     <div>
       children()
@@ -78,10 +90,7 @@ pub view WatchCard(watch: Watched, now: Reading, children: view(), on.remove) {
       class="ghost icon small"
       aria-label="Stop watching {watch.title}"
       data-tip="Stop watching"
-      on.click={
-        await Server.watches.remove(watch.id)
-        await on.remove()
-      }
+      on.click={await remove()}
     >
       <Icon name={icons.x}/>
     </button>
