@@ -1,6 +1,6 @@
 // Draws a team, and compares its plans, its board and its watched deadlines with one slow model. It
 // goes through the real server, so it covers saving, loading and clock changes too.
-import calls { Edit }
+import calls { Edit, Seen }
 import random { Rng }
 import server/scenarios { TestClient, wait }
 import ../share/reading { Reading }
@@ -13,8 +13,10 @@ import ./lead
 import ./main { play }
 import ./model { Posted, odd_zones }
 import ./plans { Plan }
+import ./steps { Entered, seen_on }
 import ./timeline
-import ./watches { LastCall, Outlook }
+import ./watch_plan
+import ./watches { Expected, LastCall, Outlook }
 
 data Member { client: TestClient, id: Text, posted: Posted }
 
@@ -63,7 +65,8 @@ fn Member.minutes_taken_off(self, first: Int, last: Int) -> List<Int> {
   found
 }
 
-// `mine` and `theirs` list each minute that's worked, from just before now until the deadline.
+// `mine` and `theirs` list each minute that's worked until the deadline, from just before now or
+// the last step.
 data Slow { mine: List<Int>, theirs: List<Int>, reply: Int, now: Int, due: Int }
 
 fn Slow.reply_sent(self, worked: [Int], received: Int) -> Int? {
@@ -90,10 +93,12 @@ fn Slow.chain(self, first_question: Int?, limit: Int = 9999) -> List<(Int, Int)>
   found
 }
 
-// The asker is at work at the start and the end of each minute that they work.
-fn Slow.at_work(self) -> List<Int> {
-  @mine.flat_map(it => [it, it + 1]).filter(it => @now <= it <= @due)
+// Someone is at work at the start and the end of each minute that they work.
+fn Slow.moments_of(self, worked: [Int]) -> List<Int> {
+  worked.flat_map(it => [it, it + 1]).filter(it => @now <= it <= @due)
 }
+
+fn Slow.at_work(self) -> List<Int> { @moments_of(@mine) }
 
 fn Slow.last_call(self, answers: Int) -> Int? {
   @at_work().last_where(it => @chain(it, limit: answers).size == answers)
@@ -206,6 +211,115 @@ test "a plan, the board and a watched deadline agree with a slow model" (seed: u
       }
 
       wait(1m * rng.below(1440))
+    }
+  })
+}
+
+// ## Conversations that have begun
+
+// The messages that follow `steps` if the next is sent at `next`, up to the last answer that's
+// heard.
+fn Slow.going_on(self, steps: [Int], next: Int, answers: Int) -> List<Int> {
+  left = answers - steps.size / 2
+  if steps.size % 2 == 0 {
+    return @chain(next, limit: left).flat_map(it => [it.0, it.1])
+  }
+
+  is_heard = @mine.last_where(it => it <= @due) is some(last) and next <= last + 1
+  if not is_heard { return [] }
+  var found: List<Int> = [next]
+  found.append(@chain(@reply_sent(@mine, next), limit: left - 1).flat_map(it => [it.0, it.1]))
+  found
+}
+
+fn check_watch(asker: Member, colleague: Member, reply: Int, steps: [Int], answers: Int) {
+  card = asker.client.send(Server.watches.mine())[0]
+  plan = asker.client.send(Server.watch_plan.by_id(card.id))
+  expect plan.card == card and (card.answers_so_far, card.answers) == (steps.size / 2, answers)
+  for i, message in plan.messages {
+    expect message.index == i and (message.status == :recorded) == (i < steps.size)
+    expect message.mine == asker.clock(message.minute)
+    expect message.theirs == colleague.clock(message.minute)
+  }
+
+  (now, due, listed) = (this_minute(), card.due.minute, plan.messages.map(it => Int(it.minute)))
+  if steps.size == 2 * answers or due < now {
+    expect card.outlook == if steps.size == 2 * answers { Outlook.done } else { Outlook.passed }
+    expect card.expected is none and card.cutoff is none and listed == steps
+    return
+  }
+
+  first = (steps.last() else now) - 1
+  (mine, theirs) = (asker.minutes(first, due + 1), colleague.minutes(first, due + 1))
+  (slow, is_waiting) = (Slow { mine, theirs, reply, now, due }, steps.size % 2 == 1)
+  writer = if is_waiting { theirs } else { mine }
+  ready = if steps.last() is some(last) { slow.reply_sent(writer, last) } else { some(now) }
+  expected: Expected = match ready {
+    none => :after_deadline
+    some(it) => if it < now { :overdue(asker.clock(it)) } else { :at(asker.clock(it)) }
+  }
+
+  expect card.expected == if is_waiting { some(expected) } else { none }
+  expect card.cutoff == slow.cutoff(asker)
+
+  choices = slow.moments_of(writer).filter(it => ready is some(earliest) and it >= earliest)
+  fastest = choices.first().map(it => slow.going_on(steps, it, answers)) else []
+  expect listed == steps + fastest
+  to_come = 2 * answers - steps.size
+  latest = choices.last_where(it => slow.going_on(steps, it, answers).size == to_come) else {
+    expect card.outlook == :too_few(listed.size / 2)
+    return
+  }
+
+  call = LastCall { local: asker.clock(latest), minutes_left: latest - now }
+  expect card.outlook == match (steps.is_empty(), is_waiting) {
+    (true, _) => Outlook.ask_by(call)
+    (false, true) => Outlook.needed_by(call, colleague.clock(latest))
+    (false, false) => Outlook.follow_up_by(call)
+  }
+}
+
+// Records a step at a drawn time, unless the rules refuse that, or else undoes one.
+fn take_step(edit rng: Rng, asker: Member, edit steps: List<Int>, answers: Int) {
+  (card, now) = (asker.client.send(Server.watches.mine())[0], this_minute())
+  if not steps.is_empty() and rng.below(6) == 0 {
+    asker.client.send(Server.steps.undo(seen_on(card)))
+    _ = steps.pop()
+    return
+  }
+
+  minute = now + 5 - rng.below([30, 600, 8 * 1440][rng.below(3)])
+  shown = asker.clock(minute)
+  if shown.coming is :again(_) { return }  // That can't be entered.
+  is_allowed = max(now - 7 * 1440, steps.last() else 0) <= minute <= min(now, card.due.minute)
+    and steps.size < 2 * answers
+  call = Server.steps.record(seen_on(card), Entered { date: shown.date, clock: shown.time })
+  expect (asker.client.post_call(call).status() == 200) == is_allowed
+  if is_allowed { steps.push(minute) }
+}
+
+test "a card and its plan agree with a slow model, as steps are taken and time passes" (seed: u32)
+    with scenarios {
+  set_time_limit(5m)
+  play(() => {
+    var rng = random.new(seed), steps = List<Int>()
+    wait(24h * [9, 23, 30][rng.below(3)] + 1m * rng.below(4 * 1440))
+    (asker, colleague) = (drawn_member(edit rng, "ann"), drawn_member(edit rng, "bo"))
+    (due, answers) =
+      (this_minute() + 60 + rng.below([4, 9, 18][rng.below(3)] * 1440), 1 + rng.below(5))
+    asker.client.send(Server.watches.add(colleague.id, due, "Report", answers))
+    for member in [asker, colleague] { member.post() }
+    reply = 5 + rng.below([30, 240, 1436][rng.below(3)])
+    _ = signed_in("admin").send(Server.lead.set_reply_minutes(Edit.of(60, reply)))
+    for _ in 0..8 {
+      for _ in 0..rng.below(3) { take_step(edit rng, asker, edit steps, answers) }
+      check_watch(asker, colleague, reply, steps, answers)
+      wait(1m * rng.below([60, 1440, 5 * 1440][rng.below(3)]))
+
+      // The model forgets no exception, so this has to make no difference.
+      for member in [asker, colleague] {
+        member.client.send(Server.hours.confirm(Seen.of(saved_pattern(member.client) else never)))
+      }
     }
   })
 }
