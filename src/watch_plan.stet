@@ -5,7 +5,7 @@ import ../share/reading { Reading }
 import ../share/span { Minute }
 import ./access
 import ./calendar { Calendar, minute_of }
-import ./conversation { Conversation }
+import ./chain { Exchange }
 import ./plans { PlanDay }
 import ./state { State, Watch }
 import ./watches { Watched }
@@ -26,37 +26,76 @@ pub data WatchPlan {
   days: List<PlanDay>,
 }
 
+// Whether it lists the steps, and then the fastest chain as far as the answers that are needed.
+spec fn lists(messages: [Message], watch: Watch, chain: [Exchange]) -> Bool {
+  so_far = watch.steps.size / 2
+  more = max(0, min(chain.size, watch.answers - so_far))
+  messages.size == max(watch.steps.size, 2 * (so_far + more))
+    and (every i, message in messages {
+      (message.status == :recorded) == (i < watch.steps.size)
+        and message.minute
+          == if i < watch.steps.size { watch.steps[i] } else { sent_in(chain, i - 2 * so_far) }
+    })
+}
+
+spec fn sent_in(chain: [Exchange], index: Int) -> Minute {
+  if index % 2 == 0 { chain[index / 2].asked } else { chain[index / 2].answered }
+}
+
 export query by_id(user: User, db: State, now: Now, id: Text) -> WatchPlan {
+  claim succeeds
+    == (access.saved_watch(db, user, id) is not none and db.schedules.row(user.id) is not none)
+  claim if succeeds {
+    result.card.id == id and result.card.is_right(db, user, minute_of(now))
+  }
+
+  claim if succeeds and access.saved_watch(db, user, id) is some(saved) {
+    if result.card.outlook is (:done | :passed | :colleague_left) {
+      lists(result.messages, saved, [])
+    } else {
+      watches.saved_conversation(db, user.id, saved, minute_of(now)) is some(rest)
+        and lists(result.messages, saved, rest.fastest())
+    }
+  }
+
   watch = access.own_watch(db, user, id)
   (own, start) = (access.own_calendar(db, user), minute_of(now))
   other = access.find_teammate(db, watch.colleague_id)?.calendar
   card = watches.card_of(db, own, id, watch, start)
-  var sent = watch.steps.map(minute => (minute, Status.recorded))
+  var chain = List<Exchange>(), next = Status.planned
   if other is some(colleague) and card.outlook is not (:done | :passed) {
-    sent.append(still_to_come(watches.conversation_of(db, own, colleague, watch, start), watch))
+    rest = watches.conversation_of(db, own, colleague, watch, start)
+    chain = rest.fastest()
+    if rest.ready() is some(ready) and ready < start { next = :delayed }
   }
 
-  messages = List.filled_by(sent.size, index => {
-    (minute, status) = sent[index]
-    Message { index, minute, mine: own.local(minute), theirs: other?.local(minute), status }
-  })
-
+  messages = messages_of(watch, chain, next, own, other)
   days = other.map(colleague => plans.days_until(own, colleague, start, card.due)) else []
   WatchPlan { card, now: start, local_now: own.local(start), messages, days }
 }
 
-// The fastest chain's messages, for just the answers that are still needed.
-fn still_to_come(rest: Conversation, watch: Watch) -> List<(Minute, Status)> {
-  var chain = rest.fastest(), found = List<(Minute, Status)>()
-  chain.truncate(watch.answers - watch.answers_so_far())
-  for i, exchange in chain {
-    if i > 0 or rest.turn is not :awaiting(_) { found.push((exchange.asked, :planned)) }
-    found.push((exchange.answered, :planned))
-  }
+// `next` is the status of the first message that isn't recorded.
+fn messages_of(
+  watch: Watch,
+  chain: [Exchange],
+  next: Status,
+  own: Calendar,
+  other: Calendar?,
+) -> List<Message> {
+  require next != :recorded
+  claim lists(result, watch, chain)
+  claim every message in result { message.mine == own.local(message.minute) }
 
-  if not found.is_empty() and rest.ready() is some(ready) and ready < rest.now {
-    found[0].1 = :delayed
-  }
+  (recorded, so_far) = (watch.steps.size, watch.answers_so_far())
+  List.filled_by(max(recorded, 2 * min(so_far + chain.size, watch.answers)), index => {
+    (minute, status) = if index < recorded {
+      (watch.steps[index], Status.recorded)
+    } else {
+      exchange = chain[index / 2 - so_far]
+      sent = if index % 2 == 0 { exchange.asked } else { exchange.answered }
+      (sent, if index == recorded { next } else { Status.planned })
+    }
 
-  found
+    Message { index, minute, mine: own.local(minute), theirs: other?.local(minute), status }
+  })
 }

@@ -45,30 +45,84 @@ pub data Watched {
 
 const max_watches = 20
 
-// Whether an outlook says what a plan for the same colleague and deadline does.
-spec fn Outlook.is_planned(self, db: State, owner_id: Text, watch: Watch, now: Minute) -> Bool {
-  due = minute_of(watch.due)
-  if due < now { return self is :passed }
-  if not access.is_on_board(db, watch.colleague_id) { return self is :colleague_left }
-  own = access.saved_calendar(db, owner_id) else return false
-  pair = access.saved_pair(db, owner_id, watch.colleague_id, now, due) else return false
-  if pair.last_call(due, watch.answers) is some(latest) and latest >= now {
-    self is :ask_by(call) and call.local == own.local(latest) and call.minutes_left == latest - now
-  } else {
-    self is :too_few(fitting) and fitting == pair.fastest(now, due).size and fitting < watch.answers
+// What a card and its plan claim to be worked out from.
+pub spec fn saved_conversation(
+  db: State,
+  owner_id: Text,
+  watch: Watch,
+  now: Minute,
+) -> Conversation? {
+  (since, due) = (min(watch.steps.last() else now, now), minute_of(watch.due))
+  pair = try access.saved_pair(db, owner_id, watch.colleague_id, since, due)
+  Conversation { pair, turn: Turn.after(watch.steps), now, due }
+}
+
+// Whether an outlook has the last moment for the answers still needed, or else how many fit in all.
+spec fn Outlook.is_planned(
+  self,
+  rest: Conversation,
+  own: Calendar,
+  other: Calendar,
+  watch: Watch,
+) -> Bool {
+  so_far = watch.steps.size / 2
+  latest = rest.last_call(watch.answers - so_far)
+    else return self is :too_few(fitting)
+      and fitting == so_far + rest.fastest().size
+      and fitting < watch.answers
+
+  call = match (self, rest.turn) {
+    (:ask_by(it), :to_ask) | (:follow_up_by(it), :to_follow_up(_)) => it
+    (:needed_by(it, theirs), :awaiting(_)) if theirs == other.local(latest) => it
+    else => return false
+  }
+
+  call.local == own.local(latest) and call.minutes_left == latest - rest.now
+}
+
+spec fn is_expected(expected: Expected?, rest: Conversation, own: Calendar) -> Bool {
+  if rest.turn is not :awaiting(_) { return expected is none }
+  match expected {
+    some(:overdue(since)) => rest.ready() is some(it) and it < rest.now and since == own.local(it)
+    some(:at(local)) =>
+      rest.ready() is some(it) and rest.now <= it <= rest.due and local == own.local(it)
+    some(:after_deadline) => if rest.ready() is some(it) { it > rest.due }
+    none => false
   }
 }
 
-spec fn Watched.is_right(self, db: State, user: User, now: Minute) -> Bool {
-  watch = access.saved_watch(db, user, @id) else return false
-  own = access.saved_calendar(db, user.id) else return false
+spec fn Watched.is_planned(self, db: State, owner_id: Text, watch: Watch, now: Minute) -> Bool {
+  own = access.saved_calendar(db, owner_id) else return false
+  is_quiet = @cutoff is none and @expected is none
+  if watch.steps.size >= 2 * watch.answers { return @outlook is :done and is_quiet }
+  if minute_of(watch.due) < now { return @outlook is :passed and is_quiet }
+  if @cutoff != @due.cutoff(own, now) { return false }
+  if not access.is_on_board(db, watch.colleague_id) {
+    return @outlook is :colleague_left and @expected is none
+  }
+
+  other = access.saved_calendar(db, watch.colleague_id) else return false
+  rest = saved_conversation(db, owner_id, watch, now) else return false
+  @outlook.is_planned(rest, own, other, watch) and is_expected(@expected, rest, own)
+}
+
+spec fn Watched.shows(self, db: State, owner_id: Text, watch: Watch, now: Minute) -> Bool {
+  own = access.saved_calendar(db, owner_id) else return false
   @title == watch.title
     and @colleague_id == watch.colleague_id
     and @due.minute == minute_of(watch.due)
     and @due.local == own.local(@due.minute)
-    and (if @due.minute < now { @cutoff is none } else { @cutoff == @due.cutoff(own, now) })
     and @answers == watch.answers
-    and @outlook.is_planned(db, user.id, watch, now)
+    and @answers_so_far == watch.steps.size / 2
+    and @steps.size == watch.steps.size
+    and (every i, step in @steps {
+      step.minute == watch.steps[i] and step.local == own.local(step.minute)
+    })
+    and @is_planned(db, owner_id, watch, now)
+}
+
+pub spec fn Watched.is_right(self, db: State, user: User, now: Minute) -> Bool {
+  access.saved_watch(db, user, @id) is some(watch) and @shows(db, user.id, watch, now)
 }
 
 // The nearest deadline comes first, and those that are done come last.
@@ -103,6 +157,13 @@ export query mine(user: User, db: State, now: Now) -> List<Watched> {
 }
 
 pub fn card_of(db: State, own: Calendar, id: Str, watch: Watch, now: Minute) -> Watched {
+  claim result.id == id
+  claim every owner_id: Text {
+    if identical(access.saved_calendar(db, owner_id), some(own)) {
+      result.shows(db, owner_id, watch, now)
+    }
+  }
+
   var card = Watched {
     id,
     title: watch.title,
@@ -151,7 +212,9 @@ fn expected_in(rest: Conversation, own: Calendar) -> Expected? {
 
 fn outlook_of(rest: Conversation, own: Calendar, other: Calendar, watch: Watch) -> Outlook {
   require not watch.is_done()
+  claim result.is_planned(rest, own, other, watch)
 
+  proof conversation.fits_until_last_call(rest, watch.answers - watch.answers_so_far())
   latest = rest.last_call(watch.answers - watch.answers_so_far())
     else return :too_few(watch.answers_so_far() + rest.fastest().size)
   call = LastCall { local: own.local(latest), minutes_left: latest - rest.now }

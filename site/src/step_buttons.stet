@@ -10,9 +10,12 @@ import ./layout { Field }
 import ./words
 
 // Steps are numbered from 0.
-fn step_name(index: Int) -> Str { if index % 2 == 0 { "I asked" } else { "They answered" } }
+fn step_name(index: Int) -> Str {
+  if index % 2 == 0 { "I asked" } else { "They answered" }
+}
 
 fn seen_on(watch: Watched) -> Seen<Progress> {
+  // allow(unchecked-edit): Each dialog names its step, and keeps the card that it was opened on.
   Seen.of(Progress { id: watch.id, steps: watch.steps.map(it => it.minute) })
 }
 
@@ -54,7 +57,9 @@ pub view StepButtons(watch: Watched, now: Reading) {
   if @recording_on is some(shown) {
     <StepDialog watch={shown} now={now} on.close={@recording_on = none}/>
   }
-  if @is_changing { <AnswersDialog watch={watch} on.close={@is_changing = false}/> }
+  if @is_changing {
+    <AnswersDialog watch={watch} on.close={@is_changing = false}/>
+  }
 }
 
 view StepDialog(watch: Watched, now: Reading, on.close) {

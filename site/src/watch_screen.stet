@@ -1,7 +1,7 @@
 // A watched deadline's own plan.
-import extra/data_table
 import router
 import time { Date }
+import extra/data_table
 import ../../src/watch_plan { Message }
 import ./chain_drawing { ChainDrawing, Drawing }
 import ./layout { Shell }
