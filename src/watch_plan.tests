@@ -204,3 +204,12 @@ test "on a phone, steps that are close together share a label, and no two labels
     expect labels.all(label => labels.count(it => it.overlaps(label)) == 1)
   })
 }
+
+test "neither a card nor its plan panics or hangs under random use" {
+  set_time_limit(3m)
+  play(() => {
+    watch = needing_from_maria(2)
+    watch.record("03-01 08:00")
+    watch.ann.open_tab(each(Text("/"), "/watch/{watch.id}")).run_random_steps(40)
+  })
+}
