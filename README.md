@@ -3,6 +3,7 @@
 A working-hours board for a scattered team. It counts how many exchanges you and a colleague can still fit in before a deadline, draws the fastest chain of questions and answers, and shows the latest moment to ask. An answer only counts if you'll be at work to read it by the deadline.
 
 - **Board:** everyone's day on your clock, what still fits with each, and the deadlines that you watch. Choose a colleague to see the chain.
+- **A watched deadline:** record "I asked" and "They answered" on its card, which then says when the answer is expected and needed, or when to follow up by. Its link opens its own plan. Past working time is read from the hours and the reply time as they now stand, so changing either can move when an answer was due.
 - **My hours:** your usual week, and exceptions such as leaving early, each with a reason that only you see. A leaving time can be at most an hour past, on your own clock.
 - **Team** and **People,** for leads: the reply time, whose hours aren't confirmed this week, and invitations.
 
@@ -22,7 +23,7 @@ The proofs are about calls that return, and take Stet's store and time zone libr
 
 ### Who may change what
 Proved for every mutation, and checked again at each one (src/state.stet):
-- Nobody changes or confirms someone else's hours, or changes their exceptions, reasons or watched deadlines.
+- Nobody changes or confirms someone else's hours, or changes their exceptions, reasons, watched deadlines or steps.
 - Only a lead or an admin changes the reply time, sets someone else's name, or takes someone off the team.
 - A confirmation carries the time at which it was made, and a saved time zone exists.
 
@@ -45,27 +46,39 @@ Proved of any two people's working minutes:
 - If you won't be at work again by the deadline, that's what is sent. Otherwise an earlier limit on answers is sent just when you aren't at work at the deadline, and it's your last moment at work before then (src/deadline.stet).
 - No two minutes are sent as the same time, even when a clock goes back (src/calendar.stet). That the earlier one is called the first is only tested.
 
-It's proved that a plan, each row of the board and each watched deadline send those answers for the same things: your saved hours, that colleague's, the team's reply time, and the time from now until the deadline. The board has every colleague who has posted their hours and hasn't left, and nobody else. A drawn test also compares all three with a slow model, through the real server (src/agreement.tests).
+It's proved that a plan, each row of the board and each watched deadline with no steps send those answers for the same things: your saved hours, that colleague's, the team's reply time, and the time from now until the deadline. The board has every colleague who has posted their hours and hasn't left, and nobody else. A drawn test also compares all three with a slow model, through the real server (src/agreement.tests).
 
 The coming Friday's deadline, times on the colleague's clock, the hours that are drawn or hatched, and who is shown as working or away are only tested.
 
+### A watch's steps
+Proved of any two people's working minutes (src/conversation.stet):
+- The chain that's still to come goes on from the last step. The next message takes the reply time since then, and nothing is planned in the past or in its writer's time off. No other such chain has more answers that you can read in time, or gets one sooner.
+- There's a last moment for the next message just when some such chain gets all the answers that you need. If it's sent then, they all still fit, and at any later moment of its writer's working hours they don't.
+
+Proved of what's sent and saved:
+- A card is done just when every answer is recorded. Otherwise, until the deadline passes or the colleague leaves, it has that last moment or else how many answers fit in all, and an awaited answer is expected, or overdue since, when the colleague has had the reply time. Those come from your saved steps, both people's saved hours since the last one, and the team's reply time (src/watches.stet).
+- A watch's plan has such a card, and lists the saved steps and then that chain, as far as the answers that you need (src/watch_plan.stet).
+- A step is only saved if it's in the last seven days, isn't before the previous one or after the deadline, and an answer is still needed. Recording adds just that step, and undoing removes just the last. Neither is saved unless the screen sent the steps as they stand. The answers needed can't be set below the questions recorded (src/steps.stet).
+
+That a good step isn't refused, the order of the cards, and that confirming hours never changes a card are only tested. A drawn test takes steps, lets time pass and confirms hours, and compares each card and its plan with the slow model (src/agreement.tests).
+
 ### What's private
-Reasons and watched deadlines are private rows. The compiler checks that only one function opens those, and it's proved to do so only for the row's owner.
+Reasons and watched deadlines are private rows, and a watch's steps are in its row. The compiler checks that only one function opens those, and it's proved to do so only for the row's owner.
 
 It's proved that setting, changing or removing someone's reason or watched deadline makes no difference to the reply or refusal that anyone else gets from a query, even an admin (src/privacy.stet). That covers the queries in its type `Query`, which today are all that read the saved data except the list of accounts. For your list of watched deadlines, what's proved about other people's is that it has none of them.
 
 These are only tested, by playing a scene in two worlds and comparing what every route sends to outsiders (src/access.tests):
 - That no mutation gives a reason away, whether it's given by adding an exception, changing one or leaving early, and however days off are grouped.
-- That nobody can tell that you've begun to watch a deadline.
+- That nobody can tell that you've begun to watch a deadline, or have recorded a step.
 - That members can't tell a colleague's email address, or whether they've confirmed.
 
 Nothing checks how long a reply takes, and whoever runs the server can read the reasons on its disk, where a deleted one isn't erased at once.
 
 ### The rest
-Everything else is only tested, including signing in, who counts as confirmed, forgetting old reasons, stale screens, simultaneous saves, lost replies and crashes. Page tests read back the figures, lists and drawings. The limits on a day's stretches, a text's length and the reply time are checked as each request is read. A script times the largest requests (test/big_requests.mjs), but nothing limits how many one member sends.
+Everything else is only tested, including signing in, who counts as confirmed, forgetting old reasons, other stale screens, simultaneous saves, lost replies and crashes. Page tests read back the figures, lists and drawings. The limits on a day's stretches, a text's length and the reply time are checked as each request is read. A script times the largest requests (test/big_requests.mjs), but nothing limits how many one member sends.
 
 ## Finding your way
-src/ is the server, site/ is the page, and share/ is used by both. Start at src/state.stet for the data and its rules, and src/access.stet for who sees what. A plan goes from calendar.stet through working_time.stet and chain.stet to plans.stet.
+src/ is the server, site/ is the page, and share/ is used by both. Start at src/state.stet for the data and its rules, and src/access.stet for who sees what. A plan goes from calendar.stet through working_time.stet and chain.stet to plans.stet. A watch's goes on from chain.stet through conversation.stet to watches.stet and watch_plan.stet.
 
 The page uses Stet's look, data_table, dialog, toasts, tooltips, combobox, icons and avatar. It leaves two parts that might have fitted:
 - The board isn't a data_table, since it's one drawing whose rows share a time axis, which cards on a phone would break up.
