@@ -164,8 +164,12 @@ test "confirming deletes your own old exceptions and reasons, and nobody else's"
     db.reasons.put((owner, day("2027-03-01")), Private(owner, state.Reason("Flu")))
   }
 
-  tx = saved_state.fake_tx("ann", day("2027-03-10").start_of_day())
-  save_confirmed(edit db, tx, Pattern { zone_name: "UTC", week: weekdays("") })
+  pattern = Pattern { zone_name: "UTC", week: weekdays("") }
+  save_confirmed(edit db, saved_state.fake_tx("ann", day("2027-03-10").start_of_day()), pattern)
+  expect db.reasons.all().keys().map(key => key.0) == ["bo"]
+  expect db.exceptions.all().keys().map(key => key.0) == ["ann", "bo"]
+
+  save_confirmed(edit db, saved_state.fake_tx("ann", day("2027-04-13").start_of_day()), pattern)
   expect db.exceptions.all().keys().map(key => key.0) == ["bo"]
   expect db.reasons.all().keys() == db.exceptions.all().keys()
 }
