@@ -3,8 +3,7 @@
 ## Open questions
 The brief and the tickets are silent on these. Each says what the app does today.
 
-- **Should "Stop watching" be refused from a screen whose steps are out of date?** It isn't. It asks first if the screen shows any steps, and then deletes the watch with whatever steps it has by then.
-- **Can you record a step after the colleague has left the team?** You can, since steps are facts, and their last answer still makes the watch done. The alternative is to allow only undoing.
+- **Should a card join time off across days that the colleague doesn't usually work?** It doesn't, since only dates that are exceptions may be listed. So two weeks off that leave out the weekend are two entries, and a card that's due in the first week doesn't show the second, though they aren't back until after it.
 
 ## Rules that always hold
 | Who | May see | May do |
@@ -27,6 +26,8 @@ The brief and the tickets are silent on these. Each says what the app does today
 11. Until its deadline, a card says that all your answers fit just when some chain that goes on from your steps, with nothing planned in the past, gets them in time for you to read.
 12. If the next message is sent at the last moment that a card shows, they all still fit. At any later moment of its writer's working hours, they don't.
 13. Confirming hours never changes a card.
+14. Every date that a card lists is one of that colleague's exceptions, with the hours that they checked in for it.
+15. A watch's plan that lists exceptions leaves none out, from the colleague's today to their date at the deadline.
 
 ## Other rules that you'd notice
 - A server has one team, and people join it only by invitation. Someone who is disabled leaves the board.
@@ -60,9 +61,14 @@ The brief and the tickets are silent on these. Each says what the app does today
 - A watch's steps are "I asked" and "They answered", in turn. They may be outside anyone's hours, or quicker than the reply time. Once every answer is recorded, another question is refused until you need more.
 - A step's time is now, unless you change it. It can't be in the future, over seven days (168 real hours) past, before the previous step or after the deadline. So after the deadline you can still record what happened by then.
 - You can undo the last step, even after the deadline. Recording or undoing is refused if the steps have changed since the screen showed them, or since its dialog opened.
+- You can record steps after the colleague has left the team, and their last answer still makes the watch done.
+- "Stop watching" asks first if the screen shows any steps. It isn't refused from a screen whose steps are out of date, and deletes the watch with whatever steps it has by then.
 - You can change how many answers you need, from 1 to 5, but not to fewer than the questions recorded.
 - The next message takes the reply time, in its writer's working hours since the last step. If that moment has passed, it's planned for their next moment at work, and an answer is overdue.
 - A card gives the answers so far. While you wait, it says when the answer is expected, and when it's needed, on both clocks. On your turn, it says when to follow up by. If they no longer all fit, it says how many you can get in all, in place of that last moment.
 - A card with every answer recorded is done, even if the last came after it was needed, the deadline has passed or the colleague has left.
-- A watch's plan lists the recorded steps, and then the fastest chain for the answers still needed, as far as they fit. It draws both from today on. Once the colleague has left, it only lists the steps, on your clock.
+- A card lists the colleague's exceptions that have a date from their today to their date at the deadline, both included, in date order and on their clock. Those that only add hours count too. It lists none once it's done, its deadline has passed or the colleague has left.
+- Days off in a row are one entry on a card, even where "My hours" splits them because their reasons differ, since that would break rule 4. The entry begins no earlier than the colleague's today, and runs to its real end, even past the deadline.
+- On the board, a card shows its first three entries, and how many more there are. The watch's plan shows them all.
+- A watch's plan lists the recorded steps, and then the fastest chain for the answers still needed, as far as they fit. It draws both from today on, and marks the last moment in the card's words. Once the colleague has left, it only lists the steps, on your clock.
 - The board's rows and ordinary plans take no notice of steps.
