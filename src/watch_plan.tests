@@ -190,6 +190,20 @@ test "an overdue answer is drawn where it's planned, and not as work in the past
   })
 }
 
+test "the drawing marks the last moment in the card's words" {
+  play(() => {
+    watch = needing_from_maria(2)
+    wait_until("03-01 10:00")
+    tab = watch.open_plan()
+    expect tab.texts(css(".last_call span")) == ["Ask by"]
+    watch.record("03-01 09:00")
+    watch.record("03-01 09:20")
+    expect becomes_true(5s, () => tab.is_visible("Follow up by Fri 4:00 PM"))
+    expect tab.texts(css(".last_call span")) == ["Follow up by"]
+    expect place(tab, "[data-date='2027-03-05'] .last_call") == "left: 66.67%;"
+  })
+}
+
 test "on a phone, steps that are close together share a label, and no two labels overlap" {
   play(() => {
     watch = needing_from_maria(5)

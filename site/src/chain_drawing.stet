@@ -54,7 +54,11 @@ pub fn Drawing.of_watch(plan: WatchPlan) -> Drawing {
       :ask_by(call) | :follow_up_by(call) | :needed_by(call, _) => plan.now + call.minutes_left
       else => none
     },
-    last_call_label: if plan.card.outlook is :needed_by(..) { "Needed by" } else { "Ask by" },
+    last_call_label: match plan.card.outlook {
+      :needed_by(..) => "Needed by"
+      :follow_up_by(_) => "Follow up by"
+      else => "Ask by"
+    },
     messages: plan.messages,
   }
 }
