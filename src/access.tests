@@ -11,6 +11,7 @@ import ./main { play }
 import ./people { invited }
 import ./plans
 import ./steps { entered, seen_on }
+import ./watch_plan
 import ./watches { watching }
 
 // This fails if a user can see or change what's another's, or use what's only for leads. It finds
@@ -95,6 +96,10 @@ test "nobody else can tell an exception's reason, or whether it has one" with sc
     fill_in(bo, "bo", ann_id)
     fill_in(admin, "admin", ann_id)
     ask_for_plans([bo, admin, anonymous()], [ann_id])
+
+    // This card lists all of those exceptions, and so does its plan.
+    bo.send(watching("Audit", ann_id, "2027-03-31T12:00:00Z"))
+    _ = bo.send(Server.watch_plan.by_id(bo.send(Server.watches.mine())[1].id))
   })
 }
 

@@ -3,11 +3,12 @@
 import calls { Edit, Seen }
 import random { Rng }
 import server/scenarios { TestClient, wait }
+import ../share/day_hours { DayHours }
 import ../share/reading { Reading }
 import ./account { signed_in }
 import ./board
 import ./deadline { Cutoff }
-import ./exceptions { Exception }
+import ./exceptions { Exception, Reason }
 import ./hours { Pattern, saved_pattern, teammate }
 import ./lead
 import ./main { play }
@@ -60,6 +61,22 @@ fn Member.minutes_taken_off(self, first: Int, last: Int) -> List<Int> {
   var found = List<Int>()
   for i, is_usual in (Posted { ..@posted, exceptions: Map() }).lived(first, last) {
     if is_usual and not worked[i] { found.push(first + i) }
+  }
+
+  found
+}
+
+// What a card lists for them: each exception's whole run from their today on, if it has begun by
+// their date at the deadline.
+fn Member.listed(self, now: Int, due: Int) -> List<Exception> {
+  (today, last) = (@clock(now).date, @clock(due).date)
+  days_off = @posted.exceptions.keys().filter(it => it >= today and @posted.exceptions[it] == [])
+  var found = List<Exception>()
+  for date in @posted.exceptions.keys().sorted() {
+    if date < today or date > last { continue }
+    if days_off.has(date) and days_off.has(date.plus_days(-1) else never) { continue }
+    ends = days_off.filter(end => end > date and date.through(end).all(it => days_off.has(it)))
+    found.push(Exception { date, until: ends.max(), hours: @posted.exceptions[date] })
   }
 
   found
@@ -166,7 +183,7 @@ fn check_all_three(asker: Member, colleague: Member, reply: Int, deadline: Readi
   (now, due) = (this_minute(), plan.due.minute)
   if due < now {
     expect plan.rounds.is_empty() and plan.last_calls.is_empty() and card.outlook is :passed
-    expect row.exchanges == 0 and row.last_call is none
+    expect row.exchanges == 0 and row.last_call is none and card.exceptions.is_empty()
     expect [plan.cutoff, overview.cutoff, card.cutoff].all(it => it is none)
     return
   }
@@ -175,6 +192,7 @@ fn check_all_three(asker: Member, colleague: Member, reply: Int, deadline: Readi
   slow = Slow { mine, theirs, reply, now, due }
   check_plan(plan, slow, asker, colleague)
   expect [plan.cutoff, overview.cutoff, card.cutoff].all(it => it == slow.cutoff(asker))
+  expect card.exceptions == colleague.listed(now, due)
   expect row.exchanges == plan.rounds.size
   expect row.last_call == slow.last_call(1).map(it => asker.clock(it))
   expect card.outlook == match slow.last_call(answers) {
@@ -246,6 +264,7 @@ fn check_watch(asker: Member, colleague: Member, reply: Int, steps: [Int], answe
   if steps.size == 2 * answers or due < now {
     expect card.outlook == if steps.size == 2 * answers { Outlook.done } else { Outlook.passed }
     expect card.expected is none and card.cutoff is none and listed == steps
+    expect card.exceptions.is_empty()
     return
   }
 
@@ -261,6 +280,7 @@ fn check_watch(asker: Member, colleague: Member, reply: Int, steps: [Int], answe
 
   expect card.expected == if is_waiting { some(expected) } else { none }
   expect card.cutoff == slow.cutoff(asker)
+  expect card.exceptions == colleague.listed(now, due)
 
   choices = slow.moments_of(writer).filter(it => ready is some(earliest) and it >= earliest)
   fastest = choices.first().map(it => slow.going_on(steps, it, answers)) else []
@@ -319,6 +339,39 @@ test "a card and its plan agree with a slow model, as steps are taken and time p
       // The model forgets no exception, so this has to make no difference.
       for member in [asker, colleague] {
         member.client.send(Server.hours.confirm(Seen.of(saved_pattern(member.client) else never)))
+      }
+    }
+  })
+}
+
+// ## A colleague's exceptions
+
+// The teams above seldom have days off in a row, and never give a reason.
+test "a card lists what the slow model does, whatever reasons days off have" (seed: u32)
+    with scenarios {
+  set_time_limit(5m)
+  play(() => {
+    var rng = random.new(seed)
+    wait(24h * [9, 23, 30][rng.below(3)] + 1m * rng.below(4 * 1440))
+    asker = drawn_member(edit rng, "ann")
+    var colleague = drawn_member(edit rng, "bo")
+    colleague.posted.exceptions = Map()
+    today = colleague.clock(this_minute()).date
+    for date in today.through(today.plus_days(12) else never) {
+      if rng.below(6) == 0 { continue }
+      hours: DayHours = if rng.below(4) == 0 { model.drawn_hours(edit rng) } else { [] }
+      reason = Reason(["", "Surgery"][rng.below(2)])
+      colleague.client.send(Server.exceptions.add(Exception { date, hours, reason }))
+      colleague.posted.exceptions[date] = hours
+    }
+
+    for _ in 0..6 {
+      due = this_minute() + 1 + rng.below(10 * 1440)
+      asker.client.send(Server.watches.add(colleague.id, due, "Report", 1))
+      wait(1m * rng.below(1440))
+      for card in asker.client.send(Server.watches.mine()) {
+        if card.due.minute < this_minute() { continue }
+        expect card.exceptions == colleague.listed(this_minute(), card.due.minute)
       }
     }
   })

@@ -1,4 +1,4 @@
-// A person's own exceptions. Each date is saved by itself, and is on that person's clock.
+// A person's exceptions. Each date is saved by itself, and is on that person's clock.
 import calls { Edit, Seen }
 import time { Date, TimeOfDay }
 import zone
@@ -6,7 +6,7 @@ import server/backend { Now, Tx, User }
 import server/private_rows { Private }
 import ../share/day_hours { DayHours, covers, minute_of_day }
 import ./access
-import ./calendar { shift }
+import ./calendar { Calendar, shift }
 import ./state { DatedHours, State }
 
 pub type Reason = state.Reason
@@ -44,6 +44,19 @@ fn own_exceptions(db: State, user: User, now: Moment) -> List<Exception> {
     hours: own.hours_on(date),
     reason: access.own_reason(db, user, date) else "",
   }))
+}
+
+// What a colleague sees of those from `first` to `last`, with time off running on to its real end.
+// A calendar has no reasons, so days off in a row are one exception even if their reasons differ.
+pub fn without_reasons(person: Calendar, first: Date, last: Date) -> List<Exception> {
+  var end = last
+  while is_time_off(person, end) and is_time_off(person, shift(end, 1)) { end = shift(end, 1) }
+  dates = first.through(end).filter(date => person.exceptions.has(date))
+  grouped(dates.map(date => Exception { date, hours: person.hours_on(date) }))
+}
+
+fn is_time_off(person: Calendar, date: Date) -> Bool {
+  person.exceptions.get(date) is some(hours) and hours.is_empty()
 }
 
 // Days off in a row that have the same reason are one exception.

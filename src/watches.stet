@@ -9,6 +9,7 @@ import ./account
 import ./calendar { Calendar, minute_of, moment_of }
 import ./conversation { Conversation, Turn }
 import ./deadline { Cutoff, Deadline }
+import ./exceptions { Exception }
 import ./state { State, Watch }
 
 pub type WatchTitle = state.WatchTitle
@@ -41,6 +42,7 @@ pub data Watched {
   steps: List<Step>,
   expected: Expected? = none,  // none unless an answer is awaited
   outlook: Outlook,
+  exceptions: List<Exception> = [],  // the colleague's, on their clock, with every reason blank
 }
 
 const max_watches = 20
@@ -185,6 +187,8 @@ pub fn card_of(db: State, own: Calendar, id: Str, watch: Watch, now: Minute) -> 
   rest = conversation_of(db, own, colleague.calendar, watch, now)
   card.expected = expected_in(rest, own)
   card.outlook = outlook_of(rest, own, colleague.calendar, watch)
+  (today, last) = (colleague.calendar.local(now).date, colleague.calendar.local(rest.due).date)
+  card.exceptions = exceptions.without_reasons(colleague.calendar, today, last)
   card
 }
 
