@@ -23,8 +23,8 @@ fn watcher(name: Str, zone_name: Str, answers: Int, due: Str) -> Watcher {
   Watcher { ann, colleague, id: ann.send(Server.watches.mine())[0].id }
 }
 
-pub fn needing_from_maria(answers: Int) -> Watcher {
-  watcher("maria", "America/New_York", answers, "2027-03-05T17:00:00Z")
+pub fn needing_from_maria(answers: Int, due: Str = "2027-03-05T17:00:00Z") -> Watcher {
+  watcher("maria", "America/New_York", answers, due)
 }
 
 pub fn needing_from_bo(answers: Int, due: Str = "2027-03-05T17:00:00Z") -> Watcher {

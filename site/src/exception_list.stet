@@ -38,10 +38,7 @@ pub view ExceptionList(upcoming: Upcoming) {
 
 view ExceptionRow(exception: Exception) {
   live decision = calls.deciding_on(exception)
-  live dates = match exception.until {
-    some(last) => "{words.day(exception.date)} to {words.day(last)}"
-    none => words.day(exception.date)
-  }
+  live dates = words.days(exception.date, exception.until)
 
   var is_changing = false
 

@@ -5,6 +5,7 @@ import time { Date }
 import widgets/dialog
 import ../../share/reading { Reading }
 import ../../share/span { Minute }
+import ../../src/exceptions { Exception }
 import ../../src/plans { Plan }
 import ../../src/watches { Expected, LastCall, Watched }
 import ./deadline_fields { CutoffNote }
@@ -13,6 +14,7 @@ import ./step_buttons { StepButtons }
 import ./words
 
 const urgent_minutes = 4 * 60
+const exceptions_on_the_board = 3
 
 pub view WatchButton(plan: Plan) {
   // The plan may move on to the next Friday while the dialog is open.
@@ -49,7 +51,7 @@ pub view WatchList(watched: List<Watched>, now: Reading) {
     <ul class="watches" aria-label="Deadlines that you watch">
       for watch in watched {
         <li>
-          <WatchCard watch={watch} now={now}>
+          <WatchCard watch={watch} now={now} max_exceptions={exceptions_on_the_board}>
             <a href="/watch/{watch.id}">{watch.title}</a>
           </WatchCard>
         </li>
@@ -59,7 +61,7 @@ pub view WatchList(watched: List<Watched>, now: Reading) {
 }
 
 // `children` is its heading.
-pub view WatchCard(watch: Watched, now: Reading, children: view(), on.remove) {
+pub view WatchCard(watch: Watched, now: Reading, max_exceptions: Size? = none, children: view(), on.remove) {
   live due = watch.due.local
   live today = now.date
 
@@ -95,7 +97,33 @@ pub view WatchCard(watch: Watched, now: Reading, children: view(), on.remove) {
       <Icon name={icons.x}/>
     </button>
     if watch.outlook is not :colleague_left { <CutoffNote cutoff={watch.cutoff} today={@today}/> }
+    if not watch.exceptions.is_empty() {
+      <TheirExceptions exceptions={watch.exceptions} limit={max_exceptions}/>
+    }
     <StepButtons watch={watch} now={now}/>
+  </div>
+}
+
+view TheirExceptions(exceptions: List<Exception>, limit: Size?) {
+  live shown = min(limit else exceptions.size, exceptions.size)
+
+  <div class="their-exceptions">
+    <p class="muted">"Their exceptions, with dates and times on their clock"</p>
+    <dl>
+      for exception in exceptions[..@shown] {
+        <div>
+          <dt>{words.days(exception.date, exception.until)}</dt>
+          <dd>
+            // A line only breaks between stretches.
+            for i, stretch in words.hours(exception.hours).split_text(", ").list() key i {
+              if i > 0 { ", " }
+              <span>{stretch}</span>
+            }
+          </dd>
+        </div>
+      }
+    </dl>
+    if @shown < exceptions.size { <p class="muted">"and {exceptions.size - @shown} more"</p> }
   </div>
 }
 

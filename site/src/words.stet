@@ -10,6 +10,10 @@ pub fn day(date: Date) -> Text {
   "{locale.date(date, :short_weekday)}, {locale.date(date, :month_and_day)}"
 }
 
+pub fn days(first: Date, until: Date?) -> Text {
+  if until is some(last) { "{day(first)} to {day(last)}" } else { day(first) }
+}
+
 pub fn hours(stretches: [Stretch]) -> Text {
   if stretches.is_empty() { return "Not working" }
   ordered = day_hours.in_order(stretches)
