@@ -46,23 +46,71 @@ fn own_exceptions(db: State, user: User, now: Moment) -> List<Exception> {
   }))
 }
 
+// Whether each listed date is one of their exceptions, with the hours that they checked in for it.
+spec fn are_checked_in(listed: [Exception], person: Calendar) -> Bool {
+  every entry in listed {
+    every date: Date {
+      if entry.is_on(date) { person.exceptions.get(date) == some(entry.hours) }
+    }
+  }
+}
+
+// Whether none of their exceptions from `first` to `last` is left out, and each entry begins then.
+spec fn are_all_between(listed: [Exception], person: Calendar, first: Date, last: Date) -> Bool {
+  (every date in first.through(last) {
+    if person.exceptions.has(date) {
+      any entry in listed { entry.is_on(date) }
+    }
+  })
+    and (every entry in listed {
+      entry.is_on(entry.date) and first.through(last).has(entry.date)
+    })
+}
+
 // What a colleague sees of those from `first` to `last`, with time off running on to its real end.
 // A calendar has no reasons, so days off in a row are one exception even if their reasons differ.
 pub fn without_reasons(person: Calendar, first: Date, last: Date) -> List<Exception> {
-  var end = last
-  while is_time_off(person, end) and is_time_off(person, shift(end, 1)) { end = shift(end, 1) }
-  dates = first.through(end).filter(date => person.exceptions.has(date))
-  grouped(dates.map(date => Exception { date, hours: person.hours_on(date) }))
+  claim are_checked_in(result, person)
+  claim are_all_between(result, person, first, last)
+
+  dates = first.through(last).filter(date => person.exceptions.has(date))
+  var found = grouped(dates.map(date => Exception { date, hours: person.hours_on(date) }))
+  while found.last() is some(entry) and entry.hours.is_empty() {
+    invariant are_checked_in(found, person)
+    invariant are_all_between(found, person, first, last)
+
+    next = shift(entry.last_date(), 1)
+    if person.exceptions.get(next)?.is_empty() != true { break }
+    found[found.size - 1].until = next
+  }
+
+  found
 }
 
-fn is_time_off(person: Calendar, date: Date) -> Bool {
-  person.exceptions.get(date) is some(hours) and hours.is_empty()
+// Whether the entries have just these days, with their hours.
+spec fn is_grouping(found: [Exception], days: [Exception]) -> Bool {
+  (every day in days {
+    any entry in found { entry.is_on(day.date) }
+  })
+    and (every entry in found { entry.is_on(entry.date) })
+    and (every entry in found {
+      every date: Date {
+        if entry.is_on(date) {
+          any day in days { day.date == date and day.hours == entry.hours }
+        }
+      }
+    })
 }
 
 // Days off in a row that have the same reason are one exception.
 fn grouped(days: [Exception]) -> List<Exception> {
+  proved require every day in days { day.until is none }
+  claim is_grouping(result, days)
+
   var found = List<Exception>()
-  for next in days {
+  for i, next in days {
+    invariant is_grouping(found, days[..i])
+
     if found.last()?.runs_into(next) == true {
       found[found.size - 1].until = next.date
     } else {

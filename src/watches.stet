@@ -108,6 +108,13 @@ spec fn Watched.is_planned(self, db: State, owner_id: Text, watch: Watch, now: M
   @outlook.is_planned(rest, own, other, watch) and is_expected(@expected, rest, own)
 }
 
+spec fn Watched.lists_exceptions(self, db: State, watch: Watch, now: Minute) -> Bool {
+  if @outlook is (:done | :passed | :colleague_left) { return @exceptions.is_empty() }
+  other = access.saved_calendar(db, watch.colleague_id) else return false
+  (today, last) = (other.local(now).date, other.local(minute_of(watch.due)).date)
+  @exceptions == exceptions.without_reasons(other, today, last)
+}
+
 spec fn Watched.shows(self, db: State, owner_id: Text, watch: Watch, now: Minute) -> Bool {
   own = access.saved_calendar(db, owner_id) else return false
   @title == watch.title
@@ -121,6 +128,7 @@ spec fn Watched.shows(self, db: State, owner_id: Text, watch: Watch, now: Minute
       step.minute == watch.steps[i] and step.local == own.local(step.minute)
     })
     and @is_planned(db, owner_id, watch, now)
+    and @lists_exceptions(db, watch, now)
 }
 
 pub spec fn Watched.is_right(self, db: State, user: User, now: Minute) -> Bool {

@@ -61,7 +61,13 @@ pub view WatchList(watched: List<Watched>, now: Reading) {
 }
 
 // `children` is its heading.
-pub view WatchCard(watch: Watched, now: Reading, max_exceptions: Size? = none, children: view(), on.remove) {
+pub view WatchCard(
+  watch: Watched,
+  now: Reading,
+  max_exceptions: Size? = none,
+  children: view(),
+  on.remove,
+) {
   live due = watch.due.local
   live today = now.date
 
