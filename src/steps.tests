@@ -279,3 +279,27 @@ test "a watch that has steps isn't removed without asking" with test_tabs {
     expect watch.ann.send(Server.watches.mine()).is_empty() and tab.address() == "/"
   })
 }
+
+test "a screen that hasn't seen a watch's steps still removes it" with test_tabs {
+  play(() => {
+    watch = needing_from_maria(2)
+    tab = watch.ann.open_tab("/")
+    tab.set_network(:late_request(5s))
+    tab.click("Stop watching Budget")
+    watch.record()
+    expect watch.times().size == 1
+    wait(10s)
+    expect watch.ann.send(Server.watches.mine()).is_empty()
+  })
+}
+
+test "steps are still recorded after the colleague has left, and the last answer makes it done" {
+  play(() => {
+    watch = needing_from_maria(1)
+    signed_in("admin").send(Server.people.set_disabled(watch.card().colleague_id, true))
+    watch.record()
+    expect watch.card().outlook is :colleague_left
+    watch.record()
+    expect watch.card().outlook is :done
+  })
+}
