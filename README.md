@@ -3,7 +3,7 @@
 A working-hours board for a scattered team. It counts how many exchanges you and a colleague can still fit in before a deadline, draws the fastest chain of questions and answers, and shows the latest moment to ask. An answer only counts if you'll be at work to read it by the deadline.
 
 - **Board:** everyone's day on your clock, what still fits with each, and the deadlines that you watch. Choose a colleague to see the chain.
-- **A watched deadline:** record "I asked" and "They answered" on its card, which then says when the answer is expected and needed, or when to follow up by. Its link opens its own plan. Past working time is read from the hours and the reply time as they now stand, so changing either can move when an answer was due.
+- **A watched deadline:** record "I asked" and "They answered" on its card, which then says when the answer is expected and needed, or when to follow up by. It also lists the colleague's exceptions until the deadline, on their clock. Its link opens its own plan. Past working time is read from the hours and the reply time as they now stand, so changing either can move when an answer was due.
 - **My hours:** your usual week, and exceptions such as leaving early, each with a reason that only you see. A leaving time can be at most an hour past, on your own clock.
 - **Team** and **People,** for leads: the reply time, whose hours aren't confirmed this week, and invitations.
 
@@ -61,6 +61,14 @@ Proved of what's sent and saved:
 - A step is only saved if it's in the last seven days, isn't before the previous one or after the deadline, and an answer is still needed. Recording adds just that step, and undoing removes just the last. Neither is saved unless the screen sent the steps as they stand. The answers needed can't be set below the questions recorded (src/steps.stet).
 
 That a good step isn't refused, the order of the cards, and that confirming hours never changes a card are only tested. A drawn test takes steps, lets time pass and confirms hours, and compares each card and its plan with the slow model (src/agreement.tests).
+
+### A colleague's exceptions on a card
+Proved of each card that's sent, for the board or for a watch's plan (src/exceptions.stet and src/watches.stet):
+- Every date that's listed is one of that colleague's saved exceptions, with its hours.
+- None is left out from their today to their date at the deadline, and each entry begins within those dates.
+- A card that's done, or whose deadline has passed, or whose colleague has left, lists none.
+
+That the entries are in date order, that days off in a row are one, and that time off runs to its real end are only tested, against the slow model (src/agreement.tests). It's the page that cuts the board's list to three, so that's only tested too, as is that a plan shows them all.
 
 ### What's private
 Reasons and watched deadlines are private rows, and a watch's steps are in its row. The compiler checks that only one function opens those, and it's proved to do so only for the row's owner.
