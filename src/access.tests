@@ -100,6 +100,10 @@ test "nobody else can tell an exception's reason, or whether it has one" with sc
     // This card lists all of those exceptions, and so does its plan.
     bo.send(watching("Audit", ann_id, "2027-03-31T12:00:00Z"))
     _ = bo.send(Server.watch_plan.by_id(bo.send(Server.watches.mine())[1].id))
+
+    // two_worlds can't work out this one's arguments here.
+    _ = bo.send(Server.account.rename(calls.Edit.of("bo", "Bo")))
+    _ = admin.send(Server.account.rename(calls.Edit.of("Admin", "Ada")))
   })
 }
 
