@@ -19,7 +19,9 @@ Open http://127.0.0.1:8081, sign in, post your hours, and invite your team from 
 To check a change, run `stet prove --thorough` and `stet test --thorough --scripts`. If it changes a saved type, run `stet accept` too.
 
 ## What's proved, and what's only tested
-The proofs are about calls that return, and take Stet's store and time zone library at their word. That no request panics is only tested. They stop at what the server sends, so all of the page is only tested.
+The proofs are about calls that return, and take Stet's store and time zone library at their word. They stop at what the server sends. So all of the page is only tested, and so is that no request panics.
+
+The proofs about plans and cards start from what's saved. It's only tested that a week, a reply time or a new watch is saved as it was entered, and that each person's clock is that of the time zone that they saved.
 
 ### Who may change what
 Proved for every mutation, and checked again at each one (src/state.stet):
@@ -29,7 +31,8 @@ Proved for every mutation, and checked again at each one (src/state.stet):
 
 ### From posted hours to working minutes
 Proved:
-- An exception that's added or changed has its hours saved for each of its dates. Adding one changes no other date. Leaving early changes only today, on the person's own clock, and only for a time that's at most an hour past. What's left is today's hours up to that time and the stretches that they ticked, and it never adds a minute. It keeps at least the first minute of any stretch that has begun (src/exceptions.stet).
+- An exception that's added or changed has its hours saved for each of its dates. Adding one changes no other date (src/exceptions.stet).
+- Leaving early changes only today, and the leaving time is at most an hour past, both on the person's own clock. It leaves today's hours up to that time, and the stretches that they ticked. It never adds a minute, or cancels the whole of a stretch that has begun.
 - A person's calendar has their week, all of their exceptions, and nobody else's (src/access.stet).
 - For each date in a plan, their working time has the minutes of that date's exception, or of the weekly pattern if it has none. It has no minute that they haven't posted (src/calendar.stet).
 - A posted time that their clock shows twice means its first coming.
@@ -46,7 +49,7 @@ Proved of any two people's working minutes:
 - If you won't be at work again by the deadline, that's what is sent. Otherwise an earlier limit on answers is sent just when you aren't at work at the deadline, and it's your last moment at work before then (src/deadline.stet).
 - No two minutes are sent as the same time, even when a clock goes back (src/calendar.stet). That the earlier one is called the first is only tested.
 
-It's proved that a plan, each row of the board and each watched deadline with no steps send those answers for the same things: your saved hours, that colleague's, the team's reply time, and the time from now until the deadline. The board has every colleague who has posted their hours and hasn't left, and nobody else. A drawn test also compares all three with a slow model, through the real server (src/agreement.tests).
+It's proved that a plan, each row of the board and each watched deadline with no steps follow those rules, and start from the same things: your saved hours, that colleague's, the team's reply time, and the time from now until the deadline. The board has every colleague who has posted their hours and hasn't left, and nobody else. A drawn test also compares all three with a slow model, through the real server (src/agreement.tests).
 
 The coming Friday's deadline, times on the colleague's clock, the hours that are drawn or hatched, and who is shown as working or away are only tested.
 
@@ -56,9 +59,12 @@ Proved of any two people's working minutes (src/conversation.stet):
 - There's a last moment for the next message just when some such chain gets all the answers that you need. If it's sent then, they all still fit, and at any later moment of its writer's working hours they don't.
 
 Proved of what's sent and saved:
-- A card is done just when every answer is recorded. Otherwise, until the deadline passes or the colleague leaves, it has that last moment or else how many answers fit in all, and an awaited answer is expected, or overdue since, when the colleague has had the reply time. Those come from your saved steps, both people's saved hours since the last one, and the team's reply time (src/watches.stet).
-- A watch's plan has such a card, and lists the saved steps and then that chain, as far as the answers that you need (src/watch_plan.stet).
-- A step is only saved if it's in the last seven days, isn't before the previous one or after the deadline, and an answer is still needed. Recording adds just that step, and undoing removes just the last. Neither is saved unless the screen sent the steps as they stand. The answers needed can't be set below the questions recorded (src/steps.stet).
+- A card is done just when every answer is recorded (src/watches.stet).
+- Until it's done, the deadline passes or the colleague leaves, a card gives that last moment, or else how many answers fit in all. An answer that you're waiting for is expected when the colleague has had the reply time, and is overdue after that. These come from your saved steps, both people's saved hours since the last one, and the team's reply time.
+- A watch's plan has such a card, and lists the saved steps and then that chain, as far as the answers that you need (src/watch_plan.stet). That the list gives those moments on your own clock is only tested.
+- A step is refused unless it's in the last seven days, isn't before the previous one or after the deadline, and an answer is still needed (src/steps.stet). That recording saves the time that you entered, and keeps the earlier steps, is only tested.
+- Undoing removes just the last step. Recording and undoing are refused unless the screen sent the steps as they stand.
+- The answers needed can't be set below the questions recorded.
 
 That a good step isn't refused, the order of the cards, and that confirming hours never changes a card are only tested. A drawn test takes steps, lets time pass and confirms hours, and compares each card and its plan with the slow model (src/agreement.tests).
 
@@ -68,12 +74,12 @@ Proved of each card that's sent, for the board or for a watch's plan (src/except
 - None is left out from their today to their date at the deadline, and each entry begins within those dates.
 - A card that's done, or whose deadline has passed, or whose colleague has left, lists none.
 
-That the entries are in date order, that days off in a row are one, and that time off runs to its real end are only tested, against the slow model (src/agreement.tests). It's the page that cuts the board's list to three, so that's only tested too, as is that a plan shows them all.
+That the entries are in date order, that days off in a row are one, and that time off runs to its real end are only tested, against the slow model (src/agreement.tests). Page tests check that the board shows three, and a plan shows them all.
 
 ### What's private
 Reasons and watched deadlines are private rows, and a watch's steps are in its row. The compiler checks that only one function opens those, and it's proved to do so only for the row's owner.
 
-It's proved that setting, changing or removing someone's reason or watched deadline makes no difference to the reply or refusal that anyone else gets from a query, even an admin (src/privacy.stet). That covers the queries in its type `Query`, which today are all that read the saved data except the list of accounts. For your list of watched deadlines, what's proved about other people's is that it has none of them.
+It's proved that setting, changing or removing someone's reason or watched deadline makes no difference to the reply or refusal that anyone else gets from a query, even an admin (src/privacy.stet). That covers every query that reads the saved data today, as listed in that file's `Query`, with two gaps. The list of accounts is left out. Your list of watched deadlines is proved to hold only your own, but that other people's make no other difference to it is only tested.
 
 These are only tested, by playing a scene in two worlds and comparing what every route sends to outsiders (src/access.tests):
 - That no mutation gives a reason away, whether it's given by adding an exception, changing one or leaving early, and however days off are grouped.
@@ -83,7 +89,7 @@ These are only tested, by playing a scene in two worlds and comparing what every
 Nothing checks how long a reply takes, and whoever runs the server can read the reasons on its disk, where a deleted one isn't erased at once.
 
 ### The rest
-Everything else is only tested, including signing in, who counts as confirmed, forgetting old reasons, other stale screens, simultaneous saves, lost replies and crashes. Page tests read back the figures, lists and drawings. The limits on a day's stretches, a text's length and the reply time are checked as each request is read. A script times the largest requests (test/big_requests.mjs), but nothing limits how many one member sends.
+Everything else is only tested, including signing in, giving roles, who counts as confirmed, forgetting old reasons, other stale screens, simultaneous saves, lost replies and crashes. Page tests read back the figures, lists and drawings. The limits on a day's stretches, a text's length and the reply time are checked as each request is read. A script times the largest requests (test/big_requests.mjs), but nothing limits how many one member sends.
 
 ## Finding your way
 src/ is the server, site/ is the page, and share/ is used by both. Start at src/state.stet for the data and its rules, and src/access.stet for who sees what. A plan goes from calendar.stet through working_time.stet and chain.stet to plans.stet. A watch's goes on from chain.stet through conversation.stet to watches.stet and watch_plan.stet.
