@@ -1,5 +1,40 @@
 # Reviews
 
+## 2027-01-08, of 7f63432
+This looked where the review below didn't. It found two small bugs in the page, and no wrong figure, lost data or leak. The code hasn't changed since that review, so its bug is still open, and is worse than these.
+
+### Bug: on a phone, "My hours" cuts off an exception's hours
+**Input.** Ann adds different hours on Wednesday 13 January, 09:00–12:00 and 13:00–15:00. On Tuesday 12 January she adds the same, and 20:00–22:00 too. She opens "My hours" in Chromium, 390 wide, in US English.
+
+**Right answer.** Each entry shows all of its hours, as it does at 1280 wide. This list is where she checks what her colleagues plan around, and a day with a lunch break is ordinary.
+
+**What it did.** Both entries read "9:00 AM – 12:00 PM, 1:00 PM – …". So neither says when she stops, and the two days look alike. She has to press "Change" to find out.
+
+At that width, a reason of 47 characters was cut off too. So were the addresses and roles on an admin's "People", as in "maria@example.co…", though only the address tells two people with one name apart.
+
+### Bug: changing a plan's deadline and then its colleague warns of lost text
+**Input.** In Chromium, with no latency, Ann opens her plan with Bo from the board. She types 14 January 2027 into "Deadline", and waits for the new plan. Then she chooses Maria under "Colleague".
+
+**Right answer.** Her plan with Maria for 14 January, and no warning, since the deadline was kept and there was nothing to save.
+
+**What it did.** It showed that plan, with the alert "This page has changed, and your text may not have been saved. You had typed: “2027-01-14”". The alert follows her to other screens until she dismisses it or reloads, and changing the date again and going Back added a second. The same words are all that warns her when unsaved hours really are lost.
+
+### For the owner to decide
+Each was seen, and none is counted as a bug.
+- **A disabled admin's invitations still work.** An admin invites a second address of their own as an admin, and is then disabled. The link still sets a password, and that account is an admin. "People" doesn't say who invited whom.
+- **The time zone field suggests far-off places.** Typing "EST" and Enter picks America/Creston, which is two hours behind New York in January. "India" picks Indianapolis, and "Iran" picks Tirane. The field shows the choice before it's saved.
+- **A lead isn't told that an invitation bounced.** If the mail relay refuses the address for good, that's logged, but the person is listed as invited like any other.
+- **A time that's typed during a repeated hour means the one that has gone.** At the second 01:20 on 31 October in London, Ann checks in that she's leaving at 01:50. She's shown as off at once, and her card says that she won't be at work again by the deadline. An answer entered for 01:10 is refused as before her question at the first 01:40. Both follow NOTES.md.
+
+### What was tried, and held
+- **Clock changes.** The three drawn tests of src/agreement.tests passed 600 runs in a scratch copy, moved to dates in late April, September to November, the new year and February, with seven more zones. That's the project's own model. One scene, checked by hand, covered the drawing, cards and steps as London and then New York go back.
+- **Weeks and zones.** Confirmations lapsed on each person's own Monday, 25 hours apart and over the new year. A watch and time off survived moving across the date line. All 519 offered zones were saved and shown. Twelve, in Canada, Cuba, Morocco and Western Sahara, were an hour from Node's clock. Its rules are older (2026a, against 2026f), and I had no way to check the newer ones.
+- **Accounts.** Replaced, disabled and withdrawn invitation links were refused. Changing a password ended other sessions and a reset link. Of two admins who disabled each other at once, one stayed. A demoted lead's open "Team" was taken away. ADMIN_EMAIL didn't take over a member's, an invited or a disabled account.
+- **Mail.** Invitations made while the relay was down arrived after `kill -9` and a restart. Refused and deferred addresses held up no others.
+- **Saved data.** Data from the build before steps (de36258) kept its watch, exception, reason and sessions. Going back to that build, a second server on one folder, and a journal that was cut short or missing each refused to start.
+- **A shared browser.** When a session ended over an open dialog, its typing was hidden, and was there after signing in again. No reason or watch's title showed to the next person, by Back or in the page's storage. Nine tabs all followed a change.
+- **Forms.** Half-typed and impossible dates, odd reply times, copying Monday, one week edited in two tabs, moving time off until it joins another, double clicks, recording a step offline, Back and Forward, and bad dates in the address. No screen scrolled sideways at 320 wide with a name of 96 characters.
+
 ## 2027-01-08, of fc1cfa5
 One bug was found.
 
