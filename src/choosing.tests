@@ -1,6 +1,7 @@
 // Choosing a colleague and a deadline on the page. plans.tests says when Ann and Bo work.
+import random { Rng }
 import test_tabs { BrowserTab, css }
-import server/scenarios { TestClient, wait }
+import server/scenarios { TestClient, becomes_true, wait }
 import ./account { signed_in }
 import ./hours { teammate }
 import ./main { play }
@@ -56,5 +57,83 @@ test "when a plan is taken away, a watch's title is quoted as lost, and its dead
     expect warns_of_lost_text(tab) == has_title
     expect tab.has_text(css("body"), "Budget") == has_title
     expect not tab.has_text(css("body"), "2027-03-11")
+  })
+}
+
+// ## Drawn choices
+
+// What an entry of the tab's history should have. The board has no colleague.
+data Choice { colleague: Text? = none, date: Text = "2027-03-05", clock: Text = "17:00" }
+
+// A tab, and a model of its history.
+type Visit { tab: BrowserTab, earlier: List<Choice> = [], choice: Choice = Choice {} }
+
+// Returns the target, as soon as it can be used.
+fn ready(tab: BrowserTab, target: Str) -> Text {
+  expect becomes_true(10s, () => tab.is_visible(target) and tab.is_enabled(target))
+  target
+}
+
+// The click matters, since keys that follow Back without one are meant for the field that has gone.
+fn Visit.enter(self, field: Str, text: Str) {
+  @tab.click(ready(@tab, field))
+  @tab.type(field, text)
+}
+
+fn Visit.go_to(edit self, choice: Choice) { @earlier.push(replace(edit @choice, choice)) }
+
+fn Visit.choose_colleague(edit self, name: Str) {
+  if @choice.colleague == name { return }
+  if @choice.colleague is none {
+    @tab.click(ready(@tab, css("a.fit", showing: name)))
+  } else {
+    @tab.type(ready(@tab, "Colleague"), name)
+  }
+
+  @go_to(Choice { ..@choice, colleague: name })
+}
+
+fn Visit.take_step(edit self, edit rng: Rng) {
+  match rng.below(8) {
+    0 | 1 => {
+      @choice.date = "2027-03-{10 + rng.below(3)}"
+      @enter("Deadline", @choice.date)
+    }
+    2 => {
+      @choice.clock = "{14 + rng.below(4)}:00"
+      @enter("At, on your clock", @choice.clock)
+    }
+    3 | 4 => @choose_colleague(["bo", "maria"][rng.below(2)])
+    5 => {
+      @choice = @earlier.pop() else return
+      @tab.back()
+    }
+    6 => @tab.reload()
+    else => {
+      @tab.click("My hours")
+      @tab.back()
+    }
+  }
+}
+
+fn Visit.check(self) {
+  heading = @choice.colleague.map(name => Text("You and {name}"))
+  expect shown(@tab) == (heading else "Who can still get back to you?", @choice.date, @choice.clock)
+  expect not warns_of_lost_text(@tab)
+}
+
+// Each run is a session in Chromium, which takes seconds.
+type VisitSeed = u8 where it < 12
+
+test "every screen has the colleague and deadline that were chosen, and no warning" (
+  seed: VisitSeed,
+) {
+  set_time_limit(10m)
+  play(() => {
+    var rng = random.new(seed), visit = Visit { tab: on_friday().0.open_tab("/") }
+    for _ in 0..16 {
+      visit.take_step(edit rng)
+      visit.check()
+    }
   })
 }
