@@ -56,6 +56,7 @@ The brief and the tickets are silent on these. Each says what the app does today
 - Once a reason's date has passed, you can't see or remove it. Confirming deletes your reasons that are over a week old, and your exceptions that are over six weeks old, which no card still counts from. Nothing else does, so a disabled member's stay for ever.
 - The reply time is the whole team's. It's from 5 minutes to 24 working hours, and is one hour until a lead sets it.
 - A deadline is at most 30 days ahead. Until you choose one, it's the coming Friday at 17:00 on your clock. Changing its date or its time keeps the other as it was shown.
+- A chosen deadline is kept in the address, so leaving the screen never warns that it may not have been saved.
 - You can't choose a deadline in the second coming of a repeated hour. A watched one can land there if you change time zone, and its own plan is for that exact moment.
 - You can watch up to 20 deadlines. One that has passed or is done stays, and counts, until you remove it. Done cards come last, and otherwise the nearest deadline comes first.
 - A watch's steps are "I asked" and "They answered", in turn. They may be outside anyone's hours, or quicker than the reply time. Once every answer is recorded, another question is refused until you need more.

@@ -15,10 +15,10 @@ import ./words
 
 view BoardScreen(
   edit day: Date? = none,
-  edit date: Date? = none,
-  edit clock: TimeOfDay? = none,
+  date: Date? = none,
+  clock: TimeOfDay? = none,
 ) at "/" in Shell {
-  live overview = await Server.board.overview(@day, @date, @clock)
+  live overview = await Server.board.overview(@day, date, clock)
   live own = await Server.hours.mine()
   live upcoming = await Server.exceptions.upcoming()
   live watched = await Server.watches.mine()
@@ -46,7 +46,7 @@ view BoardScreen(
     <section class="stack">
       <div class="controls">
         <DayPicker overview={overview} on.pick={@day = value}/>
-        <DeadlineFields date={edit @date} clock={edit @clock} due={overview.due}/>
+        <DeadlineFields due={overview.due}/>
       </div>
       <DeadlineProblem due={overview.due}/>
       <CutoffNote cutoff={overview.cutoff} today={overview.today}/>

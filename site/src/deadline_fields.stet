@@ -1,27 +1,38 @@
 // The fields that choose a deadline. Until they're changed, they show the server's choice.
+import router
 import time { Date, TimeOfDay }
+import web
 import ../../share/span { max_days_ahead }
 import ../../src/deadline { Cutoff, Deadline }
 import ./words
 
-pub view DeadlineFields(edit date: Date?, edit clock: TimeOfDay?, due: Deadline) {
-  live shown_date: Date? = @date else due.local.date
-  live shown_clock: TimeOfDay? = @clock else due.local.time
+// These follow the screen that's showing, since `router.url` moves on as soon as another loads.
+live chosen_date = Date.parse(in_address("date"))
+live chosen_clock = TimeOfDay.parse(in_address("clock"))
+
+fn in_address(name: Str) -> Text {
+  web.query_pairs(router.shown_url()).first_where(it => it.0 == name)?.1 else ""
+}
+
+// The choice goes straight into the address, at each key. If it were in a view's var, or waited for
+// `on.change`, Stet would take it for unsaved typing, and warn when the screen is left.
+pub view DeadlineFields(due: Deadline) {
+  live shown_date: Date? = @chosen_date else due.local.date
+  live shown_clock: TimeOfDay? = @chosen_clock else due.local.time
 
   // Both are set, since the server's choice of a Friday depends on the time.
   fn choose(new_date: Date?, new_clock: TimeOfDay?) {
-    if new_date is none or new_clock is none { return }
-    @date = new_date
-    @clock = new_clock
+    (date, clock) = (new_date else return, new_clock else return)
+    router.replace(router.with_current_query("?date={date}&clock={clock}"))
   }
 
   <label>
     "Deadline"
-    <input type="date" value={@shown_date} on.change={choose(value, @shown_clock)}/>
+    <input type="date" value={@shown_date} on.input={choose(value, @shown_clock)}/>
   </label>
   <label>
     "At, on your clock"
-    <input type="time" value={@shown_clock} on.change={choose(@shown_date, value)}/>
+    <input type="time" value={@shown_clock} on.input={choose(@shown_date, value)}/>
   </label>
 }
 

@@ -9,12 +9,8 @@ import ./plan_parts { LastCalls, RoundTable, Summary }
 import ./watch_parts { WatchButton }
 import ./words
 
-view PlanScreen(
-  id: Text,
-  edit date: Date? = none,
-  edit clock: TimeOfDay? = none,
-) at "/plan/{id}" in Shell {
-  live plan = await Server.plans.with_colleague(id, @date, @clock)
+view PlanScreen(id: Text, date: Date? = none, clock: TimeOfDay? = none) at "/plan/{id}" in Shell {
+  live plan = await Server.plans.with_colleague(id, date, clock)
   live colleagues = await Server.plans.colleagues()
   live due = @plan.due.local
   live there = @plan.now.theirs
@@ -37,7 +33,7 @@ view PlanScreen(
         for person in @colleagues { <option value={person.id}>{person.name}</option> }
       </select>
     </label>
-    <DeadlineFields date={edit @date} clock={edit @clock} due={@plan.due}/>
+    <DeadlineFields due={@plan.due}/>
   </div>
   <DeadlineProblem due={@plan.due}/>
   if @plan.due.reach == :ahead {
