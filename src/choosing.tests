@@ -7,6 +7,7 @@ import ./hours { teammate }
 import ./main { play }
 import ./people
 import ./plans { ann_and_bo }
+import ./watches
 
 with scenarios, test_tabs
 
@@ -60,6 +61,102 @@ test "when a plan is taken away, a watch's title is quoted as lost, and its dead
   })
 }
 
+// ## On a slow connection
+
+// Holds back the reply to the next request that mentions this.
+fn delay(tab: BrowserTab, mention: Str) { tab.set_network(:late_reply(2s), only: mention) }
+
+// Returns the target, as soon as it can be used.
+fn ready(tab: BrowserTab, target: Str) -> Text {
+  expect becomes_true(10s, () => tab.is_visible(target) and tab.is_enabled(target))
+  target
+}
+
+// Watches for one answer as soon as that's offered, and returns what the dialog said.
+fn watch(tab: BrowserTab) -> Text {
+  tab.click(ready(tab, "Watch this deadline"))
+  named = tab.texts(css("dialog hgroup")).join("")
+  tab.type("What's it for?", "Budget")
+  tab.click("Watch")
+  named
+}
+
+test "a watch is for the date, the time or the colleague that has just been chosen" {
+  (field, typed, name, due, ask_by) = each(
+    ("Deadline", "2027-03-11", "bo", "Thu, Mar 11, 5:00 PM", "Wed 5:00 PM"),
+    ("At, on your clock", "12:00", "bo", "Fri, Mar 12, 12:00 PM", "Thu 5:00 PM"),
+    ("Colleague", "maria", "maria", "Fri, Mar 12, 5:00 PM", "Fri, Mar 12, 4:00 PM"),
+  )
+
+  play(() => {
+    (ann, bo_id) = on_friday()
+    tab = ann.open_tab("/plan/{bo_id}?{next_friday}")
+    delay(tab, if field == "Colleague" { "with_colleague" } else { typed })
+    tab.type(field, typed)
+    named = watch(tab)
+    wait(5s)
+    expect tab.texts(css(".verdict strong")) == ["Ask by {ask_by}"]
+    expect tab.texts(css(".watch small"))[0].starts_with("1 answer from {name} by ")
+    expect named.contains("With {name}, by {due} on your clock.")
+  })
+}
+
+test "a colleague's plan opens for the deadline that has just been chosen" {
+  play(() => {
+    ((ann, bo_id), is_on_board) = (on_friday(), each(true, false))
+    tab = ann.open_tab(if is_on_board { "/?{next_friday}" } else { "/plan/{bo_id}?{next_friday}" })
+    delay(tab, "2027-03-11")
+    tab.type("Deadline", "2027-03-11")
+    wait(1s)
+    if is_on_board {
+      tab.click(css("a.fit", showing: "maria"))
+    } else {
+      tab.type("Colleague", "maria")
+    }
+
+    wait(5s)
+    expect shown(tab) == ("You and maria", "2027-03-11", "17:00")
+  })
+}
+
+test "a deadline that's typed just after choosing a colleague isn't lost" {
+  play(() => {
+    (ann, bo_id) = on_friday()
+    tab = ann.open_tab("/plan/{bo_id}?{next_friday}")
+    delay(tab, "with_colleague")
+    tab.type("Colleague", "maria")
+    expect tab.value("Colleague") != bo_id
+    tab.type(ready(tab, "Deadline"), "2027-03-11")
+    wait(5s)
+    expect shown(tab) == ("You and maria", "2027-03-11", "17:00") and not warns_of_lost_text(tab)
+  })
+}
+
+test "nothing can be watched once a deadline that has passed is chosen" {
+  play(() => {
+    (ann, bo_id) = on_friday()
+    tab = ann.open_tab("/plan/{bo_id}?{next_friday}")
+    delay(tab, "2027-03-04")
+    tab.type("Deadline", "2027-03-04")
+    expect tab.is_disabled("Watch this deadline")
+    wait(5s)
+    expect tab.is_visible("That deadline has already passed. Choose a later one.")
+    expect not tab.is_visible("Watch this deadline") and ann.send(Server.watches.mine()).is_empty()
+  })
+}
+
+test "a deadline can be watched if its time is skipped, or the address has none that reads" {
+  (query, due) = each(
+    ("date=2027-03-28&clock=01:30", "Sun, Mar 28, 2:00 AM"),
+    ("date=soon&clock=25:00", "Fri, Mar 5, 5:00 PM"),
+  )
+
+  play(() => {
+    (ann, bo_id) = on_friday()
+    expect watch(ann.open_tab("/plan/{bo_id}?{query}")).contains("With bo, by {due} on your clock.")
+  })
+}
+
 // ## Drawn choices
 
 // What an entry of the tab's history should have. The board has no colleague.
@@ -67,12 +164,6 @@ data Choice { colleague: Text? = none, date: Text = "2027-03-05", clock: Text = 
 
 // A tab, and a model of its history.
 type Visit { tab: BrowserTab, earlier: List<Choice> = [], choice: Choice = Choice {} }
-
-// Returns the target, as soon as it can be used.
-fn ready(tab: BrowserTab, target: Str) -> Text {
-  expect becomes_true(10s, () => tab.is_visible(target) and tab.is_enabled(target))
-  target
-}
 
 // The click matters, since keys that follow Back without one are meant for the field that has gone.
 fn Visit.enter(self, field: Str, text: Str) {
