@@ -2,7 +2,9 @@
 import random { Rng }
 import test_tabs { BrowserTab, css }
 import server/scenarios { TestClient, becomes_true, wait }
+import ../share/day_hours { clock }
 import ./account { signed_in }
+import ./calendar { day }
 import ./hours { teammate }
 import ./main { play }
 import ./people
@@ -162,52 +164,86 @@ test "a deadline can be watched if its time is skipped, or the address has none 
 // What an entry of the tab's history should have. The board has no colleague.
 data Choice { colleague: Text? = none, date: Text = "2027-03-05", clock: Text = "17:00" }
 
-// A tab, and a model of its history.
-type Visit { tab: BrowserTab, earlier: List<Choice> = [], choice: Choice = Choice {} }
+// Ann's tab, and a model of its history.
+type Visit {
+  ann: TestClient,
+  tab: BrowserTab,
+  earlier: List<Choice> = [],
+  choice: Choice = Choice {},
+}
+
+// Two steps in three get a late reply, and the next step doesn't wait for it.
+fn Visit.maybe_delay(self, edit rng: Rng, mention: Str) {
+  if rng.below(3) > 0 {
+    @tab.set_network(:late_reply(2s), only: mention, optional: true)
+  }
+}
 
 // The click matters, since keys that follow Back without one are meant for the field that has gone.
-fn Visit.enter(self, field: Str, text: Str) {
+fn Visit.enter(self, edit rng: Rng, field: Str, text: Str) {
   @tab.click(ready(@tab, field))
+  @maybe_delay(edit rng, text)
   @tab.type(field, text)
+  if rng.below(2) == 0 { @tab.press("tab") }
 }
 
 fn Visit.go_to(edit self, choice: Choice) { @earlier.push(replace(edit @choice, choice)) }
 
-fn Visit.choose_colleague(edit self, name: Str) {
+fn Visit.choose_colleague(edit self, edit rng: Rng, name: Str) {
   if @choice.colleague == name { return }
-  if @choice.colleague is none {
-    @tab.click(ready(@tab, css("a.fit", showing: name)))
-  } else {
-    @tab.type(ready(@tab, "Colleague"), name)
-  }
-
+  is_on_board = @choice.colleague is none
+  target = ready(@tab, if is_on_board { css("a.fit", showing: name) } else { "Colleague" })
+  @maybe_delay(edit rng, "with_colleague")
+  if is_on_board { @tab.click(target) } else { @tab.type(target, name) }
   @go_to(Choice { ..@choice, colleague: name })
 }
 
+fn Visit.watch(edit self) {
+  name = copy @choice.colleague else return
+  named = watch(@tab)
+  expect becomes_true(10s, () => @tab.is_visible("Budget"))
+  [card] = @ann.send(Server.watches.mine()) else panic("there isn't just one watch")
+  due = card.due.local
+  expect (card.colleague_name, due.date, due.time)
+    == (name, day(@choice.date), clock(@choice.clock))
+  expect named.contains("With {name}, by ")
+  expect named.contains(", Mar {due.date.day}, {due.time.hour - 12}:00 PM on your clock.")
+  @ann.send(Server.watches.remove(card.id))
+  wait(1s)
+  @go_to(Choice {})
+}
+
 fn Visit.take_step(edit self, edit rng: Rng) {
-  match rng.below(8) {
-    0 | 1 => {
+  match rng.below(12) {
+    0..=2 => {
       @choice.date = "2027-03-{10 + rng.below(3)}"
-      @enter("Deadline", @choice.date)
+      @enter(edit rng, "Deadline", @choice.date)
     }
-    2 => {
+    3 => {
       @choice.clock = "{14 + rng.below(4)}:00"
-      @enter("At, on your clock", @choice.clock)
+      @enter(edit rng, "At, on your clock", @choice.clock)
     }
-    3 | 4 => @choose_colleague(["bo", "maria"][rng.below(2)])
-    5 => {
+    4..=6 => @choose_colleague(edit rng, ["bo", "maria"][rng.below(2)])
+    7 | 8 => @watch()
+    9 => {
       @choice = @earlier.pop() else return
       @tab.back()
+      @check()
     }
-    6 => @tab.reload()
+    10 => {
+      @tab.reload()
+      @check()
+    }
     else => {
       @tab.click("My hours")
       @tab.back()
+      @check()
     }
   }
 }
 
 fn Visit.check(self) {
+  wait(5s)
   heading = @choice.colleague.map(name => Text("You and {name}"))
   expect shown(@tab) == (heading else "Who can still get back to you?", @choice.date, @choice.clock)
   expect not warns_of_lost_text(@tab)
@@ -216,15 +252,14 @@ fn Visit.check(self) {
 // Each run is a session in Chromium, which takes seconds.
 type VisitSeed = u8 where it < 12
 
-test "every screen has the colleague and deadline that were chosen, and no warning" (
+test "every screen and watch has what was chosen, with no warning, however late the replies" (
   seed: VisitSeed,
 ) {
   set_time_limit(10m)
   play(() => {
-    var rng = random.new(seed), visit = Visit { tab: on_friday().0.open_tab("/") }
-    for _ in 0..16 {
-      visit.take_step(edit rng)
-      visit.check()
-    }
+    (ann, _) = on_friday()
+    var rng = random.new(seed), visit = Visit { ann, tab: ann.open_tab("/") }
+    for _ in 0..24 { visit.take_step(edit rng) }
+    visit.check()
   })
 }
