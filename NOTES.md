@@ -28,6 +28,7 @@ The brief and the tickets are silent on these. Each says what the app does today
 13. Confirming hours never changes a card.
 14. Every date that a card lists is one of that colleague's exceptions, with the hours that they checked in for it.
 15. A watch's plan that lists exceptions leaves none out, from the colleague's today to their date at the deadline.
+16. A watch is saved for the colleague and deadline that you chose, and that its dialog named.
 
 ## Other rules that you'd notice
 - A server has one team, and people join it only by invitation. Someone who is disabled leaves the board.
@@ -57,6 +58,7 @@ The brief and the tickets are silent on these. Each says what the app does today
 - The reply time is the whole team's. It's from 5 minutes to 24 working hours, and is one hour until a lead sets it.
 - A deadline is at most 30 days ahead. Until you choose one, it's the coming Friday at 17:00 on your clock. Changing its date or its time keeps the other as it was shown.
 - A chosen deadline is kept in the address, so leaving the screen never warns that it may not have been saved.
+- A colleague's plan opens for the deadline that the fields show, even before its figures have come. "Watch this deadline" is disabled until they have, and the deadline's fields are while another screen loads.
 - You can't choose a deadline in the second coming of a repeated hour. A watched one can land there if you change time zone, and its own plan is for that exact moment.
 - You can watch up to 20 deadlines. One that has passed or is done stays, and counts, until you remove it. Done cards come last, and otherwise the nearest deadline comes first.
 - A watch's steps are "I asked" and "They answered", in turn. They may be outside anyone's hours, or quicker than the reply time. Once every answer is recorded, another question is refused until you need more.

@@ -134,6 +134,41 @@ test "a deadline that's typed just after choosing a colleague isn't lost" {
   })
 }
 
+test "a deadline whose plan never came is kept through more colleagues, and isn't called lost" {
+  play(() => {
+    (ann, bo_id) = on_friday()
+    tab = ann.open_tab("/plan/{bo_id}?{next_friday}")
+    delay(tab, "2027-03-11")
+    tab.type("Deadline", "2027-03-11")
+    delay(tab, "with_colleague")
+    tab.type("Colleague", "maria")
+    expect shown(tab) == ("You and bo", "2027-03-11", "17:00")
+    tab.type("Colleague", "bo")
+    wait(5s)
+    expect shown(tab) == ("You and bo", "2027-03-11", "17:00")
+
+    delay(tab, "2027-03-10")
+    tab.type("Deadline", "2027-03-10")
+    tab.press("tab")
+    tab.back()
+    wait(5s)
+    expect shown(tab) == ("You and maria", "2027-03-11", "17:00") and not warns_of_lost_text(tab)
+  })
+}
+
+test "a colleague who was chosen just before a reload isn't chosen again by going Back" {
+  play(() => {
+    tab = on_friday().0.open_tab("/?{next_friday}")
+    tab.click(css("a.fit", showing: "bo"))
+    delay(tab, "with_colleague")
+    tab.type("Colleague", "maria")
+    tab.reload()
+    tab.back()
+    wait(5s)
+    expect shown(tab) == ("You and bo", "2027-03-12", "17:00")
+  })
+}
+
 test "nothing can be watched once a deadline that has passed is chosen" {
   play(() => {
     (ann, bo_id) = on_friday()

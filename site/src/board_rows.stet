@@ -2,6 +2,7 @@
 import avatar { Avatar }
 import icons { Icon }
 import ../../src/board { Board, Presence, Row }
+import ./deadline_fields { plan_address }
 import ./track { Axis, Bar, Key, Mark, Track }
 import ./words
 
@@ -84,9 +85,7 @@ view Hours(overview: Board, row: Row, is_mine: Bool) {
 }
 
 view PlanLink(overview: Board, row: Row) {
-  live due = overview.due.local
-
-  <a class="fit" href="/plan/{row.id}?date={@due.date}&clock={@due.time}">
+  <a class="fit" href={plan_address(row.id, overview.due)}>
     <div>
       <span class="sr-only">"With {row.name}:"</span>
       if row.last_call is some(latest) {

@@ -44,7 +44,7 @@ view BoardScreen(
     }
     <WatchList watched={@watched} now={overview.me.their_time}/>
     <section class="stack">
-      <div class="controls">
+      <div class="controls" data-never-store="">
         <DayPicker overview={overview} on.pick={@day = value}/>
         <DeadlineFields due={overview.due}/>
       </div>

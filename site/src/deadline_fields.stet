@@ -6,19 +6,47 @@ import ../../share/span { max_days_ahead }
 import ../../src/deadline { Cutoff, Deadline }
 import ./words
 
-// These follow the screen that's showing, since `router.url` moves on as soon as another loads.
+// A screen stays until the next one has come, but a choice that's made on it would be lost.
+live is_leaving = router.url != router.shown_url()
+
+// The address that it had until then. `shown_url` forgets a choice whose reply hadn't come.
+var url_before_leaving = ""
+
 live chosen_date = Date.parse(in_address("date"))
 live chosen_clock = TimeOfDay.parse(in_address("clock"))
 
 fn in_address(name: Str) -> Text {
-  web.query_pairs(router.shown_url()).first_where(it => it.0 == name)?.1 else ""
+  url = if @is_leaving { @url_before_leaving } else { router.url }
+  web.query_pairs(url).first_where(it => it.0 == name)?.1 else ""
+}
+
+// A screen keeps its parameters and its figures until the reply to a new choice has come.
+pub fn is_up_to_date(date: Date?, clock: TimeOfDay?) -> Bool {
+  not @is_leaving and date == @chosen_date and clock == @chosen_clock
+}
+
+// What the fields show, which `due` may not have caught up with.
+fn in_fields(due: Deadline) -> (Date, TimeOfDay) {
+  (@chosen_date else due.local.date, @chosen_clock else due.local.time)
+}
+
+pub fn plan_address(colleague_id: Str, due: Deadline) -> Href {
+  (date, clock) = in_fields(due)
+  "/plan/{colleague_id}?date={date}&clock={clock}"
 }
 
 // The choice goes straight into the address, at each key. If it were in a view's var, or waited for
 // `on.change`, Stet would take it for unsaved typing, and warn when the screen is left.
 pub view DeadlineFields(due: Deadline) {
-  live shown_date: Date? = @chosen_date else due.local.date
-  live shown_clock: TimeOfDay? = @chosen_clock else due.local.time
+  live shown_date: Date? = in_fields(due).0
+  live shown_clock: TimeOfDay? = in_fields(due).1
+
+  task keep_url {
+    run while not @is_leaving
+    restart on router.url
+
+    @url_before_leaving = router.url
+  }
 
   // Both are set, since the server's choice of a Friday depends on the time.
   fn choose(new_date: Date?, new_clock: TimeOfDay?) {
@@ -28,11 +56,21 @@ pub view DeadlineFields(due: Deadline) {
 
   <label>
     "Deadline"
-    <input type="date" value={@shown_date} on.input={choose(value, @shown_clock)}/>
+    <input
+      type="date"
+      disabled={@is_leaving}
+      value={@shown_date}
+      on.input={choose(value, @shown_clock)}
+    />
   </label>
   <label>
     "At, on your clock"
-    <input type="time" value={@shown_clock} on.input={choose(@shown_date, value)}/>
+    <input
+      type="time"
+      disabled={@is_leaving}
+      value={@shown_clock}
+      on.input={choose(@shown_date, value)}
+    />
   </label>
 }
 

@@ -3,7 +3,7 @@ import router
 import time { Date, TimeOfDay }
 import ../../src/plans
 import ./chain_drawing { ChainDrawing, Drawing }
-import ./deadline_fields { DeadlineFields, DeadlineProblem }
+import ./deadline_fields { DeadlineFields, DeadlineProblem, is_up_to_date, plan_address }
 import ./layout { Shell }
 import ./plan_parts { LastCalls, RoundTable, Summary }
 import ./watch_parts { WatchButton }
@@ -12,8 +12,10 @@ import ./words
 view PlanScreen(id: Text, date: Date? = none, clock: TimeOfDay? = none) at "/plan/{id}" in Shell {
   live plan = await Server.plans.with_colleague(id, date, clock)
   live colleagues = await Server.plans.colleagues()
-  live due = @plan.due.local
   live there = @plan.now.theirs
+
+  // While another colleague's plan loads, only the address has their id.
+  live chosen_id = if router.segments() is ["plan", next_id] { next_id } else { id }
 
   <title>"You and {@plan.colleague.name}"</title>
   <header>
@@ -21,15 +23,16 @@ view PlanScreen(id: Text, date: Date? = none, clock: TimeOfDay? = none) at "/pla
       <h1>"You and {@plan.colleague.name}"</h1>
       <p>"It's {words.moment(@there, @there.date)} in {words.city(@plan.colleague.zone_name)}."</p>
     </hgroup>
-    if @plan.due.reach == :ahead { <WatchButton plan={@plan}/> }
+    if @plan.due.reach == :ahead {
+      <WatchButton plan={@plan} is_ready={is_up_to_date(date, clock)}/>
+    }
   </header>
-  <div class="controls">
+
+  // The address keeps these, and a stored choice would be made again after a reload and Back.
+  <div class="controls" data-never-store="">
     <label>
       "Colleague"
-      <select
-        value={id}
-        on.change={router.push("/plan/{value}?date={@due.date}&clock={@due.time}")}
-      >
+      <select value={@chosen_id} on.change={router.push(plan_address(value, @plan.due))}>
         for person in @colleagues { <option value={person.id}>{person.name}</option> }
       </select>
     </label>

@@ -1,3 +1,4 @@
+.subject { font-weight: 600; color: var(--foreground); overflow-wrap: anywhere }
 .watches { display: grid; grid-template-columns: repeat(auto-fill, minmax(min(20rem, 100%), 1fr)); gap: 0.75rem; padding: 0 }
 .watches li { display: grid }
 .watch { display: grid; grid-template-columns: 1fr auto; align-items: start; padding: 0.75rem 0.5rem 0.75rem 1rem; overflow-wrap: anywhere }

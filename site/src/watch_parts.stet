@@ -4,9 +4,9 @@ import router
 import time { Date }
 import widgets/dialog
 import ../../share/reading { Reading }
-import ../../share/span { Minute }
+import ../../src/deadline { Deadline }
 import ../../src/exceptions { Exception }
-import ../../src/plans { Plan }
+import ../../src/plans { Colleague, Plan }
 import ../../src/watches { Expected, LastCall, Watched }
 import ./deadline_fields { CutoffNote }
 import ./layout { Field }
@@ -16,23 +16,28 @@ import ./words
 const urgent_minutes = 4 * 60
 const exceptions_on_the_board = 3
 
-pub view WatchButton(plan: Plan) {
+pub view WatchButton(plan: Plan, is_ready: Bool) {
   // The plan may move on to the next Friday while the dialog is open.
-  var opened_for: Minute? = none
+  var opened_for: (Colleague, Deadline)? = none
 
-  <button class="primary" on.click={@opened_for = plan.due.minute}>
+  <button
+    class="primary"
+    disabled={not is_ready}
+    on.click={@opened_for = (plan.colleague, plan.due)}
+  >
     <Icon name={icons.pin}/>"Watch this deadline"
   </button>
-  if @opened_for is some(due) {
+  if @opened_for is some((colleague, due)) {
     <dialog.Dialog aria-label="Watch a deadline" on.close={@opened_for = none}>
       <form
         on.submit={
-          await Server.watches.add(plan.colleague.id, due, form)
+          await Server.watches.add(colleague.id, due.minute, form)
           router.push("/")
         }
       >
         <hgroup>
           <h2>"Watch a deadline"</h2>
+          <p class="subject">"With {colleague.name}, by {words.dated(due.local)} on your clock."</p>
           <p>"It stays on your board, and follows any change of hours. Only you see it."</p>
         </hgroup>
         <Field label="What's it for?" name="title" required autofocus autocomplete="off"/>

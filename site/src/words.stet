@@ -34,18 +34,22 @@ pub fn work(minutes: Int) -> Text {
 
 // Names the weekday if that's clear, and otherwise the date as well.
 pub fn moment(local: Reading, today: Date) -> Text {
-  name = match time.days_between(today, local.date) {
-    0..=6 => locale.date(local.date, :short_weekday)
-    else => "{day(local.date)},"
+  match time.days_between(today, local.date) {
+    0..=6 => "{locale.date(local.date, :short_weekday)} {time_of(local)}"
+    else => dated(local)
   }
+}
 
+pub fn dated(local: Reading) -> Text { "{day(local.date)}, {time_of(local)}" }
+
+fn time_of(local: Reading) -> Text {
   which = match local.coming {
     :only => ""
     :first => " (before the clocks go back)"
     :again(_) => " (after the clocks go back)"
   }
 
-  "{name} {locale.time(local.time)}{which}"
+  "{locale.time(local.time)}{which}"
 }
 
 pub fn time_left(minutes: Int) -> Text {
