@@ -29,9 +29,12 @@ The brief and the tickets are silent on these. Each says what the app does today
 14. Every date that a card lists is one of that colleague's exceptions, with the hours that they checked in for it.
 15. A watch's plan that lists exceptions leaves none out, from the colleague's today to their date at the deadline.
 16. A watch is saved for the colleague and deadline that you chose, and that its dialog named.
+17. Nobody joins by an invitation whose known sender has since been disabled or demoted.
 
 ## Other rules that you'd notice
 - A server has one team, and people join it only by invitation. Someone who is disabled leaves the board.
+- An invitation is its latest sender's. Changing the invitee's role doesn't make it yours.
+- Whoever disables or demotes someone is told which invitations that withdrew, in a notice that stays until it's dismissed or the page is reloaded. Those addresses leave "People", and can be invited again. Enabling or promoting the sender brings none back.
 - Two people may have the same name, and anyone can rename themselves to a colleague's.
 - You post your own hours before you see the board, since every time is shown on your clock.
 - Your time zone has to be a place from the list, or UTC. Names such as GMT and EST are refused, since they have no summer time. If you already have one, it stays until you next save your week.

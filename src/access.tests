@@ -219,7 +219,7 @@ fn set_up_users(name: Str) -> Customer {
 
   // `leavers` may go on using what's shared, such as the board, so this one has to be refused it.
   (gone, gone_id) = invited("gone-{name}")
-  admin.send(Server.people.set_disabled(gone_id, true))
+  _ = admin.send(Server.people.set_disabled(gone_id, true))
 
   post_hours(clerk, "UTC")
   fill_in(user, name, clerk_id)

@@ -87,7 +87,7 @@ test "someone on long leave is away, and someone who has left is gone" {
     bo.send(Server.exceptions.add(time_off("2027-03-01", "2027-06-01")))
     tab = ann.open_tab("/")
     expect tab.is_visible("Away for a month or more") and tab.is_visible("None fit")
-    signed_in("admin").send(Server.people.set_disabled(bo_id, true))
+    _ = signed_in("admin").send(Server.people.set_disabled(bo_id, true))
     expect becomes_true(5s, () => tab.texts(css(".person strong")) == ["ann (you)"])
   })
 }

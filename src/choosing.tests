@@ -54,7 +54,7 @@ test "when a plan is taken away, a watch's title is quoted as lost, and its dead
       tab.type("What's it for?", "Budget")
     }
 
-    signed_in("admin").send(Server.people.set_disabled(bo_id, true))
+    _ = signed_in("admin").send(Server.people.set_disabled(bo_id, true))
     wait(5s)
     expect tab.is_visible("That person isn't on the board.")
     expect warns_of_lost_text(tab) == has_title

@@ -121,7 +121,7 @@ test "a card with every answer stays done, and comes last" {
     expect watch.says() == ["0 of 1", "The deadline has passed", "0 of 1", "Ask by Fri 4:00 PM"]
     watch.record("03-05 17:00")
     expect watch.says() == ["0 of 1", "Ask by Fri 4:00 PM", "1 of 1", "Done"]
-    signed_in("admin").send(Server.people.set_disabled(maria_id, true))
+    _ = signed_in("admin").send(Server.people.set_disabled(maria_id, true))
     expect watch.says() == ["0 of 1", "They've left the team", "1 of 1", "Done"]
   })
 }
@@ -134,7 +134,7 @@ test "needing more answers reopens a card that's done, and the colleague's leavi
     expect watch.says() == ["2 of 2", "Done"]
     watch.need(3)
     expect watch.says() == ["2 of 3", "Follow up by Fri 4:00 PM"]
-    signed_in("admin").send(Server.people.set_disabled(watch.card().colleague_id, true))
+    _ = signed_in("admin").send(Server.people.set_disabled(watch.card().colleague_id, true))
     watch.record()
     expect watch.says() == ["2 of 3", "They've left the team"]
   })

@@ -15,7 +15,7 @@ test "a lead sees who hasn't confirmed this week, apart from anyone who has left
     wait(7 * 24h)
     post_hours(ann, "Asia/Tokyo", "10:00-18:00")
     (lee, _) = invited("lee", :lead)
-    lee.send(Server.people.set_disabled(leaver_id, true))
+    _ = lee.send(Server.people.set_disabled(leaver_id, true))
 
     tab = lee.open_tab("/team")
     expect tab.is_visible("3 of 4 still to confirm their hours this week.")

@@ -65,34 +65,65 @@ Invitation is backend.Change {
     member = password_reset.invite(edit tx, @email, members.as_staff(staff), database)
     members.set_role(edit tx, member.id, @role.rank(), members.as_staff(staff), database)
     db.names.put(member.id, @name)
+    db.inviters.put(member.id, tx.user_id)
   }
 }
 
 // Removes someone who hasn't accepted, which ends their link and frees their address.
 export mutation withdraw(staff: Staff, edit db: State, edit tx: Tx, id: Text) {
+  remove_invitee(staff, edit db, edit tx, id)
+}
+
+fn remove_invitee(staff: Staff, edit db: State, edit tx: Tx, id: Str) {
   members.withdraw_invitation(edit tx, id, members.as_staff(staff), database)
   db.names.remove(id)
+  db.inviters.remove(id)
   db.departures.remove(id)
 }
 
-export mutation set_role(staff: Staff, edit _db: State, edit tx: Tx, id: Text, role: Role) {
-  roles.check_at_least(staff.role, :admin)
-  members.set_role(edit tx, id, role.rank(), members.as_staff(staff), database)
+// Otherwise the sender could come back by inviting an address of their own. Returns the addresses.
+fn withdraw_sent_by(staff: Staff, edit db: State, edit tx: Tx, sender_id: Str) -> List<Text> {
+  var addresses = List<Text>()
+  for id in db.inviters.all().keys() {
+    if db.inviters.get(id) == sender_id and tx.members.get(id) is some(member) and member.invited {
+      addresses.push(member.name)
+      remove_invitee(staff, edit db, edit tx, id)
+    }
+  }
+
+  addresses.sorted()
 }
 
-// For someone who has left. They're signed out and can't sign in, and their rows stay.
+// Returns the addresses whose invitations this has withdrawn.
+export mutation set_role(
+  staff: Staff,
+  edit db: State,
+  edit tx: Tx,
+  id: Text,
+  role: Role,
+) -> List<Text> {
+  roles.check_at_least(staff.role, :admin)
+  is_lower = tx.members.get(id) is some(member) and role.rank() < member.role
+  members.set_role(edit tx, id, role.rank(), members.as_staff(staff), database)
+  if is_lower { withdraw_sent_by(staff, edit db, edit tx, id) } else { [] }
+}
+
+// For someone who has left. They're signed out and can't sign in, and their rows stay. Returns the
+// addresses whose invitations this has withdrawn.
 export mutation set_disabled(
   staff: Staff,
   edit db: State,
   edit tx: Tx,
   id: Text,
   is_disabled: Bool,
-) {
+) -> List<Text> {
   if is_disabled {
     members.disable(edit tx, id, members.as_staff(staff), database)
     db.departures.put(id, tx.now)
+    withdraw_sent_by(staff, edit db, edit tx, id)
   } else {
     members.enable(edit tx, id, members.as_staff(staff), database)
     db.departures.remove(id)
+    []
   }
 }

@@ -137,9 +137,9 @@ test "there's no plan for a visitor, with yourself, or with someone who isn't on
     expect cy.send(with_bo) fails e and e.message == "Post your weekly hours first."
     expect ann.send(Server.plans.with_colleague(cy_id, none, none)) fails e and e.kind is :not_found
 
-    admin.send(Server.people.set_disabled(bo_id, true))
+    _ = admin.send(Server.people.set_disabled(bo_id, true))
     expect ann.send(with_bo) fails e and e.message == "That person isn't on the board."
-    admin.send(Server.people.set_disabled(bo_id, false))
+    _ = admin.send(Server.people.set_disabled(bo_id, false))
     expect ann.send(with_bo).rounds.size == 4
   })
 }

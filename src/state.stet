@@ -47,6 +47,9 @@ pub type State {
   pub names: store.Table<Text, UserName> = store.Table(),
   pub schedules: store.Table<Text, Schedule> = store.Table(),  // by user id
 
+  // The id of whoever last invited each account. Those invited before this was kept have no row.
+  pub inviters: store.Table<Text, Text> = store.Table(),
+
   // When each disabled account was disabled. It's kept here since a plan can't read the accounts.
   pub departures: store.Table<Text, Moment> = store.Table(),
 
@@ -82,7 +85,8 @@ pub State is saved_state.Stored {
   // nothing is saved. To add a rule, copy one of these, and test it in state.tests.
   fn rules(before: State, after: State, edit tx: saved_state.Tx) {
     // A new table won't compile until it's listed here. Give it a rule, or write `name: _`.
-    State { reply_minutes, names, schedules, departures, exceptions, reasons, watches } = after
+    State { reply_minutes, names, schedules, inviters, departures, exceptions, reasons, watches } =
+      after
 
     is_lead = tx.role >= Role.lead.rank()
     is_same_time = reply_minutes == before.reply_minutes
@@ -96,6 +100,13 @@ pub State is saved_state.Stored {
     is_same_team = departures.all_changes(before.departures, (_, _, _) => false)
     kept_team = tx.keeps_rule("only a lead takes someone off the team", is_lead or is_same_team)
     proved require kept_team
+
+    names_sender = inviters.all_changes(before.inviters, (_, _, inviter) => {
+      is_lead and (inviter is none or inviter == tx.user_id)
+    })
+
+    kept_senders = tx.keeps_rule("an invitation is from the lead who sent it", names_sender)
+    proved require kept_senders
 
     only_own_week = schedules.all_changes(before.schedules, (id, _, _) => id == tx.user_id)
     kept_own_week = tx.keeps_rule("people change only their own weekly hours", only_own_week)

@@ -12,6 +12,7 @@ fn idle_schedule(zone_name: Str = "UTC", confirmed_at: Moment = Moment.epoch()) 
 fn is_allowed(user_id: Str, role: Role = :member, make_edit: fn(edit State)) -> Bool {
   var before = State {}
   before.schedules.insert("ann", idle_schedule())
+  before.inviters.insert("ann", "lee")
   before.exceptions.insert(anns_monday(), DatedHours { hours: [] })
   before.reasons.insert(anns_monday(), Private("ann", Reason("Dentist")))
   var after = copy before, tx = saved_state.fake_tx(user_id, Moment.epoch(), role.rank())
@@ -71,6 +72,14 @@ test "only a lead sets the reply time" {
 test "only a lead takes someone off the team" {
   expect is_allowed("bo", :lead, db => db.departures.put("ann", Moment.epoch()))
   expect not is_allowed("bo", db => db.departures.put("ann", Moment.epoch()))
+}
+
+test "an invitation is from the lead who sent it" {
+  expect is_allowed("bo", :lead, db => db.inviters.put("cy", "bo"))
+  expect not is_allowed("bo", :admin, db => db.inviters.put("cy", "ann"))
+  expect not is_allowed("bo", db => db.inviters.put("cy", "bo"))
+  expect is_allowed("bo", :lead, db => db.inviters.remove("ann"))
+  expect not is_allowed("bo", db => db.inviters.remove("ann"))
 }
 
 test "people change only their own watches" {

@@ -296,7 +296,7 @@ test "a screen that hasn't seen a watch's steps still removes it" with test_tabs
 test "steps are still recorded after the colleague has left, and the last answer makes it done" {
   play(() => {
     watch = needing_from_maria(1)
-    signed_in("admin").send(Server.people.set_disabled(watch.card().colleague_id, true))
+    _ = signed_in("admin").send(Server.people.set_disabled(watch.card().colleague_id, true))
     watch.record()
     expect watch.card().outlook is :colleague_left
     watch.record()

@@ -127,7 +127,7 @@ test "a card lists nothing once it's done, its deadline has passed or the collea
     expect watch.entries() == away
 
     if each(false, true) {
-      signed_in("admin").send(Server.people.set_disabled(watch.card().colleague_id, true))
+      _ = signed_in("admin").send(Server.people.set_disabled(watch.card().colleague_id, true))
     } else {
       wait_until("03-05 17:00")
       expect watch.entries() == away

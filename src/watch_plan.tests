@@ -110,14 +110,14 @@ test "a plan still lists its steps once the deadline has passed, or the colleagu
   play(() => {
     watch = needing_from_maria(2)
     watch.record()
-    signed_in("admin").send(Server.people.set_disabled(watch.card().colleague_id, true))
+    _ = signed_in("admin").send(Server.people.set_disabled(watch.card().colleague_id, true))
     tab = watch.open_plan()
     expect rows(tab) == ["Q1 Mon 9:00 AM Recorded"] and tab.count(css("tbody small")) == 0
     expect tab.texts(css(card_lines)) == ["0 of 2", "They've left the team"]
     expect tab.count(css(".chain")) == 0
     tab.close()
 
-    signed_in("admin").send(Server.people.set_disabled(watch.card().colleague_id, false))
+    _ = signed_in("admin").send(Server.people.set_disabled(watch.card().colleague_id, false))
     wait_until("03-06 12:00")
     later = watch.open_plan()
     expect rows(later) == ["Q1 Mon, Mar 1, 9:00 AM Recorded"]

@@ -54,7 +54,7 @@ test "a watch keeps its moment when its owner moves, and says when it's too late
     tab = ann.open_tab("/")
     expect tab.texts(css(".watches strong")) == ["The deadline has passed", "No exchange fits now"]
     expect tab.is_visible("1 answer from bo by Tue 1:00 PM")
-    signed_in("admin").send(Server.people.set_disabled(bo_id, true))
+    _ = signed_in("admin").send(Server.people.set_disabled(bo_id, true))
     expect becomes_true(5s, () => tab.is_visible("They've left the team"))
   })
 }

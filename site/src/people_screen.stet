@@ -1,5 +1,6 @@
 // The leads' list of accounts. For anyone else the query is refused, and they get the error page.
 import avatar { Avatar }
+import widgets/toasts
 import ../../src/account
 import ../../src/people { Person }
 import ../../src/roles { Role }
@@ -46,6 +47,19 @@ view InviteForm(is_admin: Bool) {
   </form>
 }
 
+// This stays until it's dismissed, since nothing else lists the addresses to invite again.
+fn tell_of(sender: Person, withdrawn: [Text]) {
+  if withdrawn.is_empty() { return }
+  (these, were) = if withdrawn.size == 1 {
+    ("This invitation", "was")
+  } else {
+    ("These invitations", "were")
+  }
+
+  text: Text = "{these} from {sender.name} {were} withdrawn: {withdrawn.join(", ")}"
+  toasts.show(text, kind: :warning, duration: 0s)
+}
+
 view PersonRow(person: Person, is_admin: Bool) {
   <li tabindex="-1">
     <Avatar name={person.name}/>
@@ -62,7 +76,7 @@ view PersonRow(person: Person, is_admin: Bool) {
         <button
           class="ghost small"
           aria-label="Make {person.email} {role.name}"
-          on.click={await Server.people.set_role(person.id, role)}
+          on.click={tell_of(person, await Server.people.set_role(person.id, role))}
         >
           "Make {role.name}"
         </button>
@@ -71,7 +85,10 @@ view PersonRow(person: Person, is_admin: Bool) {
       <button
         class="ghost small"
         aria-label="{verb} {person.email}"
-        on.click={await Server.people.set_disabled(person.id, not person.is_disabled)}
+        on.click={tell_of(
+          person,
+          await Server.people.set_disabled(person.id, not person.is_disabled),
+        )}
       >
         {verb}
       </button>
