@@ -30,6 +30,7 @@ The brief and the tickets are silent on these. Each says what the app does today
 15. A watch's plan that lists exceptions leaves none out, from the colleague's today to their date at the deadline.
 16. A watch is saved for the colleague and deadline that you chose, and that its dialog named.
 17. Nobody joins by an invitation whose known sender has since been disabled or demoted.
+18. A weekday with no date means today or one of the next six days, on the clock that it's given for.
 
 ## Other rules that you'd notice
 - A server has one team, and people join it only by invitation. Someone who is disabled leaves the board.

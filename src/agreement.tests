@@ -254,6 +254,7 @@ fn check_watch(asker: Member, colleague: Member, reply: Int, steps: [Int], answe
   card = asker.client.send(Server.watches.mine())[0]
   plan = asker.client.send(Server.watch_plan.by_id(card.id))
   expect plan.card == card and (card.answers_so_far, card.answers) == (steps.size / 2, answers)
+  expect plan.their_today == colleague.clock(this_minute()).date
   for i, message in plan.messages {
     expect message.index == i and (message.status == :recorded) == (i < steps.size)
     expect message.mine == asker.clock(message.minute)
@@ -294,7 +295,7 @@ fn check_watch(asker: Member, colleague: Member, reply: Int, steps: [Int], answe
   call = LastCall { local: asker.clock(latest), minutes_left: latest - now }
   expect card.outlook == match (steps.is_empty(), is_waiting) {
     (true, _) => Outlook.ask_by(call)
-    (false, true) => Outlook.needed_by(call, colleague.clock(latest))
+    (false, true) => Outlook.needed_by(call, colleague.clock(latest), colleague.clock(now).date)
     (false, false) => Outlook.follow_up_by(call)
   }
 }

@@ -1,5 +1,6 @@
 // One watched deadline's own plan: its card, its steps, and the fastest way on from them.
 import fields
+import time { Date }
 import server/backend { Now, User }
 import ../share/reading { Reading }
 import ../share/span { Minute }
@@ -22,6 +23,7 @@ pub data WatchPlan {
   card: Watched,
   now: Minute,
   local_now: Reading,
+  their_today: Date?,  // none once the colleague has left
   messages: List<Message>,
   days: List<PlanDay>,
 }
@@ -71,7 +73,8 @@ export query by_id(user: User, db: State, now: Now, id: Text) -> WatchPlan {
 
   messages = messages_of(watch, chain, next, own, other)
   days = other.map(colleague => plans.days_until(own, colleague, start, card.due)) else []
-  WatchPlan { card, now: start, local_now: own.local(start), messages, days }
+  their_today = other?.local(start).date
+  WatchPlan { card, now: start, local_now: own.local(start), their_today, messages, days }
 }
 
 // `next` is the status of the first message that isn't recorded.

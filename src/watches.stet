@@ -1,5 +1,6 @@
 // The deadlines that someone watches. Each is planned afresh, so it follows everyone's hours.
 import calls
+import time { Date }
 import server/backend { Now, Tx, User }
 import server/private_rows { Private }
 import ../share/reading { Reading }
@@ -21,7 +22,7 @@ pub data LastCall { local: Reading, minutes_left: Int }
 // `fitting` includes the answers so far.
 pub type Outlook =
   | ask_by(LastCall)
-  | needed_by(LastCall, theirs: Reading)
+  | needed_by(LastCall, theirs: Reading, their_today: Date)
   | follow_up_by(LastCall)
   | too_few(fitting: Int)
   | done
@@ -75,7 +76,8 @@ spec fn Outlook.is_planned(
 
   call = match (self, rest.turn) {
     (:ask_by(it), :to_ask) | (:follow_up_by(it), :to_follow_up(_)) => it
-    (:needed_by(it, theirs), :awaiting(_)) if theirs == other.local(latest) => it
+    (:needed_by(it, theirs, their_today), :awaiting(_))
+      if theirs == other.local(latest) and their_today == other.local(rest.now).date => it
     else => return false
   }
 
@@ -232,7 +234,7 @@ fn outlook_of(rest: Conversation, own: Calendar, other: Calendar, watch: Watch) 
   call = LastCall { local: own.local(latest), minutes_left: latest - rest.now }
   match rest.turn {
     :to_ask => :ask_by(call)
-    :awaiting(_) => :needed_by(call, other.local(latest))
+    :awaiting(_) => :needed_by(call, other.local(latest), other.local(rest.now).date)
     :to_follow_up(_) => :follow_up_by(call)
   }
 }

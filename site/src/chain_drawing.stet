@@ -51,7 +51,7 @@ pub fn Drawing.of_watch(plan: WatchPlan) -> Drawing {
     due: plan.card.due.minute,
     cutoff: plan.card.cutoff,
     last_call: match plan.card.outlook {
-      :ask_by(call) | :follow_up_by(call) | :needed_by(call, _) => plan.now + call.minutes_left
+      :ask_by(call) | :follow_up_by(call) | :needed_by(call, ..) => plan.now + call.minutes_left
       else => none
     },
     last_call_label: match plan.card.outlook {

@@ -153,9 +153,9 @@ view Verdict(watch: Watched, today: Date) {
     match watch.outlook {
       :ask_by(latest) => <Countdown label="Ask by" latest={latest} today={today}/>
       :follow_up_by(latest) => <Countdown label="Follow up by" latest={latest} today={today}/>
-      :needed_by(latest, theirs) => {
+      :needed_by(latest, theirs, their_today) => {
         <Countdown label="Needed by" latest={latest} today={today}/>
-        <span class="their-clock">"That's {words.moment(theirs, today)} for them"</span>
+        <span class="their-clock">"That's {words.moment(theirs, their_today)} for them"</span>
       }
       :too_few(fitting) => <strong class="danger">{shortfall(watch, fitting)}</strong>
       :done => <strong class="success">"Done"</strong>

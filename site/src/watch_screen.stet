@@ -24,7 +24,11 @@ view WatchScreen(id: Text) at "/watch/{id}" in Shell {
   if not @plan.messages.is_empty() {
     <section>
       <h2>"Step by step"</h2>
-      <MessageTable messages={@plan.messages} today={@plan.local_now.date}/>
+      <MessageTable
+        messages={@plan.messages}
+        today={@plan.local_now.date}
+        their_today={@plan.their_today}
+      />
     </section>
   }
   if not @plan.days.is_empty() {
@@ -32,7 +36,7 @@ view WatchScreen(id: Text) at "/watch/{id}" in Shell {
   }
 }
 
-view MessageTable(messages: List<Message>, today: Date) {
+view MessageTable(messages: List<Message>, today: Date, their_today: Date?) {
   live columns = [
     data_table.column("index", "Step", sortable: false, width: 96),
     data_table.column("when", "When", sortable: false, has_data: false),
@@ -45,8 +49,8 @@ view MessageTable(messages: List<Message>, today: Date) {
       match field {
         "when" => {
           <div>{words.moment(message.mine, today)}</div>
-          if message.theirs is some(theirs) {
-            <small class="muted">"{words.moment(theirs, today)} for them"</small>
+          if message.theirs is some(theirs) and their_today is some(their_date) {
+            <small class="muted">"{words.moment(theirs, their_date)} for them"</small>
           }
         }
         "state" => if message.status == :recorded {

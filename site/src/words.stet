@@ -32,7 +32,8 @@ pub fn work(minutes: Int) -> Text {
   }
 }
 
-// Names the weekday if that's clear, and otherwise the date as well.
+// Names the weekday if that's clear, and otherwise the date as well. `today` has to be on the same
+// clock as `local`.
 pub fn moment(local: Reading, today: Date) -> Text {
   match time.days_between(today, local.date) {
     0..=6 => "{locale.date(local.date, :short_weekday)} {time_of(local)}"
