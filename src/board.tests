@@ -10,7 +10,6 @@ import ./hours { post_hours, teammate }
 import ./main { play }
 import ./people { invited }
 import ./plans { ann_and_bo, place }
-import ./steps { entered, seen_on }
 import ./watches { watching }
 
 with scenarios, test_tabs
@@ -157,39 +156,6 @@ test "a double click removes just one row, in every list that doesn't ask first"
     tab.double_click("{prefix} {each(suffixes)}")
     wait(2s)
     expect tab.count(css("[aria-label^='{prefix}']")) == 2
-  })
-}
-
-test "no screen or table is wider than a phone, even with the longest words that can be saved" {
-  play(() => {
-    ((ann, _), (bo, bo_id)) = (invited("ann", :lead), teammate("bo", "America/Los_Angeles"))
-    post_hours(ann, "Europe/London")
-    _ = bo.send(Server.account.rename(calls.Edit.of("bo", "W".repeat(100))))
-    ann.send(Server.exceptions.add(time_off("2027-03-02", reason: "W".repeat(200))))
-    ann.send(watching("W".repeat(80), bo_id, "2027-03-05T12:00:00Z"))
-    card = ann.send(Server.watches.mine())[0]
-    ann.send(Server.steps.record(seen_on(card), entered("02-25 10:00")))
-    tab = ann.open_tab("/")
-    tab.resize(360, 800)
-
-    var too_wide = List<Text>()
-    none_fit: Text = "/plan/{bo_id}?date=2027-03-01"
-    with_dates: Text = "/plan/{bo_id}?date=2027-03-24"
-    for address in [
-      Text("/"),
-      "/hours",
-      "/plan/{bo_id}",
-      none_fit,
-      with_dates,
-      "/watch/{card.id}",
-      "/team",
-      "/people",
-    ] {
-      tab.visit(address)
-      if tab.overflows_horizontally(css("html, .data-table, th, td")) { too_wide.push(address) }
-    }
-
-    expect too_wide == []
   })
 }
 

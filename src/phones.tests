@@ -1,10 +1,14 @@
 // Nothing that someone has entered is cut off, however narrow the screen.
+import calls { Edit }
 import test_tabs { BrowserTab, css }
 import server/scenarios
 import ./account { signed_in }
-import ./exceptions { other_hours }
-import ./hours { teammate }
+import ./exceptions { other_hours, time_off }
+import ./hours { post_hours, teammate }
 import ./main { play }
+import ./people { invited }
+import ./steps { entered, seen_on }
+import ./watches { watching }
 
 with scenarios, test_tabs
 
@@ -31,5 +35,69 @@ test "a phone shows all of an exception's hours and reason, and of an address an
     office.resize(width, 800)
     expect office.is_visible("maria@example.com · member")
     expect is_whole(office, ".list :is(div, small, button)", width)
+  })
+}
+
+// Every kind of element that holds words. A drawing's lanes shorten a name that the screen has
+// whole.
+const holders: [Str] = [
+  ".data-table", "th", "td", "h1", "h2", "p", "li", ".list div", "dt", "dd", "strong", "main a",
+  "small:not(.lane-names *)", "button", "dialog",
+]
+
+fn cut_off(tab: BrowserTab) -> List<Text> {
+  var found = List<Text>()
+  for width in [320, 360, 390, 600, 800, 1280] {
+    tab.resize(width, 800)
+    if tab.overflows_horizontally(css("html, :is({holders.join(", ")}):not(.sr-only)")) {
+      found.push("{tab.address()} at {width}")
+    }
+  }
+
+  found
+}
+
+test "no screen cuts off or spills the longest words that can be saved, at any width" {
+  set_time_limit(5m)
+  play(() => {
+    ((ann, _), (bo, bo_id)) = (invited("ann", :admin), teammate("bo", "America/Los_Angeles"))
+    post_hours(ann, "Europe/London")
+    _ = bo.send(Server.account.rename(Edit.of("bo", "W".repeat(100))))
+    six = "10:00-10:30 11:00-11:30 12:00-12:30 13:00-13:30 22:00-22:30 23:00-23:30"
+    ann.send(Server.exceptions.add(time_off("2027-03-02", reason: "W".repeat(200))))
+    ann.send(Server.exceptions.add(other_hours("2027-03-04", six)))
+    ann.send(Server.exceptions.add(time_off("2027-03-27", "2027-11-24")))
+    ann.send(
+      Server.people.invite(
+        "W".repeat(100),
+        "{"w".repeat(64)}@{"w".repeat(60)}.example.com",
+        :member,
+      )
+    )
+    ann.send(watching("W".repeat(80), bo_id, "2027-03-05T12:00:00Z"))
+    card = ann.send(Server.watches.mine())[0]
+    ann.send(Server.steps.record(seen_on(card), entered("02-25 10:00")))
+    tab = ann.open_tab("/")
+
+    var found = List<Text>()
+    none_fit: Text = "/plan/{bo_id}?date=2027-03-01"
+    with_dates: Text = "/plan/{bo_id}?date=2027-03-24"
+    for address in [
+      Text("/"),
+      "/hours",
+      "/plan/{bo_id}",
+      none_fit,
+      with_dates,
+      "/watch/{card.id}",
+      "/team",
+      "/people",
+    ] {
+      tab.visit(address)
+      found.append(cut_off(tab))
+    }
+
+    tab.visit(none_fit)
+    tab.click("Watch this deadline")
+    expect found + cut_off(tab) == []
   })
 }
