@@ -78,4 +78,5 @@ The brief and the tickets are silent on these. Each says what the app does today
 - Days off in a row are one entry on a card, even where "My hours" splits them because their reasons differ, since that would break rule 4. The entry begins no earlier than the colleague's today, and runs to its real end, even past the deadline.
 - On the board, a card shows its first three entries, and how many more there are. The watch's plan shows them all.
 - A watch's plan lists the recorded steps, and then the fastest chain for the answers still needed, as far as they fit. It draws both from today on, and marks the last moment in the card's words. Once the colleague has left, it only lists the steps, on your clock.
+- From 320 wide up, an exception's hours and reason, and a person's address and role, wrap to show whole. Only a drawing's lanes shorten a long name.
 - The board's rows and ordinary plans take no notice of steps.

@@ -47,3 +47,14 @@ h1, .alert { overflow-wrap: anywhere }
   .steps :is(th, td):first-child { width: 4.5rem; min-width: 0; text-align: start }
   .steps :is(th, td):last-child { padding-inline-end: 0 }
 }
+
+/* The look and a data table end a long line with an ellipsis, which would hide hours or an address. */
+.list > li > div, .list small, .confirmations td { white-space: normal; overflow-wrap: anywhere }
+
+/* A row's buttons go below its words together, rather than squeeze them. */
+.list > li:has(> .row) { flex-wrap: wrap; row-gap: 0.25rem }
+.list > li:has(> .row) > div { flex: 1 1 14rem }
+.list > li > .row { --gap: 0.25rem; flex-wrap: wrap; max-width: 100% }
+
+/* One notice can list many withdrawn invitations. */
+[data-kind="warning"] { max-height: 60dvh; overflow-y: auto; overflow-wrap: anywhere; align-items: start }

@@ -5,7 +5,7 @@ import widgets/dialog
 import ../../share/day_hours { DayHours }
 import ../../src/exceptions { Exception, Upcoming }
 import ./exception_dialogs { ChangeExceptionDialog, LeaveEarlyButton, NewExceptionDialog }
-import ./stretch_fields { office_hours }
+import ./stretch_fields { HoursInWords, office_hours }
 import ./words
 
 pub view ExceptionList(upcoming: Upcoming) {
@@ -53,15 +53,17 @@ view ExceptionRow(exception: Exception) {
   <li tabindex="-1">
     <div>
       <strong>{@dates}</strong>
-      <small>{words.hours(exception.hours)}</small>
+      <small><HoursInWords hours={exception.hours}/></small>
       if not exception.reason.is_blank() {
         <small data-tip="Only you see this"><Icon name={icons.lock}/>" {exception.reason}"</small>
       }
     </div>
-    <button class="ghost small" aria-label="Change {@dates}" on.click={@is_changing = true}>
-      "Change"
-    </button>
-    <button class="ghost small" aria-label="Remove {@dates}" on.click={remove()}>"Remove"</button>
+    <span class="row">
+      <button class="ghost small" aria-label="Change {@dates}" on.click={@is_changing = true}>
+        "Change"
+      </button>
+      <button class="ghost small" aria-label="Remove {@dates}" on.click={remove()}>"Remove"</button>
+    </span>
     if @is_changing {
       <ChangeExceptionDialog saved={exception} on.close={@is_changing = false}/>
     }

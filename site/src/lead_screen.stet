@@ -46,7 +46,7 @@ view Confirmations(everyone: List<Confirmation>) {
   ]
   live table = data_table.table(everyone, person => person.id, @columns, is_paged: false)
 
-  <data_table.Table table={@table} label="Confirmations">
+  <data_table.Table table={@table} label="Confirmations" class="confirmations">
     view cell(person, field) {
       match field {
         "standing" => <StandingBadge standing={person.standing}/>

@@ -72,35 +72,37 @@ view PersonRow(person: Person, is_admin: Bool) {
       </small>
     </div>
     if person.may_change {
-      for role in Role.all.filter(it => is_admin and it != person.role) key role {
+      <span class="row">
+        for role in Role.all.filter(it => is_admin and it != person.role) key role {
+          <button
+            class="ghost small"
+            aria-label="Make {person.email} {role.name}"
+            on.click={tell_of(person, await Server.people.set_role(person.id, role))}
+          >
+            "Make {role.name}"
+          </button>
+        }
+        verb = if person.is_disabled { "Enable" } else { "Disable" }
         <button
           class="ghost small"
-          aria-label="Make {person.email} {role.name}"
-          on.click={tell_of(person, await Server.people.set_role(person.id, role))}
+          aria-label="{verb} {person.email}"
+          on.click={tell_of(
+            person,
+            await Server.people.set_disabled(person.id, not person.is_disabled),
+          )}
         >
-          "Make {role.name}"
+          {verb}
         </button>
-      }
-      verb = if person.is_disabled { "Enable" } else { "Disable" }
-      <button
-        class="ghost small"
-        aria-label="{verb} {person.email}"
-        on.click={tell_of(
-          person,
-          await Server.people.set_disabled(person.id, not person.is_disabled),
-        )}
-      >
-        {verb}
-      </button>
-      if person.is_invited {
-        <button
-          class="ghost small"
-          aria-label="Delete {person.email}"
-          on.click={await Server.people.withdraw(person.id)}
-        >
-          "Delete"
-        </button>
-      }
+        if person.is_invited {
+          <button
+            class="ghost small"
+            aria-label="Delete {person.email}"
+            on.click={await Server.people.withdraw(person.id)}
+          >
+            "Delete"
+          </button>
+        }
+      </span>
     }
   </li>
 }

@@ -14,5 +14,4 @@
 .their-exceptions dl > div { display: flex; flex-wrap: wrap; align-items: baseline; column-gap: 0.75rem }
 .their-exceptions dt { font-weight: 600; color: inherit }
 .their-exceptions dd { margin: 0 }
-.their-exceptions dd span { white-space: nowrap }
 .watch :global(.step-buttons) { --gap: 0.25rem; grid-column: 1 / -1; align-self: end; margin-top: 0.625rem }

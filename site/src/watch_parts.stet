@@ -11,6 +11,7 @@ import ../../src/watches { Expected, LastCall, Watched }
 import ./deadline_fields { CutoffNote }
 import ./layout { Field }
 import ./step_buttons { StepButtons }
+import ./stretch_fields { HoursInWords }
 import ./words
 
 const urgent_minutes = 4 * 60
@@ -124,13 +125,7 @@ view TheirExceptions(exceptions: List<Exception>, limit: Size?) {
       for exception in exceptions[..@shown] {
         <div>
           <dt>{words.days(exception.date, exception.until)}</dt>
-          <dd>
-            // A line only breaks between stretches.
-            for i, stretch in words.hours(exception.hours).split_text(", ").list() key i {
-              if i > 0 { ", " }
-              <span>{stretch}</span>
-            }
-          </dd>
+          <dd><HoursInWords hours={exception.hours}/></dd>
         </div>
       }
     </dl>
