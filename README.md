@@ -16,6 +16,10 @@ It's written in Stet, and needs Node 22.15 or later.
 
 Open http://127.0.0.1:8081, sign in, post your hours, and invite your team from People. `stet run` prints each invitation's link in place of mailing it. Admins give roles, and can demote or disable each other.
 
+Disabling or demoting someone withdraws the invitations that they were the last to send, and tells you the addresses. That has two limits, so look through People afterward:
+- An account that has already accepted stays.
+- So does an invitation from before senders were recorded, unless it has been sent again since.
+
 To check a change, run `stet prove --thorough` and `stet test --thorough --scripts`. If it changes a saved type, run `stet accept` too.
 
 ## What's proved, and what's only tested
@@ -27,6 +31,7 @@ The proofs about plans and cards start from what's saved. It's only tested that 
 Proved for every mutation, and checked again at each one (src/state.stet):
 - Nobody changes or confirms someone else's hours, or changes their exceptions, reasons, watched deadlines or steps.
 - Only a lead or an admin changes the reply time, sets someone else's name, or takes someone off the team.
+- Only a lead or an admin is recorded as an invitation's sender, and only by their own request.
 - A confirmation carries the time at which it was made, and a saved time zone exists.
 
 ### From posted hours to working minutes
@@ -51,7 +56,7 @@ Proved of any two people's working minutes:
 
 It's proved that a plan, each row of the board and each watched deadline with no steps follow those rules, and start from the same things: your saved hours, that colleague's, the team's reply time, and the time from now until the deadline. The board has every colleague who has posted their hours and hasn't left, and nobody else. A drawn test also compares all three with a slow model, through the real server (src/agreement.tests).
 
-The coming Friday's deadline, times on the colleague's clock, the hours that are drawn or hatched, and who is shown as working or away are only tested.
+The coming Friday's deadline, times on the colleague's clock, which times have their date, the hours that are drawn or hatched, and who is shown as working or away are only tested.
 
 ### A watch's steps
 Proved of any two people's working minutes (src/conversation.stet):
@@ -87,6 +92,12 @@ These are only tested, by playing a scene in two worlds and comparing what every
 - That members can't tell a colleague's email address, or whether they've confirmed.
 
 Nothing checks how long a reply takes, and whoever runs the server can read the reasons on its disk, where a deleted one isn't erased at once.
+
+### Choices, invitations and wording
+These are only tested:
+- That a plan opens, and a watch is saved, for the colleague and deadline that you chose, with no warning of lost text. Drawn sessions in Chromium check that while replies come late (src/choosing.tests).
+- That an invitation's sender is recorded, and that disabling or demoting them withdraws it. A drawn test compares the accounts and links with a model, and another invites and accepts just as the sender goes (src/invitations.tests).
+- That a weekday alone is within a week on its own clock, for drawn zones (src/weekdays.tests), and that words aren't cut off, at six widths from 320 up (src/phones.tests).
 
 ### The rest
 Everything else is only tested, including signing in, giving roles, who counts as confirmed, forgetting old reasons, other stale screens, simultaneous saves, lost replies and crashes. Page tests read back the figures, lists and drawings. The limits on a day's stretches, a text's length and the reply time are checked as each request is read. A script times the largest requests (test/big_requests.mjs), but nothing limits how many one member sends.
