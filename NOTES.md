@@ -63,7 +63,7 @@ None.
 - Once a reason's date has passed, you can't see or remove it, even by removing the rest of that time off. A removed one stays in the data folder for a while. Confirming deletes your reasons that are over a week old, and your exceptions that are over six weeks old, which no card still counts from. Nothing else does, so a disabled member's stay for ever.
 - The reply time is the whole team's. It's from 5 minutes to 24 working hours, and is one hour until a lead sets it.
 - A deadline is at most 30 days ahead. Until you choose one, it's the coming Friday at 17:00 on your clock. Changing its date or its time keeps the other as it was shown.
-- A chosen deadline is kept in the address, so leaving the screen never warns that it may not have been saved.
+- A chosen deadline is kept in the address, so leaving the screen doesn't warn that it may not have been saved. Keys pressed just after Back, with no click or Tab first, are lost, and do bring that warning.
 - A colleague's plan opens for the deadline that the fields show, even before its figures have come. "Watch this deadline" is disabled until they have, and the deadline's fields are while another screen loads.
 - You can't choose a deadline in the second coming of a repeated hour. A watched one can land there if you change time zone, and its own plan is for that exact moment.
 - You can watch up to 20 deadlines. One that has passed or is done stays, and counts, until you remove it. Done cards come last, and otherwise the nearest deadline comes first.
