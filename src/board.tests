@@ -57,6 +57,22 @@ test "the day and the deadline can be changed, and a plan opens with that deadli
   })
 }
 
+test "the day and the deadline are chosen apart, and both outlast a reload" {
+  play(() => {
+    tab = ann_and_bo().0.open_tab("/")
+    for _ in 0..2 { tab.click("Next day") }
+    tab.type("Deadline", "2027-03-03")
+    shown = css(".day-picker h2, a.fit :is(strong, small)")
+    expect tab.texts(shown) == ["Wed, Mar 3", "2 exchanges", "Ask by Tue 5:00 PM"]
+    tab.reload()
+    expect tab.texts(shown) == ["Wed, Mar 3", "2 exchanges", "Ask by Tue 5:00 PM"]
+    expect tab.value("Deadline") == "2027-03-03"
+    tab.click("Back to today")
+    expect tab.texts(shown) == ["Mon, Mar 1", "2 exchanges", "Ask by Tue 5:00 PM"]
+    expect tab.value("Deadline") == "2027-03-03"
+  })
+}
+
 test "on Friday evening, choosing a later time keeps next Friday's date" {
   play(() => {
     (ann, _, _) = ann_and_bo()

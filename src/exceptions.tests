@@ -349,3 +349,30 @@ test "someone adds time off and a late start, changes one and removes the other"
     expect tab.texts(css(".exceptions :is(strong, small)")) == ["Wed, Mar 3", "11:00 AM – 5:00 PM"]
   })
 }
+
+// The start and the end of each stretch that "Different hours" opens with.
+fn suggested_hours(tab: BrowserTab) -> List<Text> {
+  tab.click("Different hours")
+  found = List.filled_by(tab.count(css("dialog .stretch")), i => {
+    Text("{tab.value("Exception start {i + 1}")}-{tab.value("Exception end {i + 1}")}")
+  })
+
+  tab.click("Cancel")
+  found
+}
+
+test "different hours start from today's, or office hours on a day off, which can't be left early"
+    with test_tabs {
+  play(() => {
+    tab = teammate("cy", "Europe/London", "08:00-12:00 13:00-16:00").0.open_tab("/hours")
+    expect suggested_hours(tab) == ["08:00-12:00", "13:00-16:00"]
+    expect tab.is_visible("Leave early today")
+    tab.click("Time off")
+    tab.click("Save exception")
+    expect suggested_hours(tab) == ["09:00-17:00"]
+    expect not tab.is_visible("Leave early today")
+    tab.click("Board")
+    expect tab.is_visible("Who can still get back to you?")
+    expect not tab.is_visible("Leave early today")
+  })
+}

@@ -64,6 +64,24 @@ test "demoting a lead withdraws what they were the last to send, and promoting t
   })
 }
 
+test "a deleted invitation's link is refused, and it isn't withdrawn again when its sender goes"
+    with test_tabs {
+  play(() => {
+    (lee, _) = invited("lee", :lead)
+    (code, tab) = (invite(lee, "p"), lee.open_tab("/people"))
+    tab.click("Delete p@example.com")
+    expect not tab.has_text(css(".list"), "p@example.com")
+    expect anonymous().send(Server.reset.set_password(code, "a-password")) fails e
+      and e.message == "This link has been used or has expired."
+    tab.close()
+
+    office = signed_in("admin").open_tab("/people")
+    office.click("Disable lee@example.com")
+    expect office.is_visible("Enable lee@example.com")
+    expect not office.has_text(css("body"), "withdrawn")
+  })
+}
+
 test "no invitation outlasts its sender, even one that's sent or accepted as they go" (
   head_start: u8,
   is_demoted: Bool,

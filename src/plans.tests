@@ -177,6 +177,24 @@ test "the drawing puts each reply inside its writer's hours, even across midnigh
   })
 }
 
+test "the drawing's tips give each reply's time, and an exception's hours but not its reason"
+    with test_tabs {
+  play(() => {
+    (ann, bo, bo_id) = ann_and_bo()
+    bo.send(Server.exceptions.add(time_off("2027-03-03", reason: "Interview")))
+    tab = ann.open_tab("/plan/{bo_id}")
+    day_off = "Exception on Wed, Mar 3, local time: Not working"
+    for (date, piece, tip) in [
+      ("01", ".replying", "Answer 1 comes Mon 6:00 PM"),
+      ("02", ".mine .replying", "Question 2 goes Tue 10:00 AM"),
+      ("03", ".exception", day_off),
+      ("04", ".exception", day_off),
+    ] {
+      expect tab.attribute(css("[data-date='2027-03-{date}'] {piece}"), "data-tip") == tip
+    }
+  })
+}
+
 test "the colleague's clock is drawn again after it goes forward" with test_tabs {
   play(() => {
     (ann, _, bo_id) = ann_and_bo()

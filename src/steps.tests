@@ -17,7 +17,7 @@ with scenarios
 // Ann, in London, and her watch. Its colleague's id is in `card()`.
 pub data Watcher { ann: TestClient, colleague: TestClient, id: Text }
 
-fn watcher(name: Str, zone_name: Str, answers: Int, due: Str) -> Watcher {
+pub fn watcher(name: Str, zone_name: Str, answers: Int, due: Str) -> Watcher {
   ((ann, _), (colleague, id)) = (teammate("ann", "Europe/London"), teammate(name, zone_name))
   ann.send(watching("Budget", id, due, answers))
   Watcher { ann, colleague, id: ann.send(Server.watches.mine())[0].id }

@@ -8,7 +8,7 @@ import ./hours { post_hours }
 import ./main { play }
 import ./people
 import ./plans { place }
-import ./steps { Watcher, needing_from_bo, needing_from_maria, wait_until }
+import ./steps { Watcher, needing_from_bo, needing_from_maria, wait_until, watcher }
 
 with scenarios, test_tabs
 
@@ -49,6 +49,35 @@ test "a watch's link lists its steps, and then just the answers that are still n
     expect watch.listed()[2] == "Q2 Wed 9:00 AM Planned"
     wait_until("03-03 17:01")
     expect watch.listed()[2..] == ["Q2 Thu 9:00 AM Planned", "A2 Thu 6:00 PM Planned"]
+  })
+}
+
+test "a card, its drawing, its steps and an ordinary plan agree on both people's clocks" {
+  play(() => {
+    watch = watcher("kiran", "Asia/Kathmandu", 2, "2027-03-02T17:00:00Z")
+    tab = watch.open_plan()
+    expect tab.texts(css(card_lines)) == ["0 of 2", "Ask by Mon 5:00 PM"]
+    tab.click("I asked: Budget")
+    tab.click("Record")
+    expect tab.texts(css(card_lines)) == [
+      "0 of 2",
+      "Answer expected Mon 10:00 AM",
+      "Needed by Tue 9:15 AM",
+      "That's Tue 3:00 PM for them",
+    ]
+    expect tab.texts(css(".last_call span")) == ["Needed by"]
+    expect place(tab, "[data-date='2027-03-02'] .last_call") == "left: 38.54%;"
+
+    times = css("tbody :is(div:has(+ small), small)")
+    second: List<Text> = [
+      "Mon 11:00 AM",
+      "Mon 4:45 PM for them",
+      "Tue 4:00 AM",
+      "Tue 9:45 AM for them",
+    ]
+    expect tab.texts(times)[4..] == second
+    tab.visit("/plan/{watch.card().colleague_id}?date=2027-03-02&clock=17:00")
+    expect tab.count(css("tbody tr")) == 3 and tab.texts(times)[4..8] == second
   })
 }
 

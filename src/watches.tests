@@ -9,6 +9,7 @@ import ./hours { post_hours }
 import ./main { play }
 import ./people
 import ./plans { ann_and_bo }
+import ./steps { wait_until }
 
 with scenarios
 
@@ -106,5 +107,17 @@ test "the minute in which work ends is still in time, and the next one isn't" wi
     expect tab.texts(css(".verdict > *")) == ["Ask by Mon 5:00 PM", "right now"]
     expect tab.texts(css(".person .status")) == ["Back in 16h", "Working, stops in 8h"]
     expect becomes_true(70s, () => tab.is_visible("No exchange fits now"))
+  })
+}
+
+test "the time that's left becomes a warning at four hours" with test_tabs {
+  play(() => {
+    (ann, _, bo_id) = ann_and_bo()
+    ann.send(watching("Launch", bo_id, "2027-03-02T12:00:00Z"))
+    (at, left, warnings) = each(("03-01 12:59", "in 4h 1m", 0), ("03-01 13:00", "in 4h", 1))
+    wait_until(at)
+    tab = ann.open_tab("/")
+    expect tab.texts(css(".verdict > *")) == ["Ask by Mon 5:00 PM", left]
+    expect tab.count(css(".verdict .badge.warning")) == warnings
   })
 }
