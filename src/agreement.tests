@@ -14,15 +14,25 @@ import ./lead
 import ./main { play }
 import ./model { Posted, odd_zones }
 import ./plans { Plan }
+import ./stamp { Stamp }
 import ./steps { Entered, seen_on }
 import ./timeline
 import ./watch_plan
-import ./watches { Expected, LastCall, Outlook }
+import ./watches { Expected, LastCall, NextMessage, Outlook }
 
 data Member { client: TestClient, id: Text, posted: Posted }
 
 fn Member.clock(self, minute: Int) -> Reading {
   model.reading_in(model.zone_named(@posted.zone_name), minute)
+}
+
+fn on_both_clocks(asker: Member, colleague: Member, minute: Int) -> Stamp {
+  Stamp { minute, mine: asker.clock(minute), theirs: colleague.clock(minute) }
+}
+
+fn in_time(next: NextMessage, asker: Member, colleague: Member, latest: Int) -> Outlook {
+  now = on_both_clocks(asker, colleague, this_minute())
+  :in_time(LastCall { next, at: on_both_clocks(asker, colleague, latest), now })
 }
 
 fn this_minute() -> Int { Clock.now().seconds() / 60 }
@@ -138,7 +148,7 @@ fn check_plan(plan: Plan, slow: Slow, asker: Member, colleague: Member) {
   expect plan.last_calls.map(it => it.minute) == [1, 2, 3, 4, 5].filter_map(n => slow.last_call(n))
   expect plan.after_hours_call == slow.after_hours_call().map(it => asker.clock(it))
   for stamp in plan.rounds.flat_map(it => [it.asked, it.answered]) + plan.last_calls {
-    expect (stamp.mine, stamp.theirs) == (asker.clock(stamp.minute), colleague.clock(stamp.minute))
+    expect stamp == on_both_clocks(asker, colleague, stamp.minute)
   }
 
   // The drawing has both people's hours, on every day until the deadline's.
@@ -196,8 +206,7 @@ fn check_all_three(asker: Member, colleague: Member, reply: Int, deadline: Readi
   expect row.exchanges == plan.rounds.size
   expect row.last_call == slow.last_call(1).map(it => asker.clock(it))
   expect card.outlook == match slow.last_call(answers) {
-    some(latest) =>
-      Outlook.ask_by(LastCall { local: asker.clock(latest), minutes_left: latest - now })
+    some(latest) => in_time(:first_question, asker, colleague, latest)
     none => Outlook.too_few(plan.rounds.size)
   }
 }
@@ -254,14 +263,13 @@ fn check_watch(asker: Member, colleague: Member, reply: Int, steps: [Int], answe
   card = asker.client.send(Server.watches.mine())[0]
   plan = asker.client.send(Server.watch_plan.by_id(card.id))
   expect plan.card == card and (card.answers_so_far, card.answers) == (steps.size / 2, answers)
-  expect plan.their_today == colleague.clock(this_minute()).date
+  expect plan.now == on_both_clocks(asker, colleague, this_minute())
   for i, message in plan.messages {
     expect message.index == i and (message.status == :recorded) == (i < steps.size)
-    expect message.mine == asker.clock(message.minute)
-    expect message.theirs == colleague.clock(message.minute)
+    expect message.at == on_both_clocks(asker, colleague, message.at.minute)
   }
 
-  (now, due, listed) = (this_minute(), card.due.minute, plan.messages.map(it => Int(it.minute)))
+  (now, due, listed) = (this_minute(), card.due.minute, plan.messages.map(it => Int(it.at.minute)))
   if steps.size == 2 * answers or due < now {
     expect card.outlook == if steps.size == 2 * answers { Outlook.done } else { Outlook.passed }
     expect card.expected is none and card.cutoff is none and listed == steps
@@ -292,12 +300,13 @@ fn check_watch(asker: Member, colleague: Member, reply: Int, steps: [Int], answe
     return
   }
 
-  call = LastCall { local: asker.clock(latest), minutes_left: latest - now }
-  expect card.outlook == match (steps.is_empty(), is_waiting) {
-    (true, _) => Outlook.ask_by(call)
-    (false, true) => Outlook.needed_by(call, colleague.clock(latest), colleague.clock(now).date)
-    (false, false) => Outlook.follow_up_by(call)
+  next: NextMessage = match (steps.is_empty(), is_waiting) {
+    (true, _) => :first_question
+    (false, true) => :answer
+    (false, false) => :follow_up
   }
+
+  expect card.outlook == in_time(next, asker, colleague, latest)
 }
 
 // Records a step at a drawn time, unless the rules refuse that, or else undoes one.

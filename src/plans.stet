@@ -8,13 +8,11 @@ import ./access
 import ./calendar { Calendar, minute_of }
 import ./chain { Pair }
 import ./deadline { Cutoff, Deadline }
+import ./stamp { Stamp }
 import ./state { State }
 import ./timeline { Day, Lane, Tick }
 
 pub data Colleague { key id: Text, name: Text, zone_name: Text }
-
-// One moment, on both people's clocks.
-pub data Stamp { minute: Minute, mine: Reading, theirs: Reading }
 
 pub data Round { key number: Int, asked: Stamp, answered: Stamp }
 
@@ -44,16 +42,8 @@ fn Colleague.new(person: access.Teammate) -> Colleague {
   Colleague { id: person.id, name: person.name, zone_name: person.zone_name }
 }
 
-fn Stamp.new(own: Calendar, other: Calendar, minute: Minute) -> Stamp {
-  Stamp { minute, mine: own.local(minute), theirs: other.local(minute) }
-}
-
 export query colleagues(user: User, db: State) -> List<Colleague> {
   access.colleagues(db, user).map(person => Colleague(person))
-}
-
-spec fn Stamp.is_at(self, minute: Minute, own: Calendar) -> Bool {
-  @minute == minute and @mine == own.local(minute)
 }
 
 spec fn Plan.has_chain_of(self, pair: Pair, own: Calendar) -> Bool {

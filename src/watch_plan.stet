@@ -1,32 +1,24 @@
 // One watched deadline's own plan: its card, its steps, and the fastest way on from them.
 import fields
-import time { Date }
 import server/backend { Now, User }
-import ../share/reading { Reading }
 import ../share/span { Minute }
 import ./access
 import ./calendar { Calendar, minute_of }
 import ./chain { Exchange }
 import ./plans { PlanDay }
+import ./stamp { Stamp }
 import ./state { State, Watch }
 import ./watches { Watched }
 
 // A message is `delayed` if it's planned for after its writer has had the reply time.
 pub type Status = recorded | planned | delayed
 
-// Questions have the even indexes. `theirs` is none once the colleague has left.
-pub data Message { key index: Int, minute: Minute, mine: Reading, theirs: Reading?, status: Status }
+// Questions have the even indexes.
+pub data Message { key index: Int, at: Stamp, status: Status }
 
 pub Message is fields.Fields
 
-pub data WatchPlan {
-  card: Watched,
-  now: Minute,
-  local_now: Reading,
-  their_today: Date?,  // none once the colleague has left
-  messages: List<Message>,
-  days: List<PlanDay>,
-}
+pub data WatchPlan { card: Watched, now: Stamp, messages: List<Message>, days: List<PlanDay> }
 
 // Whether it lists the steps, and then the fastest chain as far as the answers that are needed.
 spec fn lists(messages: [Message], watch: Watch, chain: [Exchange]) -> Bool {
@@ -35,7 +27,7 @@ spec fn lists(messages: [Message], watch: Watch, chain: [Exchange]) -> Bool {
   messages.size == max(watch.steps.size, 2 * (so_far + more))
     and (every i, message in messages {
       (message.status == :recorded) == (i < watch.steps.size)
-        and message.minute
+        and message.at.minute
           == if i < watch.steps.size { watch.steps[i] } else { sent_in(chain, i - 2 * so_far) }
     })
 }
@@ -73,8 +65,7 @@ export query by_id(user: User, db: State, now: Now, id: Text) -> WatchPlan {
 
   messages = messages_of(watch, chain, next, own, other)
   days = other.map(colleague => plans.days_until(own, colleague, start, card.due)) else []
-  their_today = other?.local(start).date
-  WatchPlan { card, now: start, local_now: own.local(start), their_today, messages, days }
+  WatchPlan { card, now: Stamp(own, other, start), messages, days }
 }
 
 // `next` is the status of the first message that isn't recorded.
@@ -87,7 +78,7 @@ fn messages_of(
 ) -> List<Message> {
   require next != :recorded
   claim lists(result, watch, chain)
-  claim every message in result { message.mine == own.local(message.minute) }
+  claim every message in result { message.at.mine == own.local(message.at.minute) }
 
   (recorded, so_far) = (watch.steps.size, watch.answers_so_far())
   List.filled_by(max(recorded, 2 * min(so_far + chain.size, watch.answers)), index => {
@@ -99,6 +90,6 @@ fn messages_of(
       (sent, if index == recorded { next } else { Status.planned })
     }
 
-    Message { index, minute, mine: own.local(minute), theirs: other?.local(minute), status }
+    Message { index, at: Stamp(own, other, minute), status }
   })
 }

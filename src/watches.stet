@@ -1,6 +1,5 @@
 // The deadlines that someone watches. Each is planned afresh, so it follows everyone's hours.
 import calls
-import time { Date }
 import server/backend { Now, Tx, User }
 import server/private_rows { Private }
 import ../share/reading { Reading }
@@ -11,23 +10,21 @@ import ./calendar { Calendar, minute_of, moment_of }
 import ./conversation { Conversation, Turn }
 import ./deadline { Cutoff, Deadline }
 import ./exceptions { Exception }
+import ./stamp { Stamp }
 import ./state { State, Watch }
 
 pub type WatchTitle = state.WatchTitle
 pub type AnswerCount = state.AnswerCount
 
 pub data Step { minute: Minute, local: Reading }
-pub data LastCall { local: Reading, minutes_left: Int }
+
+pub type NextMessage = first_question | answer | follow_up
+
+// The last moment for the next message, if all the answers are still to fit.
+pub data LastCall { next: NextMessage, at: Stamp, now: Stamp }
 
 // `fitting` includes the answers so far.
-pub type Outlook =
-  | ask_by(LastCall)
-  | needed_by(LastCall, theirs: Reading, their_today: Date)
-  | follow_up_by(LastCall)
-  | too_few(fitting: Int)
-  | done
-  | passed
-  | colleague_left
+pub type Outlook = in_time(LastCall) | too_few(fitting: Int) | done | passed | colleague_left
 
 pub type Expected = at(Reading) | overdue(since: Reading) | after_deadline
 
@@ -74,14 +71,18 @@ spec fn Outlook.is_planned(
       and fitting == so_far + rest.fastest().size
       and fitting < watch.answers
 
-  call = match (self, rest.turn) {
-    (:ask_by(it), :to_ask) | (:follow_up_by(it), :to_follow_up(_)) => it
-    (:needed_by(it, theirs, their_today), :awaiting(_))
-      if theirs == other.local(latest) and their_today == other.local(rest.now).date => it
-    else => return false
+  :in_time(call) = self else return false
+  is_next = match rest.turn {
+    :to_ask => call.next == :first_question
+    :awaiting(_) => call.next == :answer
+    :to_follow_up(_) => call.next == :follow_up
   }
 
-  call.local == own.local(latest) and call.minutes_left == latest - rest.now
+  is_next
+    and call.at.is_at(latest, own)
+    and call.at.theirs == other.local(latest)
+    and call.now.is_at(rest.now, own)
+    and call.now.theirs == other.local(rest.now)
 }
 
 spec fn is_expected(expected: Expected?, rest: Conversation, own: Calendar) -> Bool {
@@ -231,12 +232,13 @@ fn outlook_of(rest: Conversation, own: Calendar, other: Calendar, watch: Watch) 
   proof conversation.fits_until_last_call(rest, watch.answers - watch.answers_so_far())
   latest = rest.last_call(watch.answers - watch.answers_so_far())
     else return :too_few(watch.answers_so_far() + rest.fastest().size)
-  call = LastCall { local: own.local(latest), minutes_left: latest - rest.now }
-  match rest.turn {
-    :to_ask => :ask_by(call)
-    :awaiting(_) => :needed_by(call, other.local(latest), other.local(rest.now).date)
-    :to_follow_up(_) => :follow_up_by(call)
+  next: NextMessage = match rest.turn {
+    :to_ask => :first_question
+    :awaiting(_) => :answer
+    :to_follow_up(_) => :follow_up
   }
+
+  :in_time(LastCall { next, at: Stamp(own, other, latest), now: Stamp(own, other, rest.now) })
 }
 
 export mutation add(

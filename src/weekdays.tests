@@ -104,12 +104,12 @@ test "a weekday alone is today or one of the next six days, on the clock that it
     _ = signed_in("admin").send(Server.lead.set_reply_minutes(Edit.of(60, 400)))
     due = minute_of(Clock.now()) + 6 * 1440 + rng.below(3 * 1440)
     ann.send(Server.watches.add(bo_id, due, "Budget", 1 + rng.below(2)))
-    (address, now) = (ask(ann), minute_of(Clock.now()))
+    address = ask(ann)
     plan = ann.send(Server.watch_plan.by_id(ann.send(Server.watches.mine())[0].id))
     tab = ann.open_tab(address)
-    expect tab.texts(css(in_table)) == on_both(mine, theirs, plan.messages.map(it => it.minute))
-    if plan.card.outlook is :needed_by(call, ..) {
-      latest = now + call.minutes_left
+    expect tab.texts(css(in_table)) == on_both(mine, theirs, plan.messages.map(it => it.at.minute))
+    if plan.card.outlook is :in_time(call) {
+      latest = call.at.minute
       expect tab.texts(css(needed_by))
         == ["Needed by {worded(mine, latest)}", "That's {worded(theirs, latest)} for them"]
     }

@@ -1,11 +1,13 @@
 // Draws a chain as a relay between two lanes, with a row for each of the viewer's days.
 import locale
-import time { Date, TimeOfDay }
+import time { TimeOfDay }
 import ../../share/span { Minute, Span }
 import ../../src/deadline { Cutoff }
-import ../../src/plans { Plan, PlanDay, Stamp }
+import ../../src/plans { Plan, PlanDay }
+import ../../src/stamp { Stamp }
 import ../../src/timeline { Day, Lane }
 import ../../src/watch_plan { Message, WatchPlan }
+import ../../src/watches { LastCall }
 import ./track { Axis, Bar, Key, Mark, Track }
 import ./words
 
@@ -13,12 +15,10 @@ import ./words
 pub data Drawing {
   days: List<PlanDay>,
   colleague_name: Text,
-  now: Minute,
-  today: Date,
+  now: Stamp,
   due: Minute,
   cutoff: Cutoff?,
-  last_call: Minute?,
-  last_call_label: Text = "Ask by",
+  last_call: LastCall?,
   messages: List<Message>,
 }
 
@@ -26,20 +26,16 @@ pub fn Drawing.of_plan(plan: Plan) -> Drawing {
   Drawing {
     days: plan.days,
     colleague_name: plan.colleague.name,
-    now: plan.now.minute,
-    today: plan.now.mine.date,
+    now: plan.now,
     due: plan.due.minute,
     cutoff: plan.cutoff,
-    last_call: plan.last_calls.first()?.minute,
+    last_call: plan.last_calls.first()
+      .map(at => LastCall { next: :first_question, at, now: plan.now }),
     messages: plan.rounds.flat_map(round => [
-      planned(2 * round.number - 2, round.asked),
-      planned(2 * round.number - 1, round.answered),
+      Message { index: 2 * round.number - 2, at: round.asked, status: :planned },
+      Message { index: 2 * round.number - 1, at: round.answered, status: :planned },
     ]),
   }
-}
-
-fn planned(index: Int, stamp: Stamp) -> Message {
-  Message { index, minute: stamp.minute, mine: stamp.mine, theirs: stamp.theirs, status: :planned }
 }
 
 pub fn Drawing.of_watch(plan: WatchPlan) -> Drawing {
@@ -47,18 +43,9 @@ pub fn Drawing.of_watch(plan: WatchPlan) -> Drawing {
     days: plan.days,
     colleague_name: plan.card.colleague_name,
     now: plan.now,
-    today: plan.local_now.date,
     due: plan.card.due.minute,
     cutoff: plan.card.cutoff,
-    last_call: match plan.card.outlook {
-      :ask_by(call) | :follow_up_by(call) | :needed_by(call, ..) => plan.now + call.minutes_left
-      else => none
-    },
-    last_call_label: match plan.card.outlook {
-      :needed_by(..) => "Needed by"
-      :follow_up_by(_) => "Follow up by"
-      else => "Ask by"
-    },
+    last_call: if plan.card.outlook is :in_time(call) { call } else { none },
     messages: plan.messages,
   }
 }
@@ -76,10 +63,10 @@ fn turns_of(drawing: Drawing, is_mine: Bool) -> List<Turn> {
     what: Text = if is_mine { "Question {i / 2 + 1} goes" } else { "Answer {i / 2 + 1} comes" }
     turns.push(Turn {
       label: words.message(i),
-      received: drawing.messages[i - 1].minute,
-      sent: message.minute,
+      received: drawing.messages[i - 1].at.minute,
+      sent: message.at.minute,
       is_delayed: message.status == :delayed,
-      tip: "{what} {words.moment(message.mine, drawing.today)}",
+      tip: "{what} {words.on_my_clock(message.at, drawing.now)}",
     })
   }
 
@@ -108,7 +95,7 @@ fn mark_label(messages: [Message], index: Int, day: Span) -> Text {
 // Whether a message comes soon after the one before it in its lane, on the same day.
 fn is_close(messages: [Message], index: Int, day: Span) -> Bool {
   if index < 2 { return false }
-  (earlier, later) = (messages[index - 2].minute, messages[index].minute)
+  (earlier, later) = (messages[index - 2].at.minute, messages[index].at.minute)
   day.has(earlier) and day.has(later) and later - earlier < label_minutes
 }
 
@@ -170,25 +157,30 @@ view TurnTrack(day: Day, lane: Lane, turns: List<Turn>, is_mine: Bool) {
 view Marks(drawing: Drawing, day: Day) {
   live shown = day.span
 
-  if @shown.between(@shown.start, drawing.now) is some(past) {
+  if @shown.between(@shown.start, drawing.now.minute) is some(past) {
     <Bar kind={:gone} part={past} day={@shown}/>
   }
-  if @shown.between(max(drawing.due, drawing.now), @shown.end) is some(too_late) {
+  if @shown.between(max(drawing.due, drawing.now.minute), @shown.end) is some(too_late) {
     <Bar kind={:gone} part={too_late} day={@shown}/>
   }
-  <Mark kind={:now} minute={drawing.now} day={@shown} label="Now"/>
+  <Mark kind={:now} minute={drawing.now.minute} day={@shown} label="Now"/>
   <Mark kind={:deadline} minute={drawing.due} day={@shown} label="Deadline"/>
   if drawing.cutoff is some(:earlier(last, _)) {
     <Mark kind={:cutoff} minute={last} day={@shown} label="You stop"/>
   }
-  if drawing.last_call is some(latest) {
-    <Mark kind={:last_call} minute={latest} day={@shown} label={drawing.last_call_label}/>
+  if drawing.last_call is some(call) {
+    <Mark
+      kind={:last_call}
+      minute={call.at.minute}
+      day={@shown}
+      label={words.last_call(call.next)}
+    />
   }
-  for message in drawing.messages if @shown.has(message.minute) {
+  for message in drawing.messages if @shown.has(message.at.minute) {
     is_crowded = is_close(drawing.messages, message.index, @shown)
     <Mark
       kind={if is_question(message) { :question } else { :answer }}
-      minute={message.minute}
+      minute={message.at.minute}
       day={@shown}
       label={mark_label(drawing.messages, message.index, @shown)}
       is_recorded={message.status == :recorded}

@@ -1,6 +1,7 @@
 // A plan in figures and words.
 import extra/data_table
-import ../../src/plans { Plan, Stamp }
+import ../../src/plans { Plan }
+import ../../src/stamp { Stamp }
 import ./deadline_fields { CutoffNote }
 import ./words
 
@@ -34,7 +35,7 @@ view MomentStat(label: Str, stamp: Stamp?, now: Stamp) {
   <div>
     <dt>{label}</dt>
     if stamp is some(coming) {
-      <dd>{words.moment(coming.mine, now.mine.date)}</dd>
+      <dd>{words.on_my_clock(coming, now)}</dd>
       <dd>{words.time_left(coming.minute - now.minute)}</dd>
     } else {
       <dd class="muted">"None in time"</dd>
@@ -62,9 +63,9 @@ pub view RoundTable(plan: Plan) {
   if @table.page_count > 1 { <data_table.Footer table={@table}/> }
 }
 
-view BothClocks(stamp: Stamp, now: Stamp) {
-  <div>{words.moment(stamp.mine, now.mine.date)}</div>
-  <small class="muted">"{words.moment(stamp.theirs, now.theirs.date)} for them"</small>
+pub view BothClocks(stamp: Stamp, now: Stamp) {
+  <div>{words.on_my_clock(stamp, now)}</div>
+  if words.for_them(stamp, now) is some(theirs) { <small class="muted">{theirs}</small> }
 }
 
 pub view LastCalls(plan: Plan) {
@@ -74,7 +75,7 @@ pub view LastCalls(plan: Plan) {
     for i, latest in plan.last_calls key i {
       <li>
         <div>"For {(i + 1).with_noun("answer", "answers")}, ask by"</div>
-        <strong>{words.moment(latest.mine, @today)}</strong>
+        <strong>{words.on_my_clock(latest, plan.now)}</strong>
       </li>
     }
   </ul>

@@ -12,7 +12,6 @@ import ./words
 view PlanScreen(id: Text, date: Date? = none, clock: TimeOfDay? = none) at "/plan/{id}" in Shell {
   live plan = await Server.plans.with_colleague(id, date, clock)
   live colleagues = await Server.plans.colleagues()
-  live there = @plan.now.theirs
 
   // While another colleague's plan loads, only the address has their id.
   live chosen_id = if router.segments() is ["plan", next_id] { next_id } else { id }
@@ -21,7 +20,9 @@ view PlanScreen(id: Text, date: Date? = none, clock: TimeOfDay? = none) at "/pla
   <header>
     <hgroup>
       <h1>"You and {@plan.colleague.name}"</h1>
-      <p>"It's {words.moment(@there, @there.date)} in {words.city(@plan.colleague.zone_name)}."</p>
+      if @plan.now.theirs is some(there) {
+        <p>"It's {words.moment(there, there.date)} in {words.city(@plan.colleague.zone_name)}."</p>
+      }
     </hgroup>
     if @plan.due.reach == :ahead {
       <WatchButton plan={@plan} is_ready={is_up_to_date(date, clock)}/>

@@ -94,7 +94,7 @@ pub view WatchCard(
       children()
       <span class="badge so-far">"{watch.answers_so_far} of {watch.answers}"</span>
       if watch.expected is some(expected) { <Expectation expected={expected} today={@today}/> }
-      <Verdict watch={watch} today={@today}/>
+      <Verdict watch={watch}/>
       <small class="muted">
         "{watch.answers.with_noun("answer", "answers")} from {watch.colleague_name} "
         "by {words.moment(@due, @today)}"
@@ -143,15 +143,10 @@ view Expectation(expected: Expected, today: Date) {
   </p>
 }
 
-view Verdict(watch: Watched, today: Date) {
+view Verdict(watch: Watched) {
   <p class="row verdict">
     match watch.outlook {
-      :ask_by(latest) => <Countdown label="Ask by" latest={latest} today={today}/>
-      :follow_up_by(latest) => <Countdown label="Follow up by" latest={latest} today={today}/>
-      :needed_by(latest, theirs, their_today) => {
-        <Countdown label="Needed by" latest={latest} today={today}/>
-        <span class="their-clock">"That's {words.moment(theirs, their_today)} for them"</span>
-      }
+      :in_time(call) => <Countdown call={call}/>
       :too_few(fitting) => <strong class="danger">{shortfall(watch, fitting)}</strong>
       :done => <strong class="success">"Done"</strong>
       :passed => <strong class="muted">"The deadline has passed"</strong>
@@ -160,11 +155,16 @@ view Verdict(watch: Watched, today: Date) {
   </p>
 }
 
-view Countdown(label: Str, latest: LastCall, today: Date) {
-  <strong>"{label} {words.moment(latest.local, today)}"</strong>
-  <span class="badge" class.warning={latest.minutes_left <= urgent_minutes}>
-    {words.time_left(latest.minutes_left)}
+view Countdown(call: LastCall) {
+  live minutes_left = call.at.minute - call.now.minute
+
+  <strong>"{words.last_call(call.next)} {words.on_my_clock(call.at, call.now)}"</strong>
+  <span class="badge" class.warning={@minutes_left <= urgent_minutes}>
+    {words.time_left(@minutes_left)}
   </span>
+  if call.next == :answer and words.for_them(call.at, call.now) is some(theirs) {
+    <span class="their-clock">"That's {theirs}"</span>
+  }
 }
 
 fn shortfall(watch: Watched, fitting: Int) -> Text {

@@ -1,10 +1,11 @@
 // A watched deadline's own plan.
 import router
-import time { Date }
 import extra/data_table
+import ../../src/stamp { Stamp }
 import ../../src/watch_plan { Message }
 import ./chain_drawing { ChainDrawing, Drawing }
 import ./layout { Shell }
+import ./plan_parts { BothClocks }
 import ./watch_parts { WatchCard }
 import ./words
 
@@ -18,17 +19,13 @@ view WatchScreen(id: Text) at "/watch/{id}" in Shell {
       <p>"Times are on your clock. Only you see this."</p>
     </hgroup>
   </header>
-  <WatchCard watch={@plan.card} now={@plan.local_now} on.remove={router.push("/")}>
+  <WatchCard watch={@plan.card} now={@plan.now.mine} on.remove={router.push("/")}>
     "Answers so far"
   </WatchCard>
   if not @plan.messages.is_empty() {
     <section>
       <h2>"Step by step"</h2>
-      <MessageTable
-        messages={@plan.messages}
-        today={@plan.local_now.date}
-        their_today={@plan.their_today}
-      />
+      <MessageTable messages={@plan.messages} now={@plan.now}/>
     </section>
   }
   if not @plan.days.is_empty() {
@@ -36,7 +33,7 @@ view WatchScreen(id: Text) at "/watch/{id}" in Shell {
   }
 }
 
-view MessageTable(messages: List<Message>, today: Date, their_today: Date?) {
+view MessageTable(messages: List<Message>, now: Stamp) {
   live columns = [
     data_table.column("index", "Step", sortable: false, width: 96),
     data_table.column("when", "When", sortable: false, has_data: false),
@@ -47,12 +44,7 @@ view MessageTable(messages: List<Message>, today: Date, their_today: Date?) {
   <data_table.Table table={@table} label="Steps" cards={false} class="steps">
     view cell(message, field) {
       match field {
-        "when" => {
-          <div>{words.moment(message.mine, today)}</div>
-          if message.theirs is some(theirs) and their_today is some(their_date) {
-            <small class="muted">"{words.moment(theirs, their_date)} for them"</small>
-          }
-        }
+        "when" => <BothClocks stamp={message.at} now={now}/>
         "state" => if message.status == :recorded {
           <span class="badge success">"Recorded"</span>
         } else {

@@ -3,6 +3,8 @@ import locale
 import time { Date }
 import ../../share/day_hours { Stretch }
 import ../../share/reading { Reading }
+import ../../src/stamp { Stamp }
+import ../../src/watches { NextMessage }
 
 pub fn zone_label(zone_name: Str) -> Text { zone_name.replace("_", " ") }
 
@@ -41,6 +43,13 @@ pub fn moment(local: Reading, today: Date) -> Text {
   }
 }
 
+pub fn on_my_clock(stamp: Stamp, now: Stamp) -> Text { moment(stamp.mine, now.mine.date) }
+
+// It's worded from the colleague's own today. Returns none once they've left.
+pub fn for_them(stamp: Stamp, now: Stamp) -> Text? {
+  "{moment(try stamp.theirs, try now.theirs?.date)} for them"
+}
+
 pub fn dated(local: Reading) -> Text { "{day(local.date)}, {time_of(local)}" }
 
 fn time_of(local: Reading) -> Text {
@@ -55,6 +64,13 @@ fn time_of(local: Reading) -> Text {
 
 pub fn time_left(minutes: Int) -> Text {
   if minutes <= 0 { "right now" } else { "in {locale.duration(1m * minutes)}" }
+}
+
+// What the last moment for a message is called, on a card and in a drawing.
+pub table last_call(next: NextMessage) -> Str {
+  :first_question => "Ask by"
+  :answer         => "Needed by"
+  :follow_up      => "Follow up by"
 }
 
 // A conversation's messages are Q1, A1, Q2 and so on, from index 0.
