@@ -53,15 +53,15 @@ pub fn Drawing.of_watch(plan: WatchPlan) -> Drawing {
 fn is_question(message: Message) -> Bool { message.index % 2 == 0 }
 
 // The time from when someone gets a message until they're planned to reply to it.
-data Turn { key label: Text, received: Minute, sent: Minute, is_delayed: Bool, tip: Text }
+data PendingReply { key label: Text, received: Minute, sent: Minute, is_delayed: Bool, tip: Text }
 
-fn turns_of(drawing: Drawing, is_mine: Bool) -> List<Turn> {
-  var turns = List<Turn>()
+fn pending_replies(drawing: Drawing, is_mine: Bool) -> List<PendingReply> {
+  var replies = List<PendingReply>()
   for i in 1..drawing.messages.size {
     message = drawing.messages[i]
     if message.status == :recorded or is_question(message) != is_mine { continue }
     what: Text = if is_mine { "Question {i / 2 + 1} goes" } else { "Answer {i / 2 + 1} comes" }
-    turns.push(Turn {
+    replies.push(PendingReply {
       label: words.message(i),
       received: drawing.messages[i - 1].at.minute,
       sent: message.at.minute,
@@ -70,7 +70,7 @@ fn turns_of(drawing: Drawing, is_mine: Bool) -> List<Turn> {
     })
   }
 
-  turns
+  replies
 }
 
 // On a phone, a label is about as wide as this much of a day.
@@ -105,8 +105,8 @@ fn axis_layout(row: PlanDay) -> List<(Int, TimeOfDay)> {
 }
 
 pub view ChainDrawing(drawing: Drawing) {
-  live my_turns = turns_of(drawing, true)
-  live their_turns = turns_of(drawing, false)
+  live my_replies = pending_replies(drawing, true)
+  live their_replies = pending_replies(drawing, false)
 
   <div class="chain" role="img" aria-label="The exchanges, drawn over both people's hours">
     for i, row in drawing.days key row.day.date {
@@ -122,8 +122,8 @@ pub view ChainDrawing(drawing: Drawing) {
       </div>
       <div class="lane-names"><small>"You"</small><small>{drawing.colleague_name}</small></div>
       <div class="lanes" data-date="{row.day.date}">
-        <TurnTrack day={row.day} lane={row.mine} turns={@my_turns} is_mine={true}/>
-        <TurnTrack day={row.day} lane={row.theirs} turns={@their_turns} is_mine={false}/>
+        <ReplyTrack day={row.day} lane={row.mine} replies={@my_replies} is_mine={true}/>
+        <ReplyTrack day={row.day} lane={row.theirs} replies={@their_replies} is_mine={false}/>
         <Marks drawing={drawing} day={row.day}/>
       </div>
     }
@@ -139,15 +139,15 @@ pub view ChainDrawing(drawing: Drawing) {
   </ul>
 }
 
-// A turn is a dotted line, which is solid wherever that person is at work. A delayed one is all
-// dotted, since the reply time is already used up.
-view TurnTrack(day: Day, lane: Lane, turns: List<Turn>, is_mine: Bool) {
+// A pending reply is a dotted line, which is solid wherever that person is at work. A delayed one
+// is all dotted, since the reply time is already used up.
+view ReplyTrack(day: Day, lane: Lane, replies: List<PendingReply>, is_mine: Bool) {
   <Track day={day} lane={lane} is_mine={is_mine}>
-    for turn in turns if day.span.between(turn.received, turn.sent) is some(held) {
+    for reply in replies if day.span.between(reply.received, reply.sent) is some(held) {
       <Bar kind={:waiting} part={held} day={day.span}/>
       for work in lane.work key work.span.start {
-        if not turn.is_delayed and work.span.between(held.start, held.end) is some(part) {
-          <Bar kind={:replying} part={part} day={day.span} label={turn.label} tip={turn.tip}/>
+        if not reply.is_delayed and work.span.between(held.start, held.end) is some(part) {
+          <Bar kind={:replying} part={part} day={day.span} label={reply.label} tip={reply.tip}/>
         }
       }
     }
