@@ -3,16 +3,19 @@ import server/request_search
 import server/scenarios { Reply, TestClient, anonymous, wait }
 import server/two_worlds
 import ../share/day_hours { clock }
-import ./account { joined, signed_in }
-import ./calendar { day }
-import ./exceptions { Exception, Reason, other_hours, time_off }
-import ./hours { post_hours, saved_pattern, teammate }
+import ./account { joined }
+import ./exceptions { Exception, Reason }
+import ./helpers {
+  day, entered, first_card, invited, other_hours, post_hours, saved_pattern, seen_on, signed_in,
+  teammate, time_off, watching,
+}
+import ./hours
 import ./main { play }
-import ./people { invited }
+import ./people
 import ./plans
-import ./steps { entered, seen_on }
+import ./steps
 import ./watch_plan
-import ./watches { watching }
+import ./watches
 
 // This fails if a user can see or change what's another's, or use what's only for leads. It finds
 // each export by itself. The list is what the app is meant to share.
@@ -264,5 +267,3 @@ fn fill_in(user: TestClient, name: Str, colleague_id: Str) {
   user.send(Server.steps.undo(seen_on(first_card(user))))
   user.send(asking)
 }
-
-fn first_card(user: TestClient) -> watches.Watched { user.send(Server.watches.mine())[0] }

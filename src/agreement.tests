@@ -5,17 +5,17 @@ import random { Rng }
 import server/scenarios { TestClient, wait }
 import ../share/day_hours { DayHours }
 import ../share/reading { Reading }
-import ./account { signed_in }
 import ./board
 import ./deadline { Cutoff }
 import ./exceptions { Exception, Reason }
-import ./hours { Pattern, saved_pattern, teammate }
+import ./helpers { saved_pattern, seen_on, signed_in, teammate }
+import ./hours { Pattern }
 import ./lead
 import ./main { play }
 import ./model { Posted, odd_zones }
 import ./plans { Plan }
 import ./stamp { Stamp }
-import ./steps { Entered, seen_on }
+import ./steps { Entered }
 import ./timeline
 import ./watch_plan
 import ./watches { Expected, LastCall, NextMessage, Outlook }

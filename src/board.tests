@@ -1,16 +1,16 @@
-// plans.tests says when Ann and Bo work. Cy, in Kolkata, works from 03:30 to 11:30 on Ann's clock.
+// Cy, in Kolkata, works from 03:30 to 11:30 on Ann's clock.
 import calls
 import test_tabs { css }
 import server/scenarios { becomes_true, wait }
 import ../share/day_hours { clock }
-import ./account { joined, signed_in }
-import ./calendar { day }
-import ./exceptions { time_off }
-import ./hours { post_hours, teammate }
+import ./account { joined }
+import ./exceptions
+import ./helpers {
+  ann_and_bo, day, invited, place, post_hours, signed_in, teammate, time_off, watching,
+}
 import ./main { play }
-import ./people { invited }
-import ./plans { ann_and_bo, place }
-import ./watches { watching }
+import ./people
+import ./plans
 
 with scenarios, test_tabs
 

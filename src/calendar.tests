@@ -1,9 +1,8 @@
 import random
 import tzdata
 import ../share/day_hours { stretches, weekdays }
+import ./helpers { day }
 import ./model { odd_zones }
-
-pub fn day(text: Str) -> Date { Date.parse(text) else panic("that isn't a date") }
 
 fn calendar_in(zone_name: Str, week: Week) -> Calendar {
   Calendar { time_zone: tzdata.load(zone_name) else panic("no such zone"), week, exceptions: Map() }

@@ -7,7 +7,7 @@ import zone { LocalTime }
 import server/scenarios { TestClient, kill, start, wait }
 import ../share/day_hours { DayHours, Stretch, weekdays }
 import ./exceptions { Exception, Reason }
-import ./hours { post_hours, teammate }
+import ./helpers { post_hours, teammate }
 import ./main { play }
 import ./model { clock_at, odd_zones }
 

@@ -1,14 +1,11 @@
-// Choosing a colleague and a deadline on the page. plans.tests says when Ann and Bo work.
+// Choosing a colleague and a deadline on the page.
 import random { Rng }
 import test_tabs { BrowserTab, css }
 import server/scenarios { TestClient, becomes_true, wait }
 import ../share/day_hours { clock }
-import ./account { signed_in }
-import ./calendar { day }
-import ./hours { teammate }
+import ./helpers { ann_and_bo, day, signed_in, teammate }
 import ./main { play }
 import ./people
-import ./plans { ann_and_bo }
 import ./watches
 
 with scenarios, test_tabs

@@ -1,10 +1,10 @@
 import test_tabs { css }
 import server/scenarios { wait }
 import ../share/day_hours { clock, weekdays }
-import ./calendar { day, minute_of }
+import ./calendar { minute_of }
+import ./helpers { ann_and_bo, day }
 import ./main { play }
 import ./model { odd_zones }
-import ./plans { ann_and_bo }
 
 test "until it's chosen, the deadline is the next time that your clock shows Friday at 17:00" {
   time_zone = model.zone_named(each(odd_zones))

@@ -1,23 +1,13 @@
-// A scene starts on Monday 2027-03-01, just after 09:00 UTC.
 import tasks
 import test_tabs { BrowserTab, css }
 import server/saved_state
 import server/scenarios { TestClient, kill, start, wait }
 import ../share/day_hours { clock, stretches }
 import ./account { joined }
-import ./calendar { day }
-import ./hours { teammate }
+import ./helpers { day, other_hours, teammate, time_off }
 import ./main { play }
 
 with scenarios
-
-pub fn time_off(date: Str, until: Str? = none, reason: Reason = "") -> Exception {
-  Exception { date: day(date), until: until.map(last => day(last)), hours: [], reason }
-}
-
-pub fn other_hours(date: Str, hours: Str, reason: Reason = "") -> Exception {
-  Exception { date: day(date), hours: stretches(hours), reason }
-}
 
 fn listed(person: TestClient) -> List<Exception> {
   person.send(Server.exceptions.upcoming())?.exceptions else never

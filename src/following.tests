@@ -1,35 +1,25 @@
-// What a card says as its conversation goes on. steps.tests has the helpers and the people.
+// What a card says as its conversation goes on.
 import calls { Edit, Seen }
 import test_tabs { css }
 import server/scenarios { TestClient }
-import ./account { signed_in }
-import ./exceptions { other_hours, time_off }
-import ./hours { saved_pattern }
-import ./lead { ReplyMinutes }
+import ./exceptions
+import ./helpers {
+  Watcher, card_lines, confirm_hours, needing_from_bo, needing_from_maria, other_hours, set_reply,
+  signed_in, time_off, wait_until, watching,
+}
 import ./main { play }
 import ./people
-import ./steps { Watcher, needing_from_bo, needing_from_maria, wait_until }
-import ./watches { watching }
+import ./watches
 import ./board
 import ./plans
 
 with scenarios, test_tabs
-
-pub const card_lines = ".watch :is(.so-far, .expected, strong, .their-clock, .alert)"
 
 fn Watcher.says(self) -> List<Text> {
   tab = @ann.open_tab("/")
   lines = tab.texts(css(card_lines))
   tab.close()
   lines
-}
-
-fn set_reply(was: ReplyMinutes, minutes: ReplyMinutes) {
-  _ = signed_in("admin").send(Server.lead.set_reply_minutes(Edit.of(was, minutes)))
-}
-
-fn confirm_hours(person: TestClient) {
-  person.send(Server.hours.confirm(Seen.of(saved_pattern(person) else never)))
 }
 
 test "a card goes from asking, to waiting, to following up, until there's too little time" {

@@ -1,13 +1,10 @@
-// An answer only counts if the asker is at work to read it by the deadline. plans.tests says when
-// Ann and Bo work. Maria, in New York, works from 14:00 to 22:00 on Ann's clock.
+// An answer only counts if the asker is at work to read it by the deadline.
 import calls
 import test_tabs { css }
 import server/scenarios { TestClient, becomes_true, wait }
-import ./exceptions { Exception, other_hours }
-import ./hours { teammate }
+import ./exceptions { Exception }
+import ./helpers { ann_and_bo, figures, other_hours, place, teammate, watching }
 import ./main { play }
-import ./plans { ann_and_bo, figures, place }
-import ./watches { watching }
 
 with scenarios, test_tabs
 

@@ -3,27 +3,11 @@ import server/private_rows { Private }
 import server/saved_state
 import server/scenarios { TestClient, anonymous, kill, start, wait }
 import ../share/day_hours { stretches, weekdays }
-import ./account { joined, sign_in_by_form }
-import ./calendar { day }
+import ./account { joined }
+import ./helpers { day, post_hours, saved_pattern, sign_in_by_form, teammate }
 import ./main { play }
-import ./people { invited }
 
 with scenarios
-
-// Gives someone the same hours from Monday to Friday.
-pub fn post_hours(person: TestClient, zone_name: Str, hours: Str = "09:00-17:00") {
-  change = Edit.of(saved_pattern(person), some(Pattern { zone_name, week: weekdays(hours) }))
-  _ = person.send(Server.hours.save(change))
-}
-
-// Returns a new member who has posted their hours, and their id.
-pub fn teammate(name: Str, zone_name: Str, hours: Str = "09:00-17:00") -> (TestClient, Text) {
-  (person, id) = invited(name)
-  post_hours(person, zone_name, hours)
-  (person, id)
-}
-
-pub fn saved_pattern(person: TestClient) -> Pattern? { person.send(Server.hours.mine())?.pattern }
 
 test "a newcomer starts from office hours in their device's zone" with test_tabs {
   play(() => {

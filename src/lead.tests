@@ -1,10 +1,11 @@
 import tasks
 import test_tabs { css }
 import server/scenarios { becomes_true, kill, start, wait }
-import ./account { joined, signed_in }
-import ./hours { post_hours, saved_pattern, teammate }
+import ./account { joined }
+import ./helpers { invited, post_hours, saved_pattern, signed_in, teammate }
+import ./hours
 import ./main { play }
-import ./people { invited }
+import ./people
 
 with scenarios
 

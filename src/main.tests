@@ -1,4 +1,4 @@
-// Scenes run the real main on a simulated network, disk and clock. plans.tests has examples.
+// Scenes run the real main on a simulated network, disk and clock.
 import server/scenarios
 import ./account { joined }  // so that stet eval has it
 

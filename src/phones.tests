@@ -2,13 +2,15 @@
 import calls { Edit }
 import test_tabs { BrowserTab, css }
 import server/scenarios
-import ./account { signed_in }
-import ./exceptions { other_hours, time_off }
-import ./hours { post_hours, teammate }
+import ./account
+import ./exceptions
+import ./helpers {
+  entered, invited, other_hours, post_hours, seen_on, signed_in, teammate, time_off, watching,
+}
 import ./main { play }
-import ./people { invited }
-import ./steps { entered, seen_on }
-import ./watches { watching }
+import ./people
+import ./steps
+import ./watches
 
 with scenarios, test_tabs
 

@@ -1,27 +1,16 @@
-// A scene starts on Monday 2027-03-01, at 09:00 UTC. Ann works from 09:00 to 17:00 in London, which
-// is on UTC. Bo works the same hours in Los Angeles, which is from 17:00 to 01:00 on Ann's clock.
 import calls
 import test_tabs { BrowserTab, css }
 import server/scenarios { TestClient, anonymous, becomes_true, wait }
 import ../share/day_hours { clock }
-import ./account { joined, signed_in }
-import ./calendar { day }
-import ./exceptions { other_hours, time_off }
-import ./hours { teammate }
+import ./exceptions
+import ./helpers {
+  ann_and_bo, day, figures, invited, other_hours, place, signed_in, teammate, time_off, watching,
+}
 import ./lead { ReplyMinutes }
 import ./main { play }
-import ./people { invited }
-import ./watches { watching }
+import ./people
 
 with scenarios
-
-// Returns Ann, Bo and Bo's id.
-pub fn ann_and_bo() -> (TestClient, TestClient, Text) {
-  (bo, bo_id) = teammate("bo", "America/Los_Angeles")
-  (teammate("ann", "Europe/London").0, bo, bo_id)
-}
-
-pub fn figures(tab: BrowserTab) -> List<Text> { tab.texts(css(".stats dt + dd")) }
 
 test "two people who never overlap fit one exchange a day" with test_tabs {
   play(() => {
@@ -142,11 +131,6 @@ test "there's no plan for a visitor, with yourself, or with someone who isn't on
     _ = admin.send(Server.people.set_disabled(bo_id, false))
     expect ann.send(with_bo).rounds.size == 4
   })
-}
-
-// Where the one piece that matches is drawn.
-pub fn place(tab: BrowserTab, selector: Str) -> Text {
-  tab.attribute(css(selector), "style") else "nowhere"
 }
 
 test "the drawing puts each reply inside its writer's hours, even across midnight" with test_tabs {

@@ -1,6 +1,6 @@
 // These tests break each rule in `State.rules` on purpose. The mutations never do, so nothing else
 // would notice if a rule were weakened or removed.
-import ./calendar { day }
+import ./helpers { day }
 
 fn anns_monday() -> (Text, Date) { ("ann", day("2027-03-01")) }
 

@@ -1,63 +1,17 @@
-// plans.tests says when Ann and Bo work. Maria, in New York, works from 14:00 to 22:00 on Ann's
-// clock.
 import tasks
 import test_tabs { css }
 import server/scenarios { TestClient, kill, start, wait }
 import ../share/day_hours { clock }
-import ./account { signed_in }
-import ./calendar { day }
-import ./hours { teammate }
+import ./helpers {
+  Watcher, day, entered, invited, needing_from_bo, needing_from_maria, seen_on, signed_in, teammate,
+  wait_until, watching,
+}
 import ./main { play }
-import ./people { invited }
-import ./watches { Watched, watching }
+import ./people
+import ./watches { Watched }
 import ./watch_plan
 
 with scenarios
-
-// Ann, in London, and her watch. Its colleague's id is in `card()`.
-pub data Watcher { ann: TestClient, colleague: TestClient, id: Text }
-
-pub fn watcher(name: Str, zone_name: Str, answers: Int, due: Str) -> Watcher {
-  ((ann, _), (colleague, id)) = (teammate("ann", "Europe/London"), teammate(name, zone_name))
-  ann.send(watching("Budget", id, due, answers))
-  Watcher { ann, colleague, id: ann.send(Server.watches.mine())[0].id }
-}
-
-pub fn needing_from_maria(answers: Int, due: Str = "2027-03-05T17:00:00Z") -> Watcher {
-  watcher("maria", "America/New_York", answers, due)
-}
-
-pub fn needing_from_bo(answers: Int, due: Str = "2027-03-05T17:00:00Z") -> Watcher {
-  watcher("bo", "America/Los_Angeles", answers, due)
-}
-
-// Times are written as "03-01 09:00", in 2027 and on Ann's clock, which is UTC until March 28.
-pub fn entered(at: Str) -> Entered {
-  Entered { date: day("2027-{at[..5]}"), clock: clock(at[6..]) }
-}
-
-pub fn wait_until(at: Str) {
-  target = entered(at)
-  wait(target.date.at(target.clock) + 1s - Clock.now())
-}
-
-pub fn seen_on(card: Watched) -> Seen<Progress> {
-  Seen.of(Progress { id: card.id, steps: card.steps.map(it => it.minute) })
-}
-
-pub fn Watcher.card(self) -> Watched {
-  @ann.send(Server.watches.mine()).first_where(it => it.id == @id) else panic("it isn't listed")
-}
-
-pub fn Watcher.record(self, at: Str? = none) {
-  @ann.send(Server.steps.record(seen_on(@card()), at.map(it => entered(it))))
-}
-
-pub fn Watcher.undo(self) { @ann.send(Server.steps.undo(seen_on(@card()))) }
-
-pub fn Watcher.need(self, answers: AnswerCount) {
-  _ = @ann.send(Server.steps.set_answers(@id, Edit.of(@card().answers, answers)))
-}
 
 fn Watcher.times(self) -> List<Entered> {
   @card().steps.map(it => Entered { date: it.local.date, clock: it.local.time })

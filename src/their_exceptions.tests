@@ -1,14 +1,14 @@
-// The colleague's exceptions on a card. steps.tests has the helpers and the people.
+// The colleague's exceptions on a card.
 import calls { Seen }
 import test_tabs { BrowserTab, css }
 import server/scenarios { becomes_true }
 import ../share/day_hours { clock }
-import ./account { signed_in }
-import ./calendar { day }
-import ./exceptions { Exception, other_hours, time_off }
+import ./exceptions { Exception }
+import ./helpers {
+  Watcher, day, needing_from_bo, needing_from_maria, other_hours, signed_in, time_off, wait_until,
+}
 import ./main { play }
 import ./people
-import ./steps { Watcher, needing_from_bo, needing_from_maria, wait_until }
 
 with scenarios, test_tabs
 

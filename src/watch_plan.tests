@@ -1,14 +1,12 @@
-// steps.tests has the helpers and the people.
 import test_tabs { BrowserTab, css }
 import server/scenarios { becomes_true }
-import ./account { signed_in }
-import ./exceptions { other_hours }
-import ./following { card_lines }
-import ./hours { post_hours }
+import ./exceptions
+import ./helpers {
+  Watcher, card_lines, needing_from_bo, needing_from_maria, other_hours, place, post_hours,
+  signed_in, wait_until, watcher,
+}
 import ./main { play }
 import ./people
-import ./plans { place }
-import ./steps { Watcher, needing_from_bo, needing_from_maria, wait_until, watcher }
 
 with scenarios, test_tabs
 

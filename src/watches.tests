@@ -1,21 +1,12 @@
-// plans.tests says when Ann and Bo work.
 import tasks
 import test_tabs { css }
-import time
 import server/scenarios { becomes_true, wait }
-import ./account { signed_in }
-import ./exceptions { time_off }
-import ./hours { post_hours }
+import ./exceptions
+import ./helpers { ann_and_bo, post_hours, signed_in, time_off, wait_until, watching }
 import ./main { play }
 import ./people
-import ./plans { ann_and_bo }
-import ./steps { wait_until }
 
 with scenarios
-
-pub fn watching(title: Str, colleague_id: Str, due: Str, answers: Int = 1) -> calls.ExportCall<()> {
-  Server.watches.add(colleague_id, minute_of(time.parse(due) else never), title, answers)
-}
 
 test "a watched deadline follows the colleague's hours, until it's removed" with test_tabs {
   play(() => {

@@ -4,17 +4,16 @@ import random
 import test_tabs { css }
 import server/scenarios { TestClient, wait }
 import ../share/span { Minute }
-import ./account { signed_in }
 import ./calendar { minute_of }
-import ./exceptions { time_off }
-import ./hours { teammate }
+import ./exceptions
+import ./helpers { seen_on, signed_in, teammate, time_off, watching }
 import ./lead
 import ./main { play }
 import ./model { odd_zones }
 import ./plans
-import ./steps { seen_on }
+import ./steps
 import ./watch_plan
-import ./watches { watching }
+import ./watches
 
 with scenarios, test_tabs
 
