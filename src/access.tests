@@ -6,8 +6,8 @@ import ../share/day_hours { clock }
 import ./account { joined }
 import ./exceptions { Exception, Reason }
 import ./helpers {
-  day, entered, first_card, invited, other_hours, post_hours, saved_pattern, seen_on, signed_in,
-  teammate, time_off, watching,
+  confirm_hours, day, disable, entered, first_card, invited, other_hours, post_hours, saved_pattern,
+  seen_on, signed_in, teammate, time_off, watching,
 }
 import ./hours
 import ./main { play }
@@ -222,7 +222,7 @@ fn set_up_users(name: Str) -> Customer {
 
   // `leavers` may go on using what's shared, such as the board, so this one has to be refused it.
   (gone, gone_id) = invited("gone-{name}")
-  _ = admin.send(Server.people.set_disabled(gone_id, true))
+  disable(gone_id)
 
   post_hours(clerk, "UTC")
   fill_in(user, name, clerk_id)
@@ -246,7 +246,7 @@ fn set_up_users(name: Str) -> Customer {
 // Sends a request that works to each export that the test can't make one up for.
 fn fill_in(user: TestClient, name: Str, colleague_id: Str) {
   post_hours(user, if name == access_test.names[0] { "Europe/Lisbon" } else { "Africa/Accra" })
-  user.send(Server.hours.confirm(calls.Seen.of(saved_pattern(user) else never)))
+  confirm_hours(user)
 
   user.send(Server.exceptions.leave_early(day("2027-03-01"), clock("15:00"), "{name}'s errand"))
   user.send(Server.exceptions.add(time_off("2027-04-01", "2027-04-02")))

@@ -8,9 +8,8 @@ import ../share/reading { Reading }
 import ./board
 import ./deadline { Cutoff }
 import ./exceptions { Exception, Reason }
-import ./helpers { saved_pattern, seen_on, signed_in, teammate }
+import ./helpers { confirm_hours, first_card, saved_pattern, seen_on, set_reply, teammate }
 import ./hours { Pattern }
-import ./lead
 import ./main { play }
 import ./model { Posted, odd_zones }
 import ./plans { Plan }
@@ -231,7 +230,7 @@ test "a plan, the board and a watched deadline agree with a slow model" (seed: u
     // All of this comes after the watches, which have to follow it.
     for member in team { member.post() }
     reply = 5 + rng.below([30, 240, 1436][rng.below(3)])
-    _ = signed_in("admin").send(Server.lead.set_reply_minutes(Edit.of(60, reply)))
+    set_reply(reply)
     for _ in 0..3 {
       for i, colleague in colleagues {
         check_all_three(asker, colleague, reply, deadline, answers[i])
@@ -260,7 +259,7 @@ fn Slow.going_on(self, steps: [Int], next: Int, answers: Int) -> List<Int> {
 }
 
 fn check_watch(asker: Member, colleague: Member, reply: Int, steps: [Int], answers: Int) {
-  card = asker.client.send(Server.watches.mine())[0]
+  card = first_card(asker.client)
   plan = asker.client.send(Server.watch_plan.by_id(card.id))
   expect plan.card == card and (card.answers_so_far, card.answers) == (steps.size / 2, answers)
   expect plan.now == on_both_clocks(asker, colleague, this_minute())
@@ -311,7 +310,7 @@ fn check_watch(asker: Member, colleague: Member, reply: Int, steps: [Int], answe
 
 // Records a step at a drawn time, unless the rules refuse that, or else undoes one.
 fn take_step(edit rng: Rng, asker: Member, edit steps: List<Int>, answers: Int) {
-  (card, now) = (asker.client.send(Server.watches.mine())[0], this_minute())
+  (card, now) = (first_card(asker.client), this_minute())
   if not steps.is_empty() and rng.below(6) == 0 {
     asker.client.send(Server.steps.undo(seen_on(card)))
     _ = steps.pop()
@@ -340,16 +339,14 @@ test "a card and its plan agree with a slow model, as steps are taken and time p
     asker.client.send(Server.watches.add(colleague.id, due, "Report", answers))
     for member in [asker, colleague] { member.post() }
     reply = 5 + rng.below([30, 240, 1436][rng.below(3)])
-    _ = signed_in("admin").send(Server.lead.set_reply_minutes(Edit.of(60, reply)))
+    set_reply(reply)
     for _ in 0..8 {
       for _ in 0..rng.below(3) { take_step(edit rng, asker, edit steps, answers) }
       check_watch(asker, colleague, reply, steps, answers)
       wait(1m * rng.below([60, 1440, 5 * 1440][rng.below(3)]))
 
       // The model forgets no exception, so this has to make no difference.
-      for member in [asker, colleague] {
-        member.client.send(Server.hours.confirm(Seen.of(saved_pattern(member.client) else never)))
-      }
+      for member in [asker, colleague] { confirm_hours(member.client) }
     }
   })
 }

@@ -6,7 +6,7 @@ import ../share/day_hours { clock }
 import ./account { joined }
 import ./exceptions
 import ./helpers {
-  ann_and_bo, day, invited, place, post_hours, signed_in, teammate, time_off, watching,
+  ann_and_bo, day, disable, invited, place, post_hours, teammate, time_off, watching,
 }
 import ./main { play }
 import ./people
@@ -102,7 +102,7 @@ test "someone on long leave is away, and someone who has left is gone" {
     bo.send(Server.exceptions.add(time_off("2027-03-01", "2027-06-01")))
     tab = ann.open_tab("/")
     expect tab.is_visible("Away for a month or more") and tab.is_visible("None fit")
-    _ = signed_in("admin").send(Server.people.set_disabled(bo_id, true))
+    disable(bo_id)
     expect becomes_true(5s, () => tab.texts(css(".person strong")) == ["ann (you)"])
   })
 }

@@ -7,7 +7,7 @@ import zone { LocalTime }
 import server/scenarios { TestClient, kill, start, wait }
 import ../share/day_hours { DayHours, Stretch, weekdays }
 import ./exceptions { Exception, Reason }
-import ./helpers { post_hours, teammate }
+import ./helpers { exceptions_of, post_hours, teammate }
 import ./main { play }
 import ./model { clock_at, odd_zones }
 
@@ -20,10 +20,6 @@ fn Person.in_days(self, days: Int) -> Date { @now().date.plus_days(days) else ne
 
 fn Person.today(self) -> (DayHours, Reason) {
   @days.get(@now().date) else (weekdays(usual)[@now().date.weekday() - 1], Reason(""))
-}
-
-fn Person.listed(self) -> List<Exception> {
-  @client.send(Server.exceptions.upcoming())?.exceptions else never
 }
 
 // Most are on a few dates, so that they collide. The rest are about a year ahead.
@@ -87,7 +83,7 @@ fn dates_of(exception: Exception) -> List<Date> {
 }
 
 fn Person.take_step(edit self, edit rng: Rng) {
-  (listed, wanted) = (@listed(), @drawn_exception(edit rng))
+  (listed, wanted) = (exceptions_of(@client), @drawn_exception(edit rng))
   chosen = listed.get(rng.below(max(listed.size, 1)))
   match rng.below(12) {
     0..=3 => {
@@ -127,7 +123,7 @@ fn status_for(is_valid: Bool) -> Int {
 }
 
 fn Person.check_list(self) {
-  listed = @listed()
+  listed = exceptions_of(@client)
   dates = @days.keys().filter(date => date >= @now().date).sorted()
   expect listed.flat_map(it => dates_of(it)) == dates
   for i, exception in listed {

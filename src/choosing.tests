@@ -3,9 +3,8 @@ import random { Rng }
 import test_tabs { BrowserTab, css }
 import server/scenarios { TestClient, becomes_true, wait }
 import ../share/day_hours { clock }
-import ./helpers { ann_and_bo, day, signed_in, teammate }
+import ./helpers { ann_and_bo, day, disable, teammate }
 import ./main { play }
-import ./people
 import ./watches
 
 with scenarios, test_tabs
@@ -51,7 +50,7 @@ test "when a plan is taken away, a watch's title is quoted as lost, and its dead
       tab.type("What's it for?", "Budget")
     }
 
-    _ = signed_in("admin").send(Server.people.set_disabled(bo_id, true))
+    disable(bo_id)
     wait(5s)
     expect tab.is_visible("That person isn't on the board.")
     expect warns_of_lost_text(tab) == has_title

@@ -4,14 +4,10 @@ import server/saved_state
 import server/scenarios { TestClient, kill, start, wait }
 import ../share/day_hours { clock, stretches }
 import ./account { joined }
-import ./helpers { day, other_hours, teammate, time_off }
+import ./helpers { day, exceptions_of, other_hours, teammate, time_off }
 import ./main { play }
 
 with scenarios
-
-fn listed(person: TestClient) -> List<Exception> {
-  person.send(Server.exceptions.upcoming())?.exceptions else never
-}
 
 test "days off in a row are listed as one, unless their reasons differ" {
   play(() => {
@@ -24,10 +20,10 @@ test "days off in a row are listed as one, unless their reasons differ" {
     for exception in apart { ann.send(Server.exceptions.add(exception)) }
     ann.send(Server.exceptions.add(time_off("2027-03-03", "2027-03-04")))
     ann.send(Server.exceptions.add(time_off("2027-03-02")))
-    expect listed(ann)[0] == time_off("2027-03-02", "2027-03-04")
+    expect exceptions_of(ann)[0] == time_off("2027-03-02", "2027-03-04")
 
-    ann.send(Server.exceptions.remove(Seen.of(listed(ann)[0])))
-    expect listed(ann) == apart
+    ann.send(Server.exceptions.remove(Seen.of(exceptions_of(ann)[0])))
+    expect exceptions_of(ann) == apart
   })
 }
 
@@ -50,7 +46,7 @@ test "an exception that makes no sense is refused, in plain words" {
       expect ann.send(Server.exceptions.add(exception)) fails e and e.message.starts_with(why)
     }
 
-    expect listed(ann) == [time_off("2027-03-10")]
+    expect exceptions_of(ann) == [time_off("2027-03-10")]
     expect joined("bo").send(Server.exceptions.add(time_off("2027-03-10"))) fails e
       and e.message == "Post your weekly hours first."
   })
@@ -62,7 +58,7 @@ test "today is on the person's own clock, and last night's screen can't change i
     sunday = other_hours("2027-02-28", "20:00-00:00")
     ann.send(Server.exceptions.add(sunday))
     wait(1h)
-    expect listed(ann).is_empty()
+    expect exceptions_of(ann).is_empty()
     expect ann.send(Server.exceptions.remove(Seen.of(sunday))) fails e and e.kind is :not_found
     expect ann.send(Server.exceptions.leave_early(sunday.date, clock("21:00"), "")) fails e
       and e.message.starts_with("A new day has begun.")
@@ -80,7 +76,7 @@ test "leaving early shortens today's exception and keeps its reason, but never a
       and e.message.starts_with("You haven't started by then.")
     expect ann.send(Server.exceptions.leave_early(today, clock("03:00"), "")) fails e
       and e.message.starts_with("That time has passed.")
-    expect listed(ann) == [other_hours("2027-03-01", "11:00-14:00", "Dentist")]
+    expect exceptions_of(ann) == [other_hours("2027-03-01", "11:00-14:00", "Dentist")]
   })
 }
 
@@ -92,7 +88,7 @@ test "leaving a night shift at 03:00 doesn't cancel the evening before" with tes
     expect tab.has_text(css("dialog"), "Any hours after midnight belong to tomorrow")
     tab.type("I'm leaving at", "03:00")
     tab.click("Save exception")
-    expect tab.has_text(css("dialog"), "That time has passed.") and listed(ann).is_empty()
+    expect tab.has_text(css("dialog"), "That time has passed.") and exceptions_of(ann).is_empty()
   })
 }
 
@@ -102,9 +98,9 @@ test "a leaving time that's over an hour past is refused, since it may be meant 
     (today, too_long_ago) = (day("2027-03-01"), clock(each("03:00", "20:59")))
     expect al.send(Server.exceptions.leave_early(today, too_long_ago, "")) fails e
       and e.message.ends_with("add different hours for tomorrow.")
-    expect listed(al).is_empty()
+    expect exceptions_of(al).is_empty()
     al.send(Server.exceptions.leave_early(today, clock("21:00"), ""))
-    expect listed(al) == [other_hours("2027-03-01", "00:00-21:00")]
+    expect exceptions_of(al) == [other_hours("2027-03-01", "00:00-21:00")]
   })
 }
 
@@ -115,7 +111,7 @@ test "leaving in the minute that a stretch began doesn't cancel it, and a minute
     expect ann.send(Server.exceptions.leave_early(today, leaving, "")) fails e
       and e.message.starts_with("That time has passed.")
     ann.send(Server.exceptions.leave_early(today, clock("08:01"), ""))
-    expect listed(ann) == [other_hours("2027-03-01", "05:00-07:00 08:00-08:01")]
+    expect exceptions_of(ann) == [other_hours("2027-03-01", "05:00-07:00 08:00-08:01")]
   })
 }
 
@@ -126,9 +122,9 @@ test "keeping the afternoon is refused if nothing changes, or if they leave befo
     expect cy.send(
       Server.exceptions.leave_early(today, clock("12:00"), "", kept: afternoon)
     ) fails e and e.message == "That wouldn't change your hours."
-    expect listed(cy).is_empty()
+    expect exceptions_of(cy).is_empty()
     cy.send(Server.exceptions.leave_early(today, clock("11:00"), "", kept: afternoon))
-    expect listed(cy) == [other_hours("2027-03-01", "09:00-11:00 13:00-17:00")]
+    expect exceptions_of(cy) == [other_hours("2027-03-01", "09:00-11:00 13:00-17:00")]
 
     wait(23h)
     too_soon = Server.exceptions.leave_early(day("2027-03-02"), clock("08:30"), "", kept: afternoon)
@@ -147,7 +143,7 @@ test "a change frees the old dates, and a screen from before it is refused" {
     expect ann.send(stale) fails e and e.code == "changed_elsewhere"
     expect ann.send(Server.exceptions.remove(Seen.of(long))) fails e
       and e.code == "changed_elsewhere"
-    expect listed(ann) == [short]
+    expect exceptions_of(ann) == [short]
   })
 }
 
@@ -157,7 +153,8 @@ test "of three devices that add to one date at once, only one succeeds" {
     tries = ["09:00-10:00", "11:00-12:00", ""].map(hours => other_hours("2027-03-02", hours))
     replies = tasks.map_index(3, i => ann.post_call(Server.exceptions.add(tries[i])))
     expect replies.count(reply => reply.status() == 200) == 1
-    expect listed(ann) == [tries[replies.find_where(reply => reply.status() == 200) else never]]
+    expect exceptions_of(ann)
+      == [tries[replies.find_where(reply => reply.status() == 200) else never]]
   })
 }
 
@@ -169,7 +166,7 @@ test "an exception is saved whole and once, even if the server crashes or its di
     same_call.send(Server.exceptions.add(trip))
     kill()
     start([])
-    expect listed(ann) == [trip]
+    expect exceptions_of(ann) == [trip]
   })
 }
 
@@ -219,7 +216,7 @@ test "someone who leaves a night shift early keeps the next one if they tick it"
     (is_ticked, hours) = each((true, "00:00-04:00 22:00-00:00"), (false, "00:00-04:00"))
     if is_ticked { tab.click(next_shift) }
     tab.click("Save exception")
-    expect listed(nia) == [other_hours("2027-03-01", hours)]
+    expect exceptions_of(nia) == [other_hours("2027-03-01", hours)]
   })
 }
 
@@ -245,7 +242,7 @@ test "the dialog offers what leaving would drop whole, and shows what will be sa
     tab.type("I'm leaving at", "23:00")
     expect offered(tab) == [] and preview(tab) == ["12:00 AM – 6:00 AM, 10:00 PM – 11:00 PM"]
     tab.click("Save exception")
-    expect listed(nia) == [other_hours("2027-03-01", "00:00-06:00 22:00-23:00")]
+    expect exceptions_of(nia) == [other_hours("2027-03-01", "00:00-06:00 22:00-23:00")]
   })
 }
 
@@ -271,11 +268,12 @@ test "a tick is refused if its stretch has changed elsewhere, and trying again w
     }
 
     wait(45s)
-    expect tab.has_text(css("dialog"), "Your hours today have changed.") and listed(nia) == [moved]
+    expect tab.has_text(css("dialog"), "Your hours today have changed.")
+      and exceptions_of(nia) == [moved]
     (is_ticked, hours) = each((true, "00:00-04:00 23:00-00:00"), (false, "00:00-04:00"))
     if is_ticked { tab.click("11:00 PM – 12:00 AM") }
     tab.click("Save exception")
-    expect listed(nia) == [other_hours("2027-03-01", hours)]
+    expect exceptions_of(nia) == [other_hours("2027-03-01", hours)]
   })
 }
 
@@ -304,12 +302,13 @@ test "a dialog that's left open is refused once for each new day, and trying aga
       }
 
       tab.click("Save exception")
-      expect tab.has_text(css("dialog"), "A new day has begun.") and listed(ann).is_empty()
+      expect tab.has_text(css("dialog"), "A new day has begun.") and exceptions_of(ann).is_empty()
     }
 
     wait(1s)
     tab.click("Save exception")
-    expect listed(ann) == [other_hours("2027-03-0{1 + nights}", "09:00-15:30", "School play")]
+    expect exceptions_of(ann)
+      == [other_hours("2027-03-0{1 + nights}", "09:00-15:30", "School play")]
   })
 }
 

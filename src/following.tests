@@ -4,11 +4,10 @@ import test_tabs { css }
 import server/scenarios { TestClient }
 import ./exceptions
 import ./helpers {
-  Watcher, card_lines, confirm_hours, needing_from_bo, needing_from_maria, other_hours, set_reply,
-  signed_in, time_off, wait_until, watching,
+  Watcher, card_lines, confirm_hours, disable, needing_from_bo, needing_from_maria, other_hours,
+  set_reply, signed_in, time_off, wait_until, watching,
 }
 import ./main { play }
-import ./people
 import ./watches
 import ./board
 import ./plans
@@ -85,12 +84,12 @@ test "past working time is read from the hours and the reply time as they now st
     wait_until("03-05 09:00")
     watch.record("03-04 21:30")
     expect watch.says()[1..3] == ["Answer expected Fri 2:30 PM", "Needed by Fri 5:00 PM"]
-    set_reply(60, 120)
+    set_reply(120)
     expect watch.says()[1..3] == ["Answer expected Fri 3:30 PM", "Needed by Fri 5:00 PM"]
-    set_reply(120, 240)
+    set_reply(240)
     expect watch.says() == ["0 of 1", "Answer not expected by the deadline", "No answer fits now"]
 
-    set_reply(240, 60)
+    set_reply(60)
     watch.ann.send(Server.exceptions.add(other_hours("2027-03-05", "09:00-13:00")))
     expect watch.says() == [
       "0 of 1",
@@ -104,14 +103,13 @@ test "past working time is read from the hours and the reply time as they now st
 test "a card with every answer stays done, and comes last" {
   play(() => {
     watch = needing_from_maria(1)
-    maria_id = watch.card().colleague_id
     wait_until("03-06 12:00")
     watch.record("03-05 14:00")
-    watch.ann.send(watching("Launch", maria_id, "2027-03-12T17:00:00Z"))
+    watch.ann.send(watching("Launch", watch.colleague_id, "2027-03-12T17:00:00Z"))
     expect watch.says() == ["0 of 1", "The deadline has passed", "0 of 1", "Ask by Fri 4:00 PM"]
     watch.record("03-05 17:00")
     expect watch.says() == ["0 of 1", "Ask by Fri 4:00 PM", "1 of 1", "Done"]
-    _ = signed_in("admin").send(Server.people.set_disabled(maria_id, true))
+    disable(watch.colleague_id)
     expect watch.says() == ["0 of 1", "They've left the team", "1 of 1", "Done"]
   })
 }
@@ -124,7 +122,7 @@ test "needing more answers reopens a card that's done, and the colleague's leavi
     expect watch.says() == ["2 of 2", "Done"]
     watch.need(3)
     expect watch.says() == ["2 of 3", "Follow up by Fri 4:00 PM"]
-    _ = signed_in("admin").send(Server.people.set_disabled(watch.card().colleague_id, true))
+    disable(watch.colleague_id)
     watch.record()
     expect watch.says() == ["2 of 3", "They've left the team"]
   })
@@ -134,7 +132,7 @@ test "a card that's done still counts toward the twenty" {
   play(() => {
     watch = needing_from_maria(1)
     for _ in 0..2 { watch.record() }
-    another = watching("More", watch.card().colleague_id, "2027-03-05T17:00:00Z")
+    another = watching("More", watch.colleague_id, "2027-03-05T17:00:00Z")
     for _ in 0..19 { watch.ann.send(another) }
     expect watch.ann.send(another) fails e and e.message.contains("Remove one first.")
   })
@@ -158,12 +156,11 @@ test "confirming doesn't change a card whose last step is as old as one can be" 
   set_time_limit(2m)
   play(() => {
     var watch = needing_from_bo(1)
-    bo_id = watch.card().colleague_id
     watch.colleague.send(Server.exceptions.add(time_off("2027-03-01", "2027-03-12")))
 
     // This step falls on Bo's first day off. The deadline is 30 days on, at 23:59 on Ann's clock.
     wait_until("03-09 00:00")
-    watch.ann.send(watching("Audit", bo_id, "2027-04-08T22:59:00Z"))
+    watch.ann.send(watching("Audit", watch.colleague_id, "2027-04-08T22:59:00Z"))
     watch.id = watch.ann.send(Server.watches.mine())[1].id
     watch.record("03-02 00:00")
     wait_until("04-08 22:59")
@@ -179,7 +176,7 @@ test "the board's rows and an ordinary plan take no notice of steps" {
   play(() => {
     watch = needing_from_bo(3)
     overview = Server.board.overview(none, none, none)
-    plan = Server.plans.with_colleague(watch.card().colleague_id, none, none)
+    plan = Server.plans.with_colleague(watch.colleague_id, none, none)
     watch.record()
     wait_until("03-02 09:00")
     watch.record("03-01 18:00")

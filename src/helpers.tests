@@ -63,17 +63,38 @@ pub fn mailed_code(name: Str, since: Checkpoint) -> Text {
   Text(line.cut('#').1 else line)
 }
 
-// Returns someone whom the admin has invited, and their account's id.
+// Returns the code in their link.
+pub fn invite(sender: TestClient, name: Str, role: Role = :member) -> Text {
+  since = checkpoint()
+  sender.send(Server.people.invite(name, "{name}@example.com", role))
+  mailed_code(name, since)
+}
+
+// Returns someone who has accepted the admin's invitation, and their account's id.
 pub fn invited(name: Str, role: Role = :member) -> (TestClient, Text) {
-  (admin, since) = (signed_in("admin"), checkpoint())
-  admin.send(Server.people.invite(name, "{name}@example.com", role))
-  anonymous().send(Server.reset.set_password(mailed_code(name, since), "a-password"))
+  admin = signed_in("admin")
+  anonymous().send(Server.reset.set_password(invite(admin, name, role), "a-password"))
   (signed_in(name), id_of(admin, name))
 }
 
 pub fn id_of(staff: TestClient, name: Str) -> Text {
   everyone = staff.send(Server.people.list())
   copy (everyone.first_where(it => it.email == "{name}@example.com") else panic("not listed")).id
+}
+
+// The admin does these three.
+pub fn disable(id: Str) {
+  _ = signed_in("admin").send(Server.people.set_disabled(id, true))
+}
+
+pub fn enable(id: Str) {
+  _ = signed_in("admin").send(Server.people.set_disabled(id, false))
+}
+
+pub fn set_reply(minutes: ReplyMinutes) {
+  admin = signed_in("admin")
+  was = admin.send(Server.lead.reply_minutes())
+  _ = admin.send(Server.lead.set_reply_minutes(Edit.of(was, minutes)))
 }
 
 // ## Hours and exceptions
@@ -103,16 +124,16 @@ pub fn confirm_hours(person: TestClient) {
   person.send(Server.hours.confirm(Seen.of(saved_pattern(person) else never)))
 }
 
-pub fn set_reply(was: ReplyMinutes, minutes: ReplyMinutes) {
-  _ = signed_in("admin").send(Server.lead.set_reply_minutes(Edit.of(was, minutes)))
-}
-
 pub fn time_off(date: Str, until: Str? = none, reason: Reason = "") -> Exception {
   Exception { date: day(date), until: until.map(last => day(last)), hours: [], reason }
 }
 
 pub fn other_hours(date: Str, hours: Str, reason: Reason = "") -> Exception {
   Exception { date: day(date), hours: stretches(hours), reason }
+}
+
+pub fn exceptions_of(person: TestClient) -> List<Exception> {
+  person.send(Server.exceptions.upcoming())?.exceptions else never
 }
 
 // ## Watches
@@ -127,13 +148,14 @@ pub fn seen_on(card: Watched) -> Seen<Progress> {
   Seen.of(Progress { id: card.id, steps: card.steps.map(it => it.minute) })
 }
 
-// Ann, in London, and her watch. Its colleague's id is in `card()`.
-pub data Watcher { ann: TestClient, colleague: TestClient, id: Text }
+// Ann, and her watch, which is called "Budget".
+pub data Watcher { ann: TestClient, colleague: TestClient, colleague_id: Text, id: Text }
 
 pub fn watcher(name: Str, zone_name: Str, answers: Int, due: Str) -> Watcher {
-  ((ann, _), (colleague, id)) = (teammate("ann", "Europe/London"), teammate(name, zone_name))
-  ann.send(watching("Budget", id, due, answers))
-  Watcher { ann, colleague, id: ann.send(Server.watches.mine())[0].id }
+  ((ann, _), (colleague, colleague_id)) =
+    (teammate("ann", "Europe/London"), teammate(name, zone_name))
+  ann.send(watching("Budget", colleague_id, due, answers))
+  Watcher { ann, colleague, colleague_id, id: first_card(ann).id }
 }
 
 pub fn needing_from_maria(answers: Int, due: Str = "2027-03-05T17:00:00Z") -> Watcher {
@@ -163,6 +185,9 @@ pub fn Watcher.need(self, answers: AnswerCount) {
 pub fn figures(tab: BrowserTab) -> List<Text> { tab.texts(css(".stats dt + dd")) }
 
 pub const card_lines = ".watch :is(.so-far, .expected, strong, .their-clock, .alert)"
+
+// Each time in a plan's table, on your clock and then on theirs.
+pub const times_in_table = "tbody :is(div:has(+ small), small)"
 
 // Where the one piece that matches is drawn.
 pub fn place(tab: BrowserTab, selector: Str) -> Text {

@@ -4,20 +4,13 @@ import tasks
 import test_tabs { css }
 import server/scenarios { Reply, TestClient, anonymous, checkpoint, kill, start, wait }
 import ./account
-import ./helpers { id_of, invited, mailed_code, signed_in }
+import ./helpers { id_of, invite, invited, signed_in }
 import ./main { play }
 import ./people
 import ./reset
 import ./roles { Role }
 
 with scenarios
-
-// Returns the code in their link.
-fn invite(sender: TestClient, name: Str, role: Role = :member) -> Text {
-  since = checkpoint()
-  sender.send(Server.people.invite(name, "{name}@example.com", role))
-  mailed_code(name, since)
-}
 
 // Tries to accept an invitation.
 fn link_works(code: Str) -> Bool {

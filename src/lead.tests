@@ -2,8 +2,7 @@ import tasks
 import test_tabs { css }
 import server/scenarios { becomes_true, kill, start, wait }
 import ./account { joined }
-import ./helpers { invited, post_hours, saved_pattern, signed_in, teammate }
-import ./hours
+import ./helpers { confirm_hours, invited, post_hours, signed_in, teammate }
 import ./main { play }
 import ./people
 
@@ -31,7 +30,7 @@ test "a lead sees who hasn't confirmed this week, apart from anyone who has left
         "ann | Confirmed | Mon, Mar 8 | Asia/Tokyo",
       ]
 
-    bo.send(Server.hours.confirm(calls.Seen.of(saved_pattern(bo) else never)))
+    confirm_hours(bo)
     expect becomes_true(5s, () => tab.is_visible("2 of 4 still to confirm their hours this week."))
   })
 }

@@ -5,12 +5,12 @@ import server/scenarios
 import ./account
 import ./exceptions
 import ./helpers {
-  entered, invited, other_hours, post_hours, seen_on, signed_in, teammate, time_off, watching,
+  entered, first_card, invited, other_hours, post_hours, seen_on, signed_in, teammate, time_off,
+  watching,
 }
 import ./main { play }
 import ./people
 import ./steps
-import ./watches
 
 with scenarios, test_tabs
 
@@ -77,7 +77,7 @@ test "no screen cuts off or spills the longest words that can be saved, at any w
       )
     )
     ann.send(watching("W".repeat(80), bo_id, "2027-03-05T12:00:00Z"))
-    card = ann.send(Server.watches.mine())[0]
+    card = first_card(ann)
     ann.send(Server.steps.record(seen_on(card), entered("02-25 10:00")))
     tab = ann.open_tab("/")
 

@@ -4,11 +4,11 @@ import server/scenarios { TestClient, anonymous, becomes_true, wait }
 import ../share/day_hours { clock }
 import ./exceptions
 import ./helpers {
-  ann_and_bo, day, figures, invited, other_hours, place, signed_in, teammate, time_off, watching,
+  ann_and_bo, day, disable, enable, figures, invited, other_hours, place, set_reply, teammate,
+  time_off, times_in_table, watching,
 }
 import ./lead { ReplyMinutes }
 import ./main { play }
-import ./people
 
 with scenarios
 
@@ -41,7 +41,7 @@ test "an open plan follows an exception, the reply time and the clock" with test
     expect becomes_true(5s, () => figures(tab) == ["3", "Wed 5:00 PM", "Mon 6:00 PM"])
 
     // Bo needs all of Monday and an hour of Tuesday. Ann's follow-up then takes her until Thursday.
-    _ = signed_in("admin").send(Server.lead.set_reply_minutes(calls.Edit.of(60, 540)))
+    set_reply(540)
     expect becomes_true(5s, () => figures(tab) == ["1", "Tue 5:00 PM", "Tue 6:00 PM"])
     expect tab.is_visible("in 1d 8h")
     expect becomes_true(70s, () => tab.is_visible("in 1d 7h"))
@@ -107,7 +107,7 @@ test "a latest moment in the hour that's repeated says which coming it is" with 
     bo.send(Server.exceptions.add(other_hours("2027-11-07", "05:00-13:00")))
     ann.send(watching("Launch", bo_id, "2027-11-07T07:30:00Z"))
     (reply, side) = each((ReplyMinutes(120), "before"), (ReplyMinutes(60), "after"))
-    _ = signed_in("admin").send(Server.lead.set_reply_minutes(calls.Edit.of(60, reply)))
+    set_reply(reply)
 
     latest: Text = "Sun 1:30 AM ({side} the clocks go back)"
     tab = ann.open_tab("/?date=2027-11-07&clock=02:30")
@@ -119,16 +119,16 @@ test "a latest moment in the hour that's repeated says which coming it is" with 
 
 test "there's no plan for a visitor, with yourself, or with someone who isn't on the board" {
   play(() => {
-    ((ann, bo, bo_id), admin, (cy, cy_id)) = (ann_and_bo(), signed_in("admin"), invited("cy"))
+    ((ann, bo, bo_id), (cy, cy_id)) = (ann_and_bo(), invited("cy"))
     with_bo = Server.plans.with_colleague(bo_id, none, none)
     expect anonymous().send(with_bo) fails e and e.kind is :signed_out
     expect bo.send(with_bo) fails e and e.message == "Choose someone other than yourself."
     expect cy.send(with_bo) fails e and e.message == "Post your weekly hours first."
     expect ann.send(Server.plans.with_colleague(cy_id, none, none)) fails e and e.kind is :not_found
 
-    _ = admin.send(Server.people.set_disabled(bo_id, true))
+    disable(bo_id)
     expect ann.send(with_bo) fails e and e.message == "That person isn't on the board."
-    _ = admin.send(Server.people.set_disabled(bo_id, false))
+    enable(bo_id)
     expect ann.send(with_bo).rounds.size == 4
   })
 }
@@ -136,7 +136,7 @@ test "there's no plan for a visitor, with yourself, or with someone who isn't on
 test "the drawing puts each reply inside its writer's hours, even across midnight" with test_tabs {
   play(() => {
     (ann, bo, bo_id) = ann_and_bo()
-    _ = signed_in("admin").send(Server.lead.set_reply_minutes(calls.Edit.of(60, 360)))
+    set_reply(360)
 
     // On Ann's clock, Bo now works from Monday at 21:00 until 06:00.
     bo.send(Server.exceptions.add(other_hours("2027-03-01", "13:00-22:00")))
@@ -194,7 +194,7 @@ test "a plan of thousands of exchanges is counted right, and is listed a page at
   play(() => {
     ((ann, _), (_, bo_id)) =
       (teammate("ann", "UTC", "00:00-00:00"), teammate("bo", "UTC", "00:00-00:00"))
-    _ = signed_in("admin").send(Server.lead.set_reply_minutes(calls.Edit.of(60, 5)))
+    set_reply(5)
     tab = ann.open_tab("/plan/{bo_id}?date=2027-03-31&clock=09:00")
     expect figures(tab)[0] == "{22 * 24 * 6}"  // There are 22 weekdays, with six exchanges an hour.
     expect tab.count(css("tbody tr")) == 25
@@ -221,7 +221,7 @@ test "on a phone, every time in the table of steps is on the screen" with test_t
   play(() => {
     tab = plan_with_exceptions()
     tab.resize(390, 800)
-    times = tab.bounding_boxes(css("tbody :is(div:has(+ small), small)"))
+    times = tab.bounding_boxes(css(times_in_table))
     expect times.size == 12
     expect times.count(it => it.x + it.width > 390.0) == 0
   })

@@ -3,11 +3,10 @@ import test_tabs { css }
 import server/scenarios { TestClient, kill, start, wait }
 import ../share/day_hours { clock }
 import ./helpers {
-  Watcher, day, entered, invited, needing_from_bo, needing_from_maria, seen_on, signed_in, teammate,
-  wait_until, watching,
+  Watcher, day, disable, entered, first_card, invited, needing_from_bo, needing_from_maria, seen_on,
+  signed_in, teammate, wait_until, watching,
 }
 import ./main { play }
-import ./people
 import ./watches { Watched }
 import ./watch_plan
 
@@ -45,14 +44,14 @@ test "a step's time is on the owner's clock, and the calendar's ends are refused
   play(() => {
     ((ann, _), (_, bo_id)) = (teammate("ann", "Asia/Tokyo"), teammate("bo", "UTC"))
     ann.send(watching("Budget", bo_id, "2027-03-05T17:00:00Z"))
-    seen = seen_on(ann.send(Server.watches.mine())[0])
+    seen = seen_on(first_card(ann))
     for (date, hour) in [("0001-01-01", "00:00"), ("9999-12-31", "23:59")] {
       far = Entered { date: day(date), clock: clock(hour) }
       expect ann.send(Server.steps.record(seen, far)) fails e and e.kind is :invalid
     }
 
     ann.send(Server.steps.record(seen, entered("03-01 17:30")))
-    expect ann.send(Server.watches.mine())[0].steps[0].minute == minute_of(Clock.now()) - 30
+    expect first_card(ann).steps[0].minute == minute_of(Clock.now()) - 30
   })
 }
 
@@ -250,7 +249,7 @@ test "a screen that hasn't seen a watch's steps still removes it" with test_tabs
 test "steps are still recorded after the colleague has left, and the last answer makes it done" {
   play(() => {
     watch = needing_from_maria(1)
-    _ = signed_in("admin").send(Server.people.set_disabled(watch.card().colleague_id, true))
+    disable(watch.colleague_id)
     watch.record()
     expect watch.card().outlook is :colleague_left
     watch.record()

@@ -5,10 +5,10 @@ import server/scenarios { becomes_true }
 import ../share/day_hours { clock }
 import ./exceptions { Exception }
 import ./helpers {
-  Watcher, day, needing_from_bo, needing_from_maria, other_hours, signed_in, time_off, wait_until,
+  Watcher, day, disable, exceptions_of, needing_from_bo, needing_from_maria, other_hours, time_off,
+  wait_until,
 }
 import ./main { play }
-import ./people
 
 with scenarios, test_tabs
 
@@ -127,7 +127,7 @@ test "a card lists nothing once it's done, its deadline has passed or the collea
     expect watch.entries() == away
 
     if each(false, true) {
-      _ = signed_in("admin").send(Server.people.set_disabled(watch.card().colleague_id, true))
+      disable(watch.colleague_id)
     } else {
       wait_until("03-05 17:00")
       expect watch.entries() == away
@@ -146,7 +146,7 @@ test "days off in a row are one entry, even where their private reasons split th
       time_off("2027-03-05", reason: "Interview"),
       time_off("2027-03-06", "2027-03-09", "Moving"),
     ])
-    expect watch.colleague.send(Server.exceptions.upcoming())?.exceptions.size == 3
+    expect exceptions_of(watch.colleague).size == 3
     expect watch.card().exceptions == [time_off("2027-03-04", "2027-03-09")]
     expect watch.entries() == ["Thu, Mar 4 to Tue, Mar 9: Not working"]
   })

@@ -2,11 +2,10 @@ import test_tabs { BrowserTab, css }
 import server/scenarios { becomes_true }
 import ./exceptions
 import ./helpers {
-  Watcher, card_lines, needing_from_bo, needing_from_maria, other_hours, place, post_hours,
-  signed_in, wait_until, watcher,
+  Watcher, card_lines, disable, enable, needing_from_bo, needing_from_maria, other_hours, place,
+  post_hours, times_in_table, wait_until, watcher,
 }
 import ./main { play }
-import ./people
 
 with scenarios, test_tabs
 
@@ -66,7 +65,7 @@ test "a card, its drawing, its steps and an ordinary plan agree on both people's
     expect tab.texts(css(".last_call span")) == ["Needed by"]
     expect place(tab, "[data-date='2027-03-02'] .last_call") == "left: 38.54%;"
 
-    times = css("tbody :is(div:has(+ small), small)")
+    times = css(times_in_table)
     second: List<Text> = [
       "Mon 11:00 AM",
       "Mon 4:45 PM for them",
@@ -74,7 +73,7 @@ test "a card, its drawing, its steps and an ordinary plan agree on both people's
       "Tue 9:45 AM for them",
     ]
     expect tab.texts(times)[4..] == second
-    tab.visit("/plan/{watch.card().colleague_id}?date=2027-03-02&clock=17:00")
+    tab.visit("/plan/{watch.colleague_id}?date=2027-03-02&clock=17:00")
     expect tab.count(css("tbody tr")) == 3 and tab.texts(times)[4..8] == second
   })
 }
@@ -137,14 +136,14 @@ test "a plan still lists its steps once the deadline has passed, or the colleagu
   play(() => {
     watch = needing_from_maria(2)
     watch.record()
-    _ = signed_in("admin").send(Server.people.set_disabled(watch.card().colleague_id, true))
+    disable(watch.colleague_id)
     tab = watch.open_plan()
     expect rows(tab) == ["Q1 Mon 9:00 AM Recorded"] and tab.count(css("tbody small")) == 0
     expect tab.texts(css(card_lines)) == ["0 of 2", "They've left the team"]
     expect tab.count(css(".chain")) == 0
     tab.close()
 
-    _ = signed_in("admin").send(Server.people.set_disabled(watch.card().colleague_id, false))
+    enable(watch.colleague_id)
     wait_until("03-06 12:00")
     later = watch.open_plan()
     expect rows(later) == ["Q1 Mon, Mar 1, 9:00 AM Recorded"]

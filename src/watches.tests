@@ -2,9 +2,8 @@ import tasks
 import test_tabs { css }
 import server/scenarios { becomes_true, wait }
 import ./exceptions
-import ./helpers { ann_and_bo, post_hours, signed_in, time_off, wait_until, watching }
+import ./helpers { ann_and_bo, disable, first_card, post_hours, time_off, wait_until, watching }
 import ./main { play }
-import ./people
 
 with scenarios
 
@@ -46,7 +45,7 @@ test "a watch keeps its moment when its owner moves, and says when it's too late
     tab = ann.open_tab("/")
     expect tab.texts(css(".watches strong")) == ["The deadline has passed", "No exchange fits now"]
     expect tab.is_visible("1 answer from bo by Tue 1:00 PM")
-    _ = signed_in("admin").send(Server.people.set_disabled(bo_id, true))
+    disable(bo_id)
     expect becomes_true(5s, () => tab.is_visible("They've left the team"))
   })
 }
@@ -60,7 +59,7 @@ test "a watch needs a deadline within reach, and nobody else can remove it" {
       and e.message == "That deadline is too far ahead."
 
     ann.send(watching("Budget", bo_id, "2027-03-05T12:00:00Z"))
-    bo.send(Server.watches.remove(ann.send(Server.watches.mine())[0].id))
+    bo.send(Server.watches.remove(first_card(ann).id))
     expect ann.send(Server.watches.mine()).size == 1
   })
 }

@@ -6,8 +6,7 @@ import server/scenarios { TestClient, wait }
 import ../share/span { Minute }
 import ./calendar { minute_of }
 import ./exceptions
-import ./helpers { seen_on, signed_in, teammate, time_off, watching }
-import ./lead
+import ./helpers { first_card, seen_on, set_reply, teammate, time_off, times_in_table, watching }
 import ./main { play }
 import ./model { odd_zones }
 import ./plans
@@ -19,7 +18,7 @@ with scenarios, test_tabs
 
 // Returns the watch's address.
 fn ask(asker: TestClient) -> Text {
-  card = asker.send(Server.watches.mine())[0]
+  card = first_card(asker)
   asker.send(Server.steps.record(seen_on(card), none))
   "/watch/{card.id}"
 }
@@ -31,7 +30,6 @@ fn a_day_apart() -> ((TestClient, Text), (TestClient, Text)) {
 }
 
 const needed_by = ".verdict :is(strong, .their-clock)"
-const in_table = "tbody :is(div:has(+ small), small)"
 
 test "a week from a colleague's today has its date, though it's six days from yours" {
   play(() => {
@@ -46,7 +44,8 @@ test "a week from a colleague's today has its date, though it's six days from yo
 
     bo.send(Server.exceptions.add(time_off("2027-03-01", "2027-03-05")))
     tab.reload()
-    expect tab.texts(css(in_table))[2..] == ["Tue, Mar 9, 7:00 AM", "Mon, Mar 8, 10:00 AM for them"]
+    expect tab.texts(css(times_in_table))[2..]
+      == ["Tue, Mar 9, 7:00 AM", "Mon, Mar 8, 10:00 AM for them"]
   })
 }
 
@@ -100,13 +99,14 @@ test "a weekday alone is today or one of the next six days, on the clock that it
     rng.shuffle(edit zones)
     (mine, theirs) = (zones[0], zones[1])
     ((ann, _), (_, bo_id)) = (teammate("ann", mine), teammate("bo", theirs))
-    _ = signed_in("admin").send(Server.lead.set_reply_minutes(Edit.of(60, 400)))
+    set_reply(400)
     due = minute_of(Clock.now()) + 6 * 1440 + rng.below(3 * 1440)
     ann.send(Server.watches.add(bo_id, due, "Budget", 1 + rng.below(2)))
     address = ask(ann)
-    plan = ann.send(Server.watch_plan.by_id(ann.send(Server.watches.mine())[0].id))
+    plan = ann.send(Server.watch_plan.by_id(first_card(ann).id))
     tab = ann.open_tab(address)
-    expect tab.texts(css(in_table)) == on_both(mine, theirs, plan.messages.map(it => it.at.minute))
+    expect tab.texts(css(times_in_table))
+      == on_both(mine, theirs, plan.messages.map(it => it.at.minute))
     if plan.card.outlook is :in_time(call) {
       latest = call.at.minute
       expect tab.texts(css(needed_by))
@@ -116,7 +116,7 @@ test "a weekday alone is today or one of the next six days, on the clock that it
     chosen = plan.card.due.local
     rounds = ann.send(Server.plans.with_colleague(bo_id, chosen.date, chosen.time)).rounds
     tab.visit("/plan/{bo_id}?date={chosen.date}&clock={chosen.time}")
-    expect tab.texts(css(in_table))
+    expect tab.texts(css(times_in_table))
       == on_both(mine, theirs, rounds.flat_map(it => [it.asked.minute, it.answered.minute]))
   })
 }
