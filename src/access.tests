@@ -5,10 +5,7 @@ import server/two_worlds
 import ../share/day_hours { clock }
 import ./account { joined }
 import ./exceptions { Exception, Reason }
-import ./helpers {
-  confirm_hours, day, disable, entered, first_card, invited, other_hours, post_hours, saved_pattern,
-  seen_on, signed_in, teammate, time_off, watching,
-}
+import ./helpers { confirm_hours, day, disable, entered, first_card, invited, other_hours, post_hours, saved_pattern, seen_on, signed_in, teammate, time_off, wait_until, watching }
 import ./hours
 import ./main { play }
 import ./people
@@ -163,7 +160,7 @@ test "a member can't tell whether a colleague has confirmed their hours" with sc
   two_worlds.run(play, worlds => {
     // It's Sunday at 23:00 in Honolulu, so Ann's confirmation lapses in an hour.
     ((ann, ann_id), bo) = (teammate("ann", "Pacific/Honolulu"), joined("bo"))
-    wait(1h)
+    wait_until("03-01 10:00")
     confirming = Server.hours.confirm(calls.Seen.of(saved_pattern(ann) else never))
     _ = worlds.secretly(owner: ann, outsiders: [copy bo], () => ann.post_call(confirming))
 

@@ -8,7 +8,9 @@ import ../share/reading { Reading }
 import ./board
 import ./deadline { Cutoff }
 import ./exceptions { Exception, Reason }
-import ./helpers { confirm_hours, first_card, saved_pattern, seen_on, set_reply, teammate }
+import ./helpers {
+  confirm_hours, first_card, saved_pattern, seen_on, set_reply, teammate, wait_until,
+}
 import ./hours { Pattern }
 import ./main { play }
 import ./model { Posted, odd_zones }
@@ -35,6 +37,12 @@ fn in_time(next: NextMessage, asker: Member, colleague: Member, latest: Int) -> 
 }
 
 fn this_minute() -> Int { Clock.now().seconds() / 60 }
+
+// Most of the drawn zones change their clocks on March 14, March 28 or April 4.
+fn wait_until_near_a_clock_change(edit rng: Rng) {
+  wait_until(["03-10 09:00", "03-24 09:00", "03-31 09:00"][rng.below(3)])
+  wait(1m * rng.below(4 * 1440))
+}
 
 // They start with office hours, until `post` is called.
 fn drawn_member(edit rng: Rng, name: Str) -> Member {
@@ -215,8 +223,7 @@ test "a plan, the board and a watched deadline agree with a slow model" (seed: u
   play(() => {
     var rng = random.new(seed)
 
-    // It's now a few days before March 14, March 28 or April 4, when most of these clocks change.
-    wait(24h * [9, 23, 30][rng.below(3)] + 1m * rng.below(4 * 1440))
+    wait_until_near_a_clock_change(edit rng)
     team = ["ann", "bo", "cy"].map(name => drawn_member(edit rng, name))
     (asker, colleagues, answers) = (team[0], team[1..], [1 + rng.below(5), 1 + rng.below(5)])
     deadline = asker.clock(this_minute() + 121 + rng.below([1, 4, 4, 9, 29][rng.below(5)] * 1440))
@@ -332,7 +339,7 @@ test "a card and its plan agree with a slow model, as steps are taken and time p
   set_time_limit(5m)
   play(() => {
     var rng = random.new(seed), steps = List<Int>()
-    wait(24h * [9, 23, 30][rng.below(3)] + 1m * rng.below(4 * 1440))
+    wait_until_near_a_clock_change(edit rng)
     (asker, colleague) = (drawn_member(edit rng, "ann"), drawn_member(edit rng, "bo"))
     (due, answers) =
       (this_minute() + 60 + rng.below([4, 9, 18][rng.below(3)] * 1440), 1 + rng.below(5))
@@ -359,7 +366,7 @@ test "a card lists what the slow model does, whatever reasons days off have" (se
   set_time_limit(5m)
   play(() => {
     var rng = random.new(seed)
-    wait(24h * [9, 23, 30][rng.below(3)] + 1m * rng.below(4 * 1440))
+    wait_until_near_a_clock_change(edit rng)
     asker = drawn_member(edit rng, "ann")
     var colleague = drawn_member(edit rng, "bo")
     colleague.posted.exceptions = Map()

@@ -6,7 +6,7 @@ import ../share/day_hours { clock }
 import ./account { joined }
 import ./exceptions
 import ./helpers {
-  ann_and_bo, day, disable, invited, place, post_hours, teammate, time_off, watching,
+  ann_and_bo, day, disable, invited, place, post_hours, teammate, time_off, wait_until, watching,
 }
 import ./main { play }
 import ./people
@@ -76,7 +76,7 @@ test "the day and the deadline are chosen apart, and both outlast a reload" {
 test "on Friday evening, choosing a later time keeps next Friday's date" {
   play(() => {
     (ann, _, _) = ann_and_bo()
-    wait(4 * 24h + 9h)
+    wait_until("03-05 18:00")
     tab = ann.open_tab("/")
     expect tab.value("Deadline") == "2027-03-12"
     tab.type("At, on your clock", "19:00")
@@ -131,7 +131,7 @@ test "a newcomer is led to post their hours, and then sees the board" {
 test "a member is reminded to confirm, and can't tell whether a colleague has" {
   play(() => {
     (ann, bo, bo_id) = ann_and_bo()
-    wait(7 * 24h)
+    wait_until("03-08 09:00")
     (overview, plan) =
       (Server.board.overview(none, none, none), Server.plans.with_colleague(bo_id, none, none))
     before = (ann.send(overview), ann.send(plan))
@@ -187,7 +187,7 @@ test "the label for now doesn't overprint the lines about you, at any hour or wi
   set_time_limit(2m)
   play(() => {
     (ann, _, _) = ann_and_bo()
-    wait(each(0h, 8h, 16h))
+    wait_until(each("03-01 09:00", "03-01 17:00", "03-02 01:00"))
     tab = ann.open_tab("/")
     for width in [360, 390, 800, 1280] {
       tab.resize(width, 800)

@@ -3,7 +3,7 @@ import random { Rng }
 import test_tabs { BrowserTab, css }
 import server/scenarios { TestClient, becomes_true, wait }
 import ../share/day_hours { clock }
-import ./helpers { ann_and_bo, day, disable, teammate }
+import ./helpers { ann_and_bo, day, disable, teammate, wait_until }
 import ./main { play }
 import ./watches
 
@@ -11,10 +11,10 @@ with scenarios, test_tabs
 
 const next_friday = "date=2027-03-12&clock=17:00"
 
-// Returns Ann and Bo's id, on Friday March 5 at 13:31. Maria is in New York.
+// Returns Ann and Bo's id, with Maria on the board too.
 fn on_friday() -> (TestClient, Text) {
   ((ann, _, bo_id), _) = (ann_and_bo(), teammate("maria", "America/New_York"))
-  wait(4 * 24h + 4h + 31m)
+  wait_until("03-05 13:31")
   (ann, bo_id)
 }
 

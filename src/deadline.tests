@@ -2,7 +2,7 @@ import test_tabs { css }
 import server/scenarios { wait }
 import ../share/day_hours { clock, weekdays }
 import ./calendar { minute_of }
-import ./helpers { ann_and_bo, day }
+import ./helpers { ann_and_bo, day, wait_until }
 import ./main { play }
 import ./model { odd_zones }
 
@@ -24,7 +24,7 @@ test "once either field is changed, the deadline is what they both showed, even 
   set_time_limit(2m)
   play(() => {
     (ann, _, bo_id) = ann_and_bo()
-    wait(4 * 24h + each(5h, 8h, 9h))  // It's Friday, before, at or after 17:00. Ann is on UTC.
+    wait_until(each("03-05 14:00", "03-05 17:00", "03-05 18:00"))  // That's Friday.
     tab = ann.open_tab(each(Text("/"), "/plan/{bo_id}"))
     fields: [Str] = ["Deadline", "At, on your clock"]
     var wanted = fields.map(field => tab.value(field))

@@ -4,7 +4,7 @@ import server/saved_state
 import server/scenarios { TestClient, kill, start, wait }
 import ../share/day_hours { clock, stretches }
 import ./account { joined }
-import ./helpers { day, exceptions_of, other_hours, teammate, time_off }
+import ./helpers { day, exceptions_of, other_hours, teammate, time_off, wait_until }
 import ./main { play }
 
 with scenarios
@@ -57,7 +57,7 @@ test "today is on the person's own clock, and last night's screen can't change i
     (ann, _) = teammate("ann", "Pacific/Honolulu")  // It's still Sunday there, at 23:00.
     sunday = other_hours("2027-02-28", "20:00-00:00")
     ann.send(Server.exceptions.add(sunday))
-    wait(1h)
+    wait_until("03-01 10:00")
     expect exceptions_of(ann).is_empty()
     expect ann.send(Server.exceptions.remove(Seen.of(sunday))) fails e and e.kind is :not_found
     expect ann.send(Server.exceptions.leave_early(sunday.date, clock("21:00"), "")) fails e
@@ -126,7 +126,7 @@ test "keeping the afternoon is refused if nothing changes, or if they leave befo
     cy.send(Server.exceptions.leave_early(today, clock("11:00"), "", kept: afternoon))
     expect exceptions_of(cy) == [other_hours("2027-03-01", "09:00-11:00 13:00-17:00")]
 
-    wait(23h)
+    wait_until("03-02 08:00")
     too_soon = Server.exceptions.leave_early(day("2027-03-02"), clock("08:30"), "", kept: afternoon)
     expect cy.send(too_soon) fails e and e.message.starts_with("You haven't started by then.")
   })

@@ -3,7 +3,7 @@ import calls
 import test_tabs { css }
 import server/scenarios { TestClient, becomes_true, wait }
 import ./exceptions { Exception }
-import ./helpers { ann_and_bo, figures, other_hours, place, teammate, watching }
+import ./helpers { ann_and_bo, figures, other_hours, place, teammate, wait_until, watching }
 import ./main { play }
 
 with scenarios, test_tabs
@@ -59,7 +59,7 @@ test "a watch, the board and a plan say until when answers count, and follow you
 test "once you've gone, that's why nothing fits, but a watch only passes with its deadline" {
   play(() => {
     ann = ann_leaving_first()
-    wait(4 * 24h + 5h)  // It's Friday at 14:00.
+    wait_until("03-05 14:00")
     why: Text = "Nothing fits, since you won't be at work again by the deadline."
     tab = ann.open_tab("/")
     expect tab.texts(css(".watches :is(strong, small, .alert)"))
@@ -70,7 +70,7 @@ test "once you've gone, that's why nothing fits, but a watch only passes with it
     expect tab.texts(css(".alert")) == [why]
     tab.close()
 
-    wait(3h)
+    wait_until("03-05 17:00")
     later = ann.open_tab("/")
     expect later.is_visible("No exchange fits now")
     wait(70s)

@@ -35,6 +35,7 @@ pub fn entered(at: Str) -> Entered {
   Entered { date: day("2027-{at[..5]}"), clock: clock(at[6..]) }
 }
 
+// This time is always in UTC.
 pub fn wait_until(at: Str) {
   target = entered(at)
   wait(target.date.at(target.clock) + 1s - Clock.now())

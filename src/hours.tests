@@ -4,7 +4,7 @@ import server/saved_state
 import server/scenarios { TestClient, anonymous, kill, start, wait }
 import ../share/day_hours { stretches, weekdays }
 import ./account { joined }
-import ./helpers { day, post_hours, saved_pattern, sign_in_by_form, teammate }
+import ./helpers { day, post_hours, saved_pattern, sign_in_by_form, teammate, wait_until }
 import ./main { play }
 
 with scenarios
@@ -129,9 +129,9 @@ test "a screen that's out of date can't overwrite or confirm newer hours" {
 test "a confirmation lapses when Monday begins on its owner's clock" with test_tabs {
   play(() => {
     ((ann, _), (bo, _)) = (teammate("ann", "Asia/Tokyo"), teammate("bo", "UTC"))
-    wait(6 * 24h + 5h + 50m)  // It's now Sunday at 23:50 in Tokyo.
+    wait_until("03-07 14:50")  // That's Sunday at 23:50 in Tokyo.
     expect ann.send(Server.hours.mine())?.is_confirmed == true
-    wait(10m)
+    wait_until("03-07 15:00")
     expect bo.send(Server.hours.mine())?.is_confirmed == true
 
     tab = ann.open_tab("/hours")

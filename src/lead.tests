@@ -2,7 +2,7 @@ import tasks
 import test_tabs { css }
 import server/scenarios { becomes_true, kill, start, wait }
 import ./account { joined }
-import ./helpers { confirm_hours, invited, post_hours, signed_in, teammate }
+import ./helpers { confirm_hours, invited, post_hours, signed_in, teammate, wait_until }
 import ./main { play }
 import ./people
 
@@ -12,7 +12,7 @@ test "a lead sees who hasn't confirmed this week, apart from anyone who has left
   play(() => {
     ((ann, _), (bo, _)) = (teammate("ann", "Asia/Tokyo"), teammate("bo", "America/New_York"))
     (_, leaver_id) = teammate("cy", "UTC")
-    wait(7 * 24h)
+    wait_until("03-08 09:00")
     post_hours(ann, "Asia/Tokyo", "10:00-18:00")
     (lee, _) = invited("lee", :lead)
     _ = lee.send(Server.people.set_disabled(leaver_id, true))

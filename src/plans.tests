@@ -5,7 +5,7 @@ import ../share/day_hours { clock }
 import ./exceptions
 import ./helpers {
   ann_and_bo, day, disable, enable, figures, invited, other_hours, place, set_reply, teammate,
-  time_off, times_in_table, watching,
+  time_off, times_in_table, wait_until, watching,
 }
 import ./lead { ReplyMinutes }
 import ./main { play }
@@ -55,7 +55,7 @@ test "a plan says why nothing fits" with test_tabs {
     expect tab.texts(css(".alert"))
       == ["bo has too little working time left to answer before this deadline."]
     tab.hide()
-    wait(9h)
+    wait_until("03-01 18:00")
     tab.show()
     tab.visit("/plan/{bo_id}?clock=18:30")
     for (date, why) in [
@@ -89,7 +89,7 @@ test "choosing another colleague plans with their hours" with test_tabs {
 test "after Friday's deadline the next Friday is suggested, and a clock change is followed" {
   play(() => {
     (ann, _, bo_id) = ann_and_bo()
-    wait(11 * 24h + 8h + 1m)  // It's Friday at 17:01, and Bo's clocks go forward on Sunday.
+    wait_until("03-12 17:01")  // That's Friday, and Bo's clocks go forward on Sunday.
     plan = ann.send(Server.plans.with_colleague(bo_id, none, none))
     expect plan.due.local
       == Reading { date: day("2027-03-19"), time: clock("17:00"), coming: :only }
@@ -101,7 +101,7 @@ test "a latest moment in the hour that's repeated says which coming it is" with 
   set_time_limit(2m)
   play(() => {
     // On Sunday, November 7, New York's clocks show 01:30 at 05:30 UTC, and again at 06:30.
-    wait(248 * 24h)
+    wait_until("11-04 09:00")
     ((ann, _), (bo, bo_id)) = (teammate("ann", "America/New_York"), teammate("bo", "UTC"))
     ann.send(Server.exceptions.add(other_hours("2027-11-07", "00:00-04:00")))
     bo.send(Server.exceptions.add(other_hours("2027-11-07", "05:00-13:00")))

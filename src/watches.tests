@@ -40,7 +40,7 @@ test "a watch keeps its moment when its owner moves, and says when it's too late
     (ann, _, bo_id) = ann_and_bo()
     ann.send(watching("Launch", bo_id, "2027-03-02T12:00:00Z"))
     ann.send(watching("Budget", bo_id, "2027-03-01T12:00:00Z"))
-    wait(9h)
+    wait_until("03-01 18:00")
     post_hours(ann, "Europe/Berlin")
     tab = ann.open_tab("/")
     expect tab.texts(css(".watches strong")) == ["The deadline has passed", "No exchange fits now"]
@@ -67,7 +67,7 @@ test "a watch needs a deadline within reach, and nobody else can remove it" {
 test "a deadline that passes while it's being named isn't swapped for next Friday" with test_tabs {
   play(() => {
     (ann, _, bo_id) = ann_and_bo()
-    wait(4 * 24h + 8h)
+    wait_until("03-05 17:00")
     tab = ann.open_tab("/plan/{bo_id}")
     tab.click("Watch this deadline")
     tab.type("What's it for?", "Budget")
@@ -92,7 +92,7 @@ test "the minute in which work ends is still in time, and the next one isn't" wi
   play(() => {
     (ann, _, bo_id) = ann_and_bo()
     ann.send(watching("Launch", bo_id, "2027-03-02T12:00:00Z"))
-    wait(8h)
+    wait_until("03-01 17:00")
     tab = ann.open_tab("/")
     expect tab.texts(css(".verdict > *")) == ["Ask by Mon 5:00 PM", "right now"]
     expect tab.texts(css(".person .status")) == ["Back in 16h", "Working, stops in 8h"]

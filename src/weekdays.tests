@@ -6,7 +6,9 @@ import server/scenarios { TestClient, wait }
 import ../share/span { Minute }
 import ./calendar { minute_of }
 import ./exceptions
-import ./helpers { first_card, seen_on, set_reply, teammate, time_off, times_in_table, watching }
+import ./helpers {
+  first_card, seen_on, set_reply, teammate, time_off, times_in_table, wait_until, watching,
+}
 import ./main { play }
 import ./model { odd_zones }
 import ./plans
@@ -25,7 +27,7 @@ fn ask(asker: TestClient) -> Text {
 
 // It's Tuesday March 2 at 09:00 for Ann, and Monday at 12:00 for Bo. Each comes with their id.
 fn a_day_apart() -> ((TestClient, Text), (TestClient, Text)) {
-  wait(11h)
+  wait_until("03-01 20:00")
   (teammate("ann", "Pacific/Auckland"), teammate("bo", "America/Los_Angeles"))
 }
 
