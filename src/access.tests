@@ -3,9 +3,12 @@ import server/request_search
 import server/scenarios { Reply, TestClient, anonymous, wait }
 import server/two_worlds
 import ../share/day_hours { clock }
-import ./account { joined }
+import ./account
 import ./exceptions { Exception, Reason }
-import ./helpers { confirm_hours, day, disable, entered, first_card, invited, other_hours, post_hours, saved_pattern, seen_on, signed_in, teammate, time_off, wait_until, watching }
+import ./helpers {
+  confirm_hours, day, disable, entered, first_card, invited, other_hours, post_hours, saved_pattern,
+  seen_on, signed_in, teammate, time_off, wait_until, watching,
+}
 import ./hours
 import ./main { play }
 import ./people
@@ -33,7 +36,7 @@ test "each route keeps users apart" with scenarios {
 test "only a lead can tell what a member's email address is" with scenarios {
   set_time_limit(10m)
   two_worlds.run(play, worlds => {
-    (admin, bo, (_, cy_id)) = (signed_in("admin"), joined("bo"), teammate("cy", "UTC"))
+    (admin, bo, (_, cy_id)) = (signed_in("admin"), invited("bo").0, teammate("cy", "UTC"))
     _ = worlds.secretly_either(
       owner: admin,
       outsiders: [copy bo, anonymous()],
@@ -85,7 +88,7 @@ test "nobody else can tell an exception's reason, or whether it has one" with sc
   set_time_limit(10m)
   is_kept = each(false, true)
   two_worlds.run(play, worlds => {
-    ((ann, ann_id), bo, admin) = (teammate("ann", "UTC"), joined("bo"), signed_in("admin"))
+    ((ann, ann_id), bo, admin) = (teammate("ann", "UTC"), invited("bo").0, signed_in("admin"))
     _ = worlds.secretly_either(
       owner: ann,
       outsiders: [copy bo, copy admin, anonymous()],
@@ -159,7 +162,7 @@ test "a member can't tell whether a colleague has confirmed their hours" with sc
   set_time_limit(10m)
   two_worlds.run(play, worlds => {
     // It's Sunday at 23:00 in Honolulu, so Ann's confirmation lapses in an hour.
-    ((ann, ann_id), bo) = (teammate("ann", "Pacific/Honolulu"), joined("bo"))
+    ((ann, ann_id), bo) = (teammate("ann", "Pacific/Honolulu"), invited("bo").0)
     wait_until("03-01 10:00")
     confirming = Server.hours.confirm(calls.Seen.of(saved_pattern(ann) else never))
     _ = worlds.secretly(owner: ann, outsiders: [copy bo], () => ann.post_call(confirming))
@@ -212,7 +215,7 @@ const only_for_the_team = """
 // This is called for each of two users, on one server. If the test can't make an export work, it
 // prints a line to add here, and a release waits for that.
 fn set_up_users(name: Str) -> Customer {
-  (user, signed_out, admin) = (joined(name), joined("old-{name}"), signed_in("admin"))
+  (user, signed_out, admin) = (invited(name).0, invited("old-{name}").0, signed_in("admin"))
   expect signed_out.post("/_calls/sign_out", "").status() == 204
   ((clerk, clerk_id), (leaver, leaver_id)) =
     (invited("clerk-{name}", :lead), invited("left-{name}", :admin))

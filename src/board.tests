@@ -3,7 +3,6 @@ import calls
 import test_tabs { css }
 import server/scenarios { becomes_true, wait }
 import ../share/day_hours { clock }
-import ./account { joined }
 import ./exceptions
 import ./helpers {
   ann_and_bo, day, disable, invited, place, post_hours, teammate, time_off, wait_until, watching,
@@ -120,7 +119,7 @@ test "someone who is back in four weeks isn't away" {
 
 test "a newcomer is led to post their hours, and then sees the board" {
   play(() => {
-    tab = joined("ann").open_tab("/")
+    tab = invited("ann").0.open_tab("/")
     tab.click("Post my hours")
     tab.click("Save hours")
     tab.click("Board")

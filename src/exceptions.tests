@@ -3,8 +3,7 @@ import test_tabs { BrowserTab, css }
 import server/saved_state
 import server/scenarios { TestClient, kill, start, wait }
 import ../share/day_hours { clock, stretches }
-import ./account { joined }
-import ./helpers { day, exceptions_of, other_hours, teammate, time_off, wait_until }
+import ./helpers { day, exceptions_of, invited, other_hours, teammate, time_off, wait_until }
 import ./main { play }
 
 with scenarios
@@ -47,7 +46,7 @@ test "an exception that makes no sense is refused, in plain words" {
     }
 
     expect exceptions_of(ann) == [time_off("2027-03-10")]
-    expect joined("bo").send(Server.exceptions.add(time_off("2027-03-10"))) fails e
+    expect invited("bo").0.send(Server.exceptions.add(time_off("2027-03-10"))) fails e
       and e.message == "Post your weekly hours first."
   })
 }

@@ -3,7 +3,10 @@ import calls { Edit, Seen }
 import test_tabs { css }
 import server/scenarios { TestClient }
 import ./exceptions
-import ./helpers { Watcher, card_lines, confirm_hours, disable, needing_from_bo, needing_from_maria, other_hours, set_reply, signed_in, time_off, wait_until, watching }
+import ./helpers {
+  Watcher, card_lines, confirm_hours, disable, needing_from_bo, needing_from_maria, other_hours,
+  set_reply, signed_in, time_off, wait_until, watching,
+}
 import ./main { play }
 import ./watches
 import ./board

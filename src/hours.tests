@@ -3,15 +3,14 @@ import server/private_rows { Private }
 import server/saved_state
 import server/scenarios { TestClient, anonymous, kill, start, wait }
 import ../share/day_hours { stretches, weekdays }
-import ./account { joined }
-import ./helpers { day, post_hours, saved_pattern, sign_in_by_form, teammate, wait_until }
+import ./helpers { day, invited, post_hours, saved_pattern, sign_in_by_form, teammate, wait_until }
 import ./main { play }
 
 with scenarios
 
 test "a newcomer starts from office hours in their device's zone" with test_tabs {
   play(() => {
-    ann = joined("ann")
+    (ann, _) = invited("ann")
     tab = open_blank_tab()
     tab.set_time_zone("America/New_York")
     tab.visit("/hours")
@@ -57,7 +56,7 @@ test "a double click on Remove takes the morning, and leaves the afternoon" with
 
 test "the zone search finds places but not offsets, and isn't for visitors" {
   play(() => {
-    ann = joined("ann")
+    (ann, _) = invited("ann")
     expect ann.send(Server.hours.find_zones("new york")) == ["America/New_York"]
     expect ann.send(Server.hours.find_zones("SÃO")) == ["Africa/Sao_Tome", "America/Sao_Paulo"]
     expect ann.send(Server.hours.find_zones("utc")) == ["UTC"]
@@ -95,7 +94,7 @@ test "a zone can be saved just when the search offers it" {
 
 test "mistakes in a week are explained, and nothing is saved" with test_tabs {
   play(() => {
-    ann = joined("ann")
+    (ann, _) = invited("ann")
     tab = ann.open_tab("/hours")
     tab.type("Monday end 1", "06:00")
     tab.click("Save hours")

@@ -1,7 +1,6 @@
 import tasks
 import test_tabs { css }
 import server/scenarios { becomes_true, kill, start, wait }
-import ./account { joined }
 import ./helpers { confirm_hours, invited, post_hours, signed_in, teammate, wait_until }
 import ./main { play }
 import ./people
@@ -74,7 +73,7 @@ test "of two leads who set the reply time at once, the second is told of the fir
 
 test "a member is offered none of this, and is refused if they try" with test_tabs {
   play(() => {
-    ann = joined("ann")
+    (ann, _) = invited("ann")
     expect signed_in("admin").open_tab("/").is_visible("Team")
     expect not ann.open_tab("/").is_visible("Team")
     expect ann.send(Server.lead.confirmations()) fails e and e.kind is :forbidden

@@ -4,7 +4,10 @@ import test_tabs { BrowserTab, css }
 import server/scenarios
 import ./account
 import ./exceptions
-import ./helpers { entered, first_card, invited, other_hours, post_hours, seen_on, signed_in, teammate, time_off, watching }
+import ./helpers {
+  entered, first_card, invited, other_hours, post_hours, seen_on, signed_in, teammate, time_off,
+  watching,
+}
 import ./main { play }
 import ./people
 import ./steps

@@ -4,7 +4,10 @@ import test_tabs { BrowserTab, css }
 import server/scenarios { becomes_true }
 import ../share/day_hours { clock }
 import ./exceptions { Exception }
-import ./helpers { Watcher, day, disable, exceptions_of, needing_from_bo, needing_from_maria, other_hours, time_off, wait_until }
+import ./helpers {
+  Watcher, day, disable, exceptions_of, needing_from_bo, needing_from_maria, other_hours, time_off,
+  wait_until,
+}
 import ./main { play }
 
 with scenarios, test_tabs

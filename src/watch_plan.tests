@@ -1,7 +1,10 @@
 import test_tabs { BrowserTab, css }
 import server/scenarios { becomes_true }
 import ./exceptions
-import ./helpers { Watcher, card_lines, disable, enable, needing_from_bo, needing_from_maria, other_hours, place, post_hours, times_in_table, wait_until, watcher }
+import ./helpers {
+  Watcher, card_lines, disable, enable, needing_from_bo, needing_from_maria, other_hours, place,
+  post_hours, times_in_table, wait_until, watcher,
+}
 import ./main { play }
 
 with scenarios, test_tabs
