@@ -193,7 +193,7 @@ type SearchSeed = u8 where it < 16
 test "no request panics or breaks a rule" (seed: SearchSeed) with scenarios {
   set_time_limit(10m)
 
-  // These can't save anything here, since joining is closed and no invitation is left open.
+  // These can't save anything here, since `join` always refuses and no invitation is left open.
   request_search.run(play, seed, set_up_users, except: [
     "POST /_calls/account/join",
     "POST /_calls/people/withdraw",
@@ -213,7 +213,7 @@ const only_for_the_team = """
   """
 
 // This is called for each of two users, on one server. If the test can't make an export work, it
-// prints a line to add here, and a release waits for that.
+// prints a line to add here.
 fn set_up_users(name: Str) -> Customer {
   (user, signed_out, admin) = (invited(name).0, invited("old-{name}").0, signed_in("admin"))
   expect signed_out.post("/_calls/sign_out", "").status() == 204

@@ -4,7 +4,7 @@ import calls
 
 pub type Role = member | lead | admin
 
-// The gap is for roles that you add later, since a saved rank can't change its meaning.
+// A saved rank can't change its meaning, so the gap leaves room for more roles.
 pub table Role.rank(self) -> Int {
   :member => 0
   :lead   => 1

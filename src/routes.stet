@@ -15,7 +15,7 @@ import ./steps
 import ./watch_plan
 import ./watches
 
-// To keep one user from filling the server, add `calls_per_tenant` (`stet doc OVERLOAD`).
+// This sets no `calls_per_tenant`, so nothing limits how many requests one member sends.
 pub fn config() -> http.Config {
   http.Config {
     logged_params: ["id"],  // The log shows each mutation's id, so it mustn't be a secret.
