@@ -17,6 +17,7 @@ import ./model { Posted, odd_zones }
 import ./plans { Plan }
 import ./stamp { Stamp }
 import ./steps { Entered }
+import ./their_exceptions { TheirException }
 import ./timeline
 import ./watch_plan
 import ./watches { Expected, LastCall, NextMessage, Outlook }
@@ -85,15 +86,15 @@ fn Member.minutes_taken_off(self, first: Int, last: Int) -> List<Int> {
 
 // What a card lists for them: each exception's whole run from their today on, if it has begun by
 // their date at the deadline.
-fn Member.listed(self, now: Int, due: Int) -> List<Exception> {
+fn Member.listed(self, now: Int, due: Int) -> List<TheirException> {
   (today, last) = (@clock(now).date, @clock(due).date)
   days_off = @posted.exceptions.keys().filter(it => it >= today and @posted.exceptions[it] == [])
-  var found = List<Exception>()
+  var found = List<TheirException>()
   for date in @posted.exceptions.keys().sorted() {
     if date < today or date > last { continue }
     if days_off.has(date) and days_off.has(date.plus_days(-1) else never) { continue }
     ends = days_off.filter(end => end > date and date.through(end).all(it => days_off.has(it)))
-    found.push(Exception { date, until: ends.max(), hours: @posted.exceptions[date] })
+    found.push(TheirException { date, until: ends.max(), hours: @posted.exceptions[date] })
   }
 
   found

@@ -6,7 +6,7 @@ import server/backend { Now, Tx, User }
 import server/private_rows { Private }
 import ../share/day_hours { DayHours, covers, minute_of_day }
 import ./access
-import ./calendar { Calendar, shift }
+import ./calendar { shift }
 import ./state { DatedHours, State }
 
 pub type Reason = state.Reason
@@ -44,47 +44,6 @@ fn own_exceptions(db: State, user: User, now: Moment) -> List<Exception> {
     hours: own.hours_on(date),
     reason: access.own_reason(db, user, date) else "",
   }))
-}
-
-// Whether each listed date is one of their exceptions, with the hours that they checked in for it.
-spec fn are_checked_in(listed: [Exception], person: Calendar) -> Bool {
-  every entry in listed {
-    every date: Date {
-      if entry.is_on(date) { person.exceptions.get(date) == some(entry.hours) }
-    }
-  }
-}
-
-// Whether none of their exceptions from `first` to `last` is left out, and each entry begins then.
-spec fn are_all_between(listed: [Exception], person: Calendar, first: Date, last: Date) -> Bool {
-  (every date in first.through(last) {
-    if person.exceptions.has(date) {
-      any entry in listed { entry.is_on(date) }
-    }
-  })
-    and (every entry in listed {
-      entry.is_on(entry.date) and first.through(last).has(entry.date)
-    })
-}
-
-// What a colleague sees of those from `first` to `last`, with time off running on to its real end.
-// A calendar has no reasons, so days off in a row are one exception even if their reasons differ.
-pub fn without_reasons(person: Calendar, first: Date, last: Date) -> List<Exception> {
-  claim are_checked_in(result, person)
-  claim are_all_between(result, person, first, last)
-
-  dates = first.through(last).filter(date => person.exceptions.has(date))
-  var found = grouped(dates.map(date => Exception { date, hours: person.hours_on(date) }))
-  while found.last() is some(entry) and entry.hours.is_empty() {
-    invariant are_checked_in(found, person)
-    invariant are_all_between(found, person, first, last)
-
-    next = shift(entry.last_date(), 1)
-    if person.exceptions.get(next)?.is_empty() != true { break }
-    found[found.size - 1].until = next
-  }
-
-  found
 }
 
 // Whether the entries have just these days, with their hours.

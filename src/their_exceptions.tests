@@ -147,7 +147,8 @@ test "days off in a row are one entry, even where their private reasons split th
       time_off("2027-03-06", "2027-03-09", "Moving"),
     ])
     expect exceptions_of(watch.colleague).size == 3
-    expect watch.card().exceptions == [time_off("2027-03-04", "2027-03-09")]
+    expect watch.card().exceptions
+      == [TheirException { date: day("2027-03-04"), until: day("2027-03-09"), hours: [] }]
     expect watch.entries() == ["Thu, Mar 4 to Tue, Mar 9: Not working"]
   })
 }

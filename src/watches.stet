@@ -9,9 +9,9 @@ import ./account
 import ./calendar { Calendar, minute_of, moment_of }
 import ./conversation { Conversation, Turn }
 import ./deadline { Cutoff, Deadline }
-import ./exceptions { Exception }
 import ./stamp { Stamp }
 import ./state { State, Watch }
+import ./their_exceptions { TheirException }
 
 pub type WatchTitle = state.WatchTitle
 pub type AnswerCount = state.AnswerCount
@@ -40,7 +40,7 @@ pub data Watched {
   steps: List<Step>,
   expected: Expected? = none,  // none unless an answer is awaited
   outlook: Outlook,
-  exceptions: List<Exception> = [],  // the colleague's, on their clock, with every reason blank
+  exceptions: List<TheirException> = [],
 }
 
 const max_watches = 20
@@ -115,7 +115,7 @@ spec fn Watched.lists_exceptions(self, db: State, watch: Watch, now: Minute) -> 
   if @outlook is (:done | :passed | :colleague_left) { return @exceptions.is_empty() }
   other = access.saved_calendar(db, watch.colleague_id) else return false
   (today, last) = (other.local(now).date, other.local(minute_of(watch.due)).date)
-  @exceptions == exceptions.without_reasons(other, today, last)
+  @exceptions == their_exceptions.between(other, today, last)
 }
 
 spec fn Watched.shows(self, db: State, owner_id: Text, watch: Watch, now: Minute) -> Bool {
@@ -199,7 +199,7 @@ pub fn card_of(db: State, own: Calendar, id: Str, watch: Watch, now: Minute) -> 
   card.expected = expected_in(rest, own)
   card.outlook = outlook_of(rest, own, colleague.calendar, watch)
   (today, last) = (colleague.calendar.local(now).date, colleague.calendar.local(rest.due).date)
-  card.exceptions = exceptions.without_reasons(colleague.calendar, today, last)
+  card.exceptions = their_exceptions.between(colleague.calendar, today, last)
   card
 }
 

@@ -5,8 +5,8 @@ import time { Date }
 import widgets/dialog
 import ../../share/reading { Reading }
 import ../../src/deadline { Deadline }
-import ../../src/exceptions { Exception }
 import ../../src/plans { Colleague, Plan }
+import ../../src/their_exceptions { TheirException }
 import ../../src/watches { Expected, LastCall, Watched }
 import ./deadline_fields { CutoffNote }
 import ./layout { Field }
@@ -116,7 +116,7 @@ pub view WatchCard(
   </div>
 }
 
-view TheirExceptions(exceptions: List<Exception>, limit: Size?) {
+view TheirExceptions(exceptions: List<TheirException>, limit: Size?) {
   live shown = min(limit else exceptions.size, exceptions.size)
 
   <div class="their-exceptions">
