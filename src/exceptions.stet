@@ -1,4 +1,7 @@
-// A person's exceptions. Each date is saved by itself, and is on that person's clock.
+// Listing and editing your own exceptions. Each date is saved by itself, and is on your own clock.
+// their_exceptions.stet has what a colleague's card lists.
+part leaving_early, forgetting
+
 import calls { Edit, Seen }
 import time { Date, TimeOfDay }
 import zone
@@ -17,22 +20,22 @@ pub data Exception { key date: Date, until: Date? = none, hours: DayHours, reaso
 pub data Upcoming { today: Date, hours_today: DayHours, exceptions: List<Exception> }
 
 const max_days_of_notice = 366
-const days_reasons_are_kept = 7
-const max_minutes_since_leaving = 60
-
-// A card counts working time from its last step. That can be a week older than the watch, whose
-// deadline can be 31 days after that, and the rest allows for time zones. It's the same for
-// everyone, since keeping more for someone who is watched would give that away.
-const days_hours_are_kept = 42
 
 fn Exception.last_date(self) -> Date { @until else @date }
 fn Exception.dates(self) -> List<Date> { @date.through(@last_date()) }
 
-fn Exception.runs_into(self, next: Exception) -> Bool {
-  @hours.is_empty()
-    and next.hours.is_empty()
-    and @reason == next.reason
-    and shift(@last_date(), 1) == next.date
+spec fn Exception.is_on(self, date: Date) -> Bool {
+  @date.day_number() <= date.day_number() <= (@until else @date).day_number()
+}
+
+// ## Listing
+
+// Returns none until they've posted their weekly hours.
+export query upcoming(user: User, db: State, now: Now) -> Upcoming? {
+  if access.own_schedule(db, user) is none { return none }
+  own = access.own_calendar(db, user)
+  today = own.today(now)
+  Upcoming { today, hours_today: own.hours_on(today), exceptions: own_exceptions(db, user, now) }
 }
 
 // Lists those from today on.
@@ -80,22 +83,14 @@ fn grouped(days: [Exception]) -> List<Exception> {
   found
 }
 
-fn starting_on(db: State, user: User, now: Moment, date: Date) -> Exception {
-  own_exceptions(db, user, now).first_where(it => it.date == date)
-    else fail calls.not_found("That exception has passed, or was changed on another screen.")
+fn Exception.runs_into(self, next: Exception) -> Bool {
+  @hours.is_empty()
+    and next.hours.is_empty()
+    and @reason == next.reason
+    and shift(@last_date(), 1) == next.date
 }
 
-// Returns none until they've posted their weekly hours.
-export query upcoming(user: User, db: State, now: Now) -> Upcoming? {
-  if access.own_schedule(db, user) is none { return none }
-  own = access.own_calendar(db, user)
-  today = own.today(now)
-  Upcoming { today, hours_today: own.hours_on(today), exceptions: own_exceptions(db, user, now) }
-}
-
-spec fn Exception.is_on(self, date: Date) -> Bool {
-  @date.day_number() <= date.day_number() <= (@until else @date).day_number()
-}
+// ## Adding, changing and removing
 
 spec fn saved_hours(db: State, owner: Text, date: Date) -> DayHours? {
   db.exceptions.row((owner, date))?.hours
@@ -147,92 +142,9 @@ export mutation remove(user: User, edit db: State, edit tx: Tx, seen: Seen<Excep
   clear(edit db, tx, saved.dates())
 }
 
-// `today` is the date that the page showed, so a screen from last night can't shorten a new day.
-// `kept` has the stretches that they'll still work.
-export mutation leave_early(
-  user: User,
-  edit db: State,
-  edit tx: Tx,
-  today: Date,
-  leaving: TimeOfDay,
-  reason: Reason,
-  kept: DayHours = [],
-) {
-  claim every date: Date {
-    date == today or saved_hours(db, tx.user_id, date) == saved_hours(old db, tx.user_id, date)
-  }
-
-  // What's saved is the hours that they had today, on their own clock, up to when they leave, and
-  // those that they keep.
-  claim if succeeds {
-    access.saved_calendar(old db, user.id) is some(before)
-      and today == before.time_zone.to_local(tx.now).date
-      and saved_hours(db, tx.user_id, today) is some(left)
-      and (every minute in 0..day_hours.minutes_per_day {
-        is_before = covers(before.hours_on(today), minute) and minute < minute_of_day(leaving)
-        covers(left, minute) == (is_before or covers(kept, minute))
-      })
-  }
-
-  // Whatever a screen sends, no working minute is added, and no stretch that they keep is lost.
-  claim if succeeds {
-    access.saved_calendar(old db, user.id) is some(before)
-      and saved_hours(db, tx.user_id, today) is some(left)
-      and (every minute in 0..day_hours.minutes_per_day {
-        if covers(left, minute) { covers(before.hours_on(today), minute) }
-      })
-      and (every stretch in kept { left.has(stretch) })
-  }
-
-  // The time is at most an hour past on their own clock, so no work from before then is taken back.
-  claim if succeeds {
-    access.saved_calendar(old db, user.id) is some(before)
-      and minute_of_day(leaving) >= minute_of_day(before.time_zone.to_local(tx.now).time) - 60
-  }
-
-  own = access.own_calendar(db, user)
-  if today != own.today(tx.now) {
-    fail calls.invalid("A new day has begun. Check it, and try again.")
-  }
-
-  hours = shortened(own.hours_on(today), leaving, kept, own.time_zone.to_local(tx.now).time)
-  why = if reason.is_blank() { access.own_reason(db, user, today) else "" } else { reason }
-  put(edit db, tx, Exception { date: today, hours, reason: why })
-}
-
-fn shortened(planned: DayHours, leaving: TimeOfDay, kept: DayHours, clock: TimeOfDay) -> DayHours {
-  // No stretch that has begun is canceled.
-  claim every stretch in planned {
-    if succeeds and stretch.start_minute() <= minute_of_day(clock) {
-      covers(result, stretch.start_minute())
-    }
-  }
-
-  // On a night shift, 03:00 means tomorrow. Taking it as today would cancel the work under way.
-  is_long_past = minute_of_day(clock) - minute_of_day(leaving) > max_minutes_since_leaving
-  drops_begun =
-    planned.any(it => minute_of_day(leaving) <= it.start_minute() <= minute_of_day(clock))
-  if is_long_past or drops_begun {
-    why = "That time has passed. If you mean after midnight, add different hours for tomorrow."
-    fail calls.invalid(why, field: "leaving")
-  }
-
-  if kept.any(it => not planned.has(it)) {
-    why = "Your hours today have changed. Tick any that you'll still work, and try again."
-    fail calls.invalid(why).with_code("stale_tick")
-  }
-
-  hours = DayHours(day_hours.cut_short(planned, leaving, kept))
-  if hours == planned and kept.is_empty() {
-    fail calls.invalid("You've already finished by then.", field: "leaving")
-  }
-
-  if hours == planned { fail calls.invalid("That wouldn't change your hours.") }
-  if day_hours.not_begun(planned, leaving) == planned {
-    fail calls.invalid("You haven't started by then. Add time off instead.", field: "leaving")
-  }
-
-  hours
+fn starting_on(db: State, user: User, now: Moment, date: Date) -> Exception {
+  own_exceptions(db, user, now).first_where(it => it.date == date)
+    else fail calls.not_found("That exception has passed, or was changed on another screen.")
 }
 
 fn check_new(db: State, user: User, now: Moment, exception: Exception) {
@@ -257,7 +169,9 @@ fn check_new(db: State, user: User, now: Moment, exception: Exception) {
   }
 }
 
-// What the rules' proofs need to know about the loops below.
+// ## Saving, for this module's parts too
+
+// What the proofs of `State.rules` need to know about each loop that changes these rows.
 spec fn changes_only_own(before: State, after: State, owner: Str) -> Bool {
   every key: (Text, Date) {
     (key.0 == owner or identical(after.exceptions.row(key), before.exceptions.row(key)))
@@ -292,18 +206,6 @@ fn clear(edit db: State, tx: Tx, dates: [Date]) {
     invariant changes_only_own(old db, db, tx.user_id)
 
     db.exceptions.remove((tx.user_id, date))
-    db.reasons.remove((tx.user_id, date))
-  }
-}
-
-// A private reason shouldn't be kept for ever, so it goes long before its hours do.
-pub fn forget_old(edit db: State, tx: Tx) {
-  today = time.date(tx.now)
-  dates = db.exceptions.all().under(tx.user_id).keys().map(key => key.1)
-  clear(edit db, tx, dates.filter(date => date < shift(today, -days_hours_are_kept)))
-  for date in dates.filter(date => date < shift(today, -days_reasons_are_kept)) {
-    invariant changes_only_own(old db, db, tx.user_id)
-
     db.reasons.remove((tx.user_id, date))
   }
 }
