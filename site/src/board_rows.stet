@@ -2,7 +2,7 @@
 import avatar { Avatar }
 import icons { Icon }
 import ../../src/board { Board, Presence, Row }
-import ./deadline_fields { plan_address }
+import ./choice
 import ./track { Axis, Bar, Key, Mark, Track }
 import ./words
 
@@ -85,7 +85,7 @@ view Hours(overview: Board, row: Row, is_mine: Bool) {
 }
 
 view PlanLink(overview: Board, row: Row) {
-  <a class="fit" href={plan_address(row.id, overview.due)}>
+  <a class="fit" href={choice.plan_address(row.id, overview.due)}>
     <div>
       <span class="sr-only">"With {row.name}:"</span>
       if row.last_call is some(latest) {

@@ -7,7 +7,8 @@ import ../../src/exceptions
 import ../../src/hours
 import ../../src/watches
 import ./board_rows { BoardRows }
-import ./deadline_fields { CutoffNote, DeadlineFields, DeadlineProblem }
+import ./cutoff_note { CutoffNote }
+import ./deadline_fields { DeadlineFields, DeadlineProblem }
 import ./exception_dialogs { LeaveEarlyButton }
 import ./layout { Shell }
 import ./watch_parts { WatchList }

@@ -2,7 +2,7 @@
 import extra/data_table
 import ../../src/plans { Plan }
 import ../../src/stamp { Stamp }
-import ./deadline_fields { CutoffNote }
+import ./cutoff_note { CutoffNote }
 import ./words
 
 pub view Summary(plan: Plan) {

@@ -3,7 +3,8 @@ import router
 import time { Date, TimeOfDay }
 import ../../src/plans
 import ./chain_drawing { ChainDrawing, Drawing }
-import ./deadline_fields { DeadlineFields, DeadlineProblem, is_up_to_date, plan_address }
+import ./choice
+import ./deadline_fields { DeadlineFields, DeadlineProblem }
 import ./layout { Shell }
 import ./plan_parts { LastCalls, RoundTable, Summary }
 import ./watch_parts { WatchButton }
@@ -12,9 +13,6 @@ import ./words
 view PlanScreen(id: Text, date: Date? = none, clock: TimeOfDay? = none) at "/plan/{id}" in Shell {
   live plan = await Server.plans.with_colleague(id, date, clock)
   live colleagues = await Server.plans.colleagues()
-
-  // While another colleague's plan loads, only the address has their id.
-  live chosen_id = if router.segments() is ["plan", next_id] { next_id } else { id }
 
   <title>"You and {@plan.colleague.name}"</title>
   <header>
@@ -25,7 +23,7 @@ view PlanScreen(id: Text, date: Date? = none, clock: TimeOfDay? = none) at "/pla
       }
     </hgroup>
     if @plan.due.reach == :ahead {
-      <WatchButton plan={@plan} is_ready={is_up_to_date(date, clock)}/>
+      <WatchButton plan={@plan} is_ready={choice.is_shown(date, clock)}/>
     }
   </header>
 
@@ -33,7 +31,7 @@ view PlanScreen(id: Text, date: Date? = none, clock: TimeOfDay? = none) at "/pla
   <div class="controls" data-never-store="">
     <label>
       "Colleague"
-      <select value={@chosen_id} on.change={router.push(plan_address(value, @plan.due))}>
+      <select value={choice.colleague_id(id)} on.change={router.push(choice.plan_address(value, @plan.due))}>
         for person in @colleagues { <option value={person.id}>{person.name}</option> }
       </select>
     </label>

@@ -8,7 +8,7 @@ import ../../src/deadline { Deadline }
 import ../../src/plans { Colleague, Plan }
 import ../../src/their_exceptions { TheirException }
 import ../../src/watches { Expected, LastCall, Watched }
-import ./deadline_fields { CutoffNote }
+import ./cutoff_note { CutoffNote }
 import ./layout { Field }
 import ./step_buttons { StepButtons }
 import ./stretch_fields { HoursInWords }
