@@ -5,7 +5,8 @@ import widgets/dialog
 import ../../share/day_hours { DayHours }
 import ../../src/exceptions { Exception, Upcoming }
 import ./exception_dialogs { ChangeExceptionDialog, LeaveEarlyButton, NewExceptionDialog }
-import ./stretch_fields { HoursInWords, office_hours }
+import ./hours_in_words { HoursInWords }
+import ./stretch_fields { office_hours }
 import ./words
 
 pub view ExceptionList(upcoming: Upcoming) {

@@ -3,7 +3,6 @@
 .stretch input { flex: 1 1 0; min-width: 0; max-width: 9rem }
 .off { padding-block: 0.4rem }
 .add { grid-area: 1 / 2 }
-.unbroken { white-space: nowrap }
 
 /* On a phone, the clock icon would hide AM or PM. A tap on the field opens the picker there. */
 @media (max-width: 26rem) {

@@ -2,7 +2,6 @@
 import editing { Draft }
 import icons { Icon }
 import ../../share/day_hours { DayHours, Stretch, max_stretches, on_the_hour }
-import ./words
 
 pub fn office_hours() -> Stretch { Stretch { start: on_the_hour(9), end: on_the_hour(17) } }
 
@@ -48,12 +47,4 @@ pub view StretchFields(edit hours: Draft<DayHours>, day: Str) {
       </button>
     }
   </div>
-}
-
-// A day's hours in words, whose lines only break between stretches.
-pub view HoursInWords(hours: DayHours) {
-  for i, stretch in words.hours(hours).split_text(", ").list() key i {
-    if i > 0 { ", " }
-    <span class="unbroken">{stretch}</span>
-  }
 }

@@ -9,9 +9,9 @@ import ../../src/plans { Colleague, Plan }
 import ../../src/their_exceptions { TheirException }
 import ../../src/watches { Expected, LastCall, Watched }
 import ./cutoff_note { CutoffNote }
+import ./hours_in_words { HoursInWords }
 import ./layout { Field }
 import ./step_buttons { StepButtons }
-import ./stretch_fields { HoursInWords }
 import ./words
 
 const urgent_minutes = 4 * 60

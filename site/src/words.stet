@@ -16,10 +16,12 @@ pub fn days(first: Date, until: Date?) -> Text {
   if until is some(last) { "{day(first)} to {day(last)}" } else { day(first) }
 }
 
-pub fn hours(stretches: [Stretch]) -> Text {
-  if stretches.is_empty() { return "Not working" }
-  ordered = day_hours.in_order(stretches)
-  ordered.map(it => "{locale.time(it.start)} – {locale.time(it.end)}").join(", ")
+pub fn hours(stretches: [Stretch]) -> Text { hour_phrases(stretches).join(", ") }
+
+// One for each stretch, in order, or else one that says that there are none.
+pub fn hour_phrases(stretches: [Stretch]) -> List<Text> {
+  if stretches.is_empty() { return ["Not working"] }
+  day_hours.in_order(stretches).map(it => "{locale.time(it.start)} – {locale.time(it.end)}")
 }
 
 // "America/New_York" gives "New York".
