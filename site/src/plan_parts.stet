@@ -1,5 +1,4 @@
 // A plan in figures and words.
-import extra/data_table
 import ../../src/plans { Plan }
 import ../../src/stamp { Stamp }
 import ./cutoff_note { CutoffNote }
@@ -41,31 +40,6 @@ view MomentStat(label: Str, stamp: Stamp?, now: Stamp) {
       <dd class="muted">"None in time"</dd>
     }
   </div>
-}
-
-pub view RoundTable(plan: Plan) {
-  live columns = [
-    data_table.column("number", "Exchange", sortable: false, width: 96),
-    data_table.column("question", "You ask", sortable: false, has_data: false),
-    data_table.column("answer", "They answer", sortable: false, has_data: false),
-  ]
-  live table = data_table.table(plan.rounds, round => "{round.number}", @columns)
-
-  <data_table.Table table={@table} label="Exchanges" cards={false} class="steps">
-    view cell(round, field) {
-      match field {
-        "question" => <BothClocks stamp={round.asked} now={plan.now}/>
-        "answer" => <BothClocks stamp={round.answered} now={plan.now}/>
-        else => "{round.number}"
-      }
-    }
-  </data_table.Table>
-  if @table.page_count > 1 { <data_table.Footer table={@table}/> }
-}
-
-pub view BothClocks(stamp: Stamp, now: Stamp) {
-  <div>{words.on_my_clock(stamp, now)}</div>
-  if words.for_them(stamp, now) is some(theirs) { <small class="muted">{theirs}</small> }
 }
 
 pub view LastCalls(plan: Plan) {

@@ -6,7 +6,8 @@ import ./chain_drawing { ChainDrawing, Drawing }
 import ./choice
 import ./deadline_fields { DeadlineFields, DeadlineProblem }
 import ./layout { Shell }
-import ./plan_parts { LastCalls, RoundTable, Summary }
+import ./plan_parts { LastCalls, Summary }
+import ./step_tables { RoundTable }
 import ./watch_parts { WatchButton }
 import ./words
 
