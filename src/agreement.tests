@@ -1,6 +1,6 @@
 // Draws a team, and compares its plans, its board and its watched deadlines with one slow model. It
 // goes through the real server, so it covers saving, loading and clock changes too.
-import calls { Edit, Seen }
+import calls { Edit }
 import random { Rng }
 import server/scenarios { TestClient, wait }
 import ../share/day_hours { DayHours }

@@ -1,7 +1,6 @@
 // What a card says as its conversation goes on.
-import calls { Edit, Seen }
 import test_tabs { css }
-import server/scenarios { TestClient }
+import server/scenarios
 import ./exceptions
 import ./helpers {
   Watcher, card_lines, confirm_hours, disable, needing_from_bo, needing_from_maria, other_hours,

@@ -1,7 +1,7 @@
 import test_tabs { css, open_blank_tab, role }
 import server/private_rows { Private }
 import server/saved_state
-import server/scenarios { TestClient, anonymous, kill, start, wait }
+import server/scenarios { anonymous, kill, start }
 import ../share/day_hours { stretches, weekdays }
 import ./helpers { day, invited, post_hours, saved_pattern, sign_in_by_form, teammate, wait_until }
 import ./main { play }

@@ -2,7 +2,7 @@
 import random { Rng }
 import tasks
 import test_tabs { css }
-import server/scenarios { Reply, TestClient, anonymous, checkpoint, kill, start, wait }
+import server/scenarios { Reply, TestClient, anonymous, kill, start, wait }
 import ./account
 import ./helpers { id_of, invite, invited, signed_in }
 import ./main { play }

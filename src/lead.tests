@@ -1,6 +1,6 @@
 import tasks
 import test_tabs { css }
-import server/scenarios { becomes_true, kill, start, wait }
+import server/scenarios { becomes_true, kill, start }
 import ./helpers { confirm_hours, invited, post_hours, signed_in, teammate, wait_until }
 import ./main { play }
 import ./people

@@ -1,6 +1,6 @@
 import calls
 import test_tabs { BrowserTab, css }
-import server/scenarios { TestClient, anonymous, becomes_true, wait }
+import server/scenarios { anonymous, becomes_true, wait }
 import ../share/day_hours { clock }
 import ./exceptions
 import ./helpers {

@@ -1,13 +1,13 @@
 import tasks
 import test_tabs { css }
-import server/scenarios { TestClient, kill, start, wait }
+import server/scenarios { kill, start, wait }
 import ../share/day_hours { clock }
 import ./helpers {
   Watcher, day, disable, entered, first_card, invited, needing_from_bo, needing_from_maria, seen_on,
   signed_in, teammate, wait_until, watching,
 }
 import ./main { play }
-import ./watches { Watched }
+import ./watches
 import ./watch_plan
 
 with scenarios

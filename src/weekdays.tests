@@ -1,5 +1,4 @@
 // When a time has its weekday alone, and when it has its date too.
-import calls { Edit }
 import random
 import test_tabs { css }
 import server/scenarios { TestClient, wait }

@@ -16,21 +16,11 @@ pub view DeadlineFields(due: Deadline) {
 
   <label>
     "Deadline"
-    <input
-      type="date"
-      disabled={choice.is_leaving}
-      value={@date}
-      on.input={choose(value, @clock)}
-    />
+    <input type="date" disabled={choice.is_leaving} value={@date} on.input={choose(value, @clock)}/>
   </label>
   <label>
     "At, on your clock"
-    <input
-      type="time"
-      disabled={choice.is_leaving}
-      value={@clock}
-      on.input={choose(@date, value)}
-    />
+    <input type="time" disabled={choice.is_leaving} value={@clock} on.input={choose(@date, value)}/>
   </label>
 }
 

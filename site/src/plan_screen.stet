@@ -32,7 +32,10 @@ view PlanScreen(id: Text, date: Date? = none, clock: TimeOfDay? = none) at "/pla
   <div class="controls" data-never-store="">
     <label>
       "Colleague"
-      <select value={choice.colleague_id(id)} on.change={router.push(choice.plan_address(value, @plan.due))}>
+      <select
+        value={choice.colleague_id(id)}
+        on.change={router.push(choice.plan_address(value, @plan.due))}
+      >
         for person in @colleagues { <option value={person.id}>{person.name}</option> }
       </select>
     </label>
